@@ -1,0 +1,155 @@
+// Three square layers, one behind another, and the counts that test shots take of them.
+import ./stack { Color, Layer, Pixel, Stack }
+
+// A position on the screen. Rows and columns are numbered from 0.
+pub data Spot { row: Int, column: Int }
+pub data Cell { layer: Layer, spot: Spot }
+
+pub type Line = row(Int) | column(Int)
+
+// One thing to count: the pixels of one kind, along one line of one shot.
+pub data Tally { removed: Color, line: Line, pixel: Pixel }
+
+pub const pixels: List<Pixel> = [:lit(:green), :lit(:blue), :lit(:red), :lit(:yellow), :black]
+
+pub fn Line.number(self) -> Int {
+  match self {
+    :row(number) | :column(number) => number
+  }
+}
+
+pub fn Line.spot(self, along: Int) -> Spot {
+  match self {
+    :row(row) => Spot { row, column: along }
+    :column(column) => Spot { row: along, column }
+  }
+}
+
+pub type Scene { rows: List<List<Stack>> }
+  claim every row in @rows { row.size == @rows.size }
+
+pub fn Scene.blank(size: Size) -> Scene {
+  claim result.size() == size
+  claim every spot: Spot { not result.has(spot) or result.stack(spot) == Stack {} }
+
+  Scene { rows: List.filled(size, List.filled(size, Stack {})) }
+}
+
+pub fn Scene.size(self) -> Size { @rows.size }
+
+pub fn Scene.has(self, spot: Spot) -> Bool {
+  0 <= spot.row < @size() and 0 <= spot.column < @size()
+}
+
+pub fn Scene.stack(self, spot: Spot) -> Stack {
+  require @has(spot)
+
+  @rows[spot.row][spot.column]
+}
+
+pub fn Scene.at(self, cell: Cell) -> Color? {
+  require @has(cell.spot)
+
+  @stack(cell.spot).at(cell.layer)
+}
+
+pub fn Scene.paint(edit self, cell: Cell, color: Color?) {
+  require @has(cell.spot)
+  claim @size() == old @size()
+  claim @stack(cell.spot) == (old @stack(cell.spot)).painted(cell.layer, color)
+  claim every spot: Spot {
+    if @has(spot) and spot != cell.spot { @stack(spot) == (old self).stack(spot) }
+  }
+
+  @rows[cell.spot.row][cell.spot.column] = @stack(cell.spot).painted(cell.layer, color)
+}
+
+pub fn Scene.is_complete(self) -> Bool {
+  claim result == every spot: Spot { not @has(spot) or @stack(spot).is_complete() }
+
+  @spots().all(spot => @stack(spot).is_complete())
+}
+
+// Whether every cell that's painted in `sketch` has the same color here.
+pub spec fn Scene.extends(self, sketch: Scene) -> Bool {
+  @size() == sketch.size()
+    and every spot: Spot { not @has(spot) or @stack(spot).extends(sketch.stack(spot)) }
+}
+
+// Every spot, in reading order.
+pub fn Scene.spots(self) -> List<Spot> {
+  claim every spot: Spot { result.has(spot) == @has(spot) }
+
+  var spots = List<Spot>()
+  for row in 0..@size() {
+    invariant every spot: Spot { spots.has(spot) == (@has(spot) and spot.row < row) }
+
+    for column in 0..@size() {
+      invariant every spot: Spot {
+        spots.has(spot) == (@has(spot) and (spot.row, spot.column) < (row, column))
+      }
+
+      spots.push(Spot { row, column })
+    }
+  }
+
+  spots
+}
+
+// Every cell, from the front layer to the back.
+pub fn Scene.cells(self) -> List<Cell> {
+  claim every cell: Cell { result.has(cell) == @has(cell.spot) }
+
+  spots = @spots()
+  Layer.all.flat_map(layer => spots.map(spot => Cell { layer, spot }))
+}
+
+pub fn Scene.has_line(self, line: Line) -> Bool { 0 <= line.number() < @size() }
+
+pub spec fn Scene.shows(self, tally: Tally, along: Int) -> Bool {
+  spot = tally.line.spot(along)
+  @has(spot) and @stack(spot).pixel(tally.removed) == tally.pixel
+}
+
+// A pixel that still depends on an unpainted cell isn't counted as anything.
+pub fn Scene.count(self, tally: Tally) -> Int {
+  require @has_line(tally.line)
+  claim result == range_list(0, @size()).count(along => @shows(tally, along))
+
+  var total = 0
+  for along in 0..@size() {
+    if @stack(tally.line.spot(along)).pixel(tally.removed) == tally.pixel { total += 1 }
+  }
+
+  total
+}
+
+// Whether all four shots of `other` have the same counts as this scene's, on every line.
+pub fn Scene.has_counts_of(self, other: Scene) -> Bool {
+  require @size() == other.size()
+  claim result == every tally: Tally {
+    not @has_line(tally.line) or @count(tally) == other.count(tally)
+  }
+
+  @tallies().all(tally => @count(tally) == other.count(tally))
+}
+
+// Everything that the four shots count.
+pub fn Scene.tallies(self) -> List<Tally> {
+  claim every tally: Tally { result.has(tally) == @has_line(tally.line) }
+
+  var tallies = List<Tally>()
+  for number in 0..@size() {
+    invariant every tally: Tally { tallies.has(tally) == (0 <= tally.line.number() < number) }
+
+    tallies += tallies_along(:row(number)) + tallies_along(:column(number))
+  }
+
+  tallies
+}
+
+fn tallies_along(line: Line) -> List<Tally> {
+  claim every tally: Tally { result.has(tally) == (tally.line == line) }
+
+  Color.all.flat_map(removed => pixels.map(pixel => Tally { removed, line, pixel }))
+}
