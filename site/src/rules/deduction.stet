@@ -3,7 +3,7 @@
 // for a cell, the cell has the fourth.
 //
 // These functions are given the hidden scene, but read only its counts, as a player would.
-import ./scene { Cell, Line, Scene, Tally }
+import ./scene { Cell, Line, Scene, Spot, Tally }
 import ./stack { Color }
 
 pub data Step { cell: Cell, color: Color }
@@ -12,8 +12,10 @@ pub data Step { cell: Cell, color: Color }
 pub spec fn is_answer(answer: Scene, known: Scene, hidden: Scene) -> Bool {
   answer.extends(known)
     and answer.size() == hidden.size()
-    and answer.is_complete()
-    and answer.has_counts_of(hidden)
+    and (every spot: Spot { not answer.has(spot) or answer.stack(spot).is_complete() })
+    and every tally: Tally {
+      not answer.has_line(tally.line) or answer.count(tally) == hidden.count(tally)
+    }
 }
 
 // Finds a count that's already full, and that painting this blank cell would add to.

@@ -1,3 +1,4 @@
+import random
 import ./scene { Cell, Scene, Spot }
 import ./sketch
 import ./stack { Color, Layer }
@@ -10,12 +11,9 @@ pub fn drawn(size: Size, text: Str) -> Scene {
   sketch.read(size, text) else panic("the test's scene is misdrawn")
 }
 
-// A complete scene, whose cells repeat these colors.
-pub fn patterned(size: Size, colors: [Color]) -> Scene {
-  var scene = Scene.blank(size)
-  for i, place in scene.cells() {
-    scene.paint(place, if colors.is_empty() { :green } else { colors[i % colors.size] })
-  }
-
+// A complete scene of noise, which is the hardest kind to solve.
+pub fn scrambled(size: Size, seed: Int) -> Scene {
+  var rng = random.new(seed), scene = Scene.blank(size)
+  for place in scene.cells() { scene.paint(place, rng.choice(Color.all)) }
   scene
 }

@@ -1,4 +1,4 @@
-import ./helpers { cell, patterned }
+import ./helpers { cell, scrambled }
 
 test "the layers are read from front to back, and each in reading order" {
   scene = read(2, "GB RY  .. ..  .. Y.") else panic("it should be read")
@@ -13,8 +13,8 @@ test "text that isn't a scene of that size is refused" {
   expect read(1, each("", "GG", "GGGG", "GGX", "Gé")) is none
 }
 
-test "what's written reads back" (colors: List<Color>) {
+test "what's written reads back" (seed: Int) {
   size = each(1, 3, 7)
-  scene = patterned(size, colors)
+  scene = scrambled(size, seed)
   expect read(size, write(scene)) == scene
 }

@@ -1,0 +1,76 @@
+// A hidden scene, and the cells of it that the player is given.
+import ./deduction { is_answer, next_step }
+import ./scene { Cell, Scene, Spot }
+
+pub type Puzzle { pub readonly hidden: Scene, pub readonly givens: Scene }
+  claim @hidden.is_complete() and @hidden.extends(@givens)
+  // Any cell that no shot could reveal is given.
+  claim every cell: Cell {
+    if @hidden.has(cell.spot) and not @hidden.stack(cell.spot).is_revealed(cell.layer) {
+      @givens.at(cell) is not none
+    }
+  }
+  // The hidden scene is the only way to meet the counts.
+  claim every answer: Scene {
+    if is_answer(answer, @givens, @hidden) { answer.extends(@hidden) }
+  }
+
+// Solves the puzzle as a player would, and gives away one more cell whenever that gets stuck.
+pub fn Puzzle.new(hidden: Scene) -> Puzzle {
+  require hidden.is_complete()
+  claim result.hidden == hidden
+
+  var givens = unrevealed_cells(hidden)
+  var known = copy givens
+  loop {
+    invariant hidden.extends(givens) and hidden.extends(known)
+    invariant givens.extends(unrevealed_cells(hidden))
+    invariant every answer: Scene {
+      if is_answer(answer, givens, hidden) { answer.extends(known) }
+    }
+
+    if next_step(known, hidden) is some(step) {
+      known.paint(step.cell, step.color)
+    } else {
+      cell = known.cells().first_where(cell => known.at(cell) is none) else break
+      givens.paint(cell, hidden.at(cell))
+      known.paint(cell, hidden.at(cell))
+    }
+  }
+
+  Puzzle { hidden, givens }
+}
+
+fn unrevealed_cells(hidden: Scene) -> Scene {
+  claim hidden.extends(result)
+  claim every cell: Cell {
+    if hidden.has(cell.spot) {
+      result.at(cell)
+        == if hidden.stack(cell.spot).is_revealed(cell.layer) { none } else { hidden.at(cell) }
+    }
+  }
+
+  var givens = Scene.blank(hidden.size())
+  cells = hidden.cells()
+  for i, cell in cells {
+    invariant givens.size() == hidden.size()
+    invariant every other: Cell {
+      if hidden.has(other.spot) {
+        is_given = cells[..i].has(other) and not hidden.stack(other.spot).is_revealed(other.layer)
+        givens.at(other) == if is_given { hidden.at(other) } else { none }
+      }
+    }
+
+    if not hidden.stack(cell.spot).is_revealed(cell.layer) { givens.paint(cell, hidden.at(cell)) }
+  }
+
+  givens
+}
+
+pub fn Puzzle.size(self) -> Size { @hidden.size() }
+
+pub fn Puzzle.is_given(self, cell: Cell) -> Bool {
+  require @hidden.has(cell.spot)
+
+  @givens.at(cell) is not none
+}

@@ -1,0 +1,19 @@
+import ./helpers { drawn, scrambled }
+import ./sketch
+
+test "only the cells that no shot reveals are given, if the rest can be worked out" {
+  puzzle = Puzzle(drawn(2, "GR GG  GB GY  BY GR"))
+  expect puzzle.givens == drawn(2, ".. ..  G. ..  .Y .R")
+}
+
+test "one more cell is given where the counts fit two answers" {
+  puzzle = Puzzle(drawn(2, "GR RG  BB BB  YY YY"))
+  expect puzzle.givens == drawn(2, "G. ..  .. ..  YY YY")
+}
+
+test "any puzzle can be finished a step at a time, with no guess" (seed: Int) {
+  puzzle = Puzzle(scrambled(4, seed))
+  var known = copy puzzle.givens
+  while next_step(known, puzzle.hidden) is some(step) { known.paint(step.cell, step.color) }
+  expect sketch.write(known) == sketch.write(puzzle.hidden)
+}
