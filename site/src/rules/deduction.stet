@@ -3,7 +3,7 @@
 // for a cell, the cell has the fourth.
 //
 // These functions are given the hidden scene, but read only its counts, as a player would.
-import ./scene { Cell, Line, Scene, Spot, Tally }
+import ./scene { Cell, Line, Scene, Spot, Tally, counts_grow }
 import ./stack { Color }
 
 pub data Step { cell: Cell, color: Color }
@@ -100,16 +100,6 @@ proof fn full_count_rules_out(
   if is_answer(answer, known, hidden) and answer.at(cell) == color {
     along = if tally.line is :row(_) { cell.spot.column } else { cell.spot.row }
     prove answer.shows(tally, along) and not known.shows(tally, along)
-    counts_grow(answer, known, tally, along, known.size())
+    counts_grow(answer, known, tally, known.size())
   }
-}
-
-// Painting more cells never lowers a count, and a pixel that newly shows at `gained` raises it.
-proof fn counts_grow(answer: Scene, known: Scene, tally: Tally, gained: Int, length: Int) {
-  require answer.extends(known) and length >= 0
-  require answer.shows(tally, gained) and not known.shows(tally, gained)
-  claim range_list(0, length).count(along => answer.shows(tally, along))
-    >= range_list(0, length).count(along => known.shows(tally, along)) + Int(0 <= gained < length)
-
-  if length > 0 { counts_grow(answer, known, tally, gained, length - 1) }
 }

@@ -153,3 +153,18 @@ fn tallies_along(line: Line) -> List<Tally> {
 
   Color.all.flat_map(removed => pixels.map(pixel => Tally { removed, line, pixel }))
 }
+
+// Painting more cells never lowers a count, and a pixel that newly shows raises it. This is proved
+// by induction on the length of the line.
+pub proof fn counts_grow(fuller: Scene, sketch: Scene, tally: Tally, length: Size) {
+  require fuller.extends(sketch)
+
+  spec before = range_list(0, length).count(along => sketch.shows(tally, along))
+  spec after = range_list(0, length).count(along => fuller.shows(tally, along))
+  claim after >= before
+  claim every along in 0..length {
+    if fuller.shows(tally, along) and not sketch.shows(tally, along) { after > before }
+  }
+
+  if length > 0 { counts_grow(fuller, sketch, tally, length - 1) }
+}

@@ -1,0 +1,84 @@
+// A puzzle, and what the player has painted of it so far.
+import ./puzzle { Puzzle }
+import ./scene { Cell, Scene, Tally, counts_grow }
+import ./stack { Color }
+
+// How the pixels in a preview compare with one of its counts.
+pub type Standing = short | met | over
+
+pub type Game { pub readonly puzzle: Puzzle, pub readonly painting: Scene }
+  // A given cell always has the color that it was given.
+  claim @painting.extends(@puzzle.givens)
+
+pub fn Game.new(puzzle: Puzzle) -> Game {
+  claim result.puzzle == puzzle and result.painting == puzzle.givens
+
+  Game { puzzle, painting: puzzle.givens }
+}
+
+// Carries on from a saved painting, which can't be trusted to have kept the given cells.
+pub fn Game.resume(puzzle: Puzzle, saved: Scene) -> Game {
+  require saved.size() == puzzle.size()
+
+  var game = Game(puzzle)
+  for cell in saved.cells() { game.paint(cell, saved.at(cell)) }
+  game
+}
+
+// Gives a cell a color, or wipes it. A given cell is left as it is.
+pub fn Game.paint(edit self, cell: Cell, color: Color?) {
+  require @painting.has(cell.spot)
+  claim identical(@puzzle, old @puzzle)
+  claim every other: Cell {
+    if @painting.has(other.spot) {
+      is_changed = other == cell and not @puzzle.is_given(cell)
+      @painting.at(other) == if is_changed { color } else { (old @painting).at(other) }
+    }
+  }
+
+  if not @puzzle.is_given(cell) { @painting.paint(cell, color) }
+}
+
+pub fn Game.is_started(self) -> Bool { @painting != @puzzle.givens }
+
+// The number that's printed beside a line of a shot.
+pub fn Game.target(self, tally: Tally) -> Int {
+  require @painting.has_line(tally.line)
+  claim result == range_list(0, @puzzle.size()).count(along => @puzzle.hidden.shows(tally, along))
+
+  @puzzle.hidden.count(tally)
+}
+
+pub fn Game.standing(self, tally: Tally) -> Standing {
+  require @painting.has_line(tally.line)
+  claim (result == :met) == (@painting.count(tally) == @target(tally))
+
+  // A player who has made no mistake is never told of one.
+  claim if @puzzle.hidden.extends(@painting) { result != :over }
+
+  proof if @puzzle.hidden.extends(@painting) {
+    counts_grow(@puzzle.hidden, @painting, tally, @puzzle.size())
+  }
+
+  shown = @painting.count(tally)
+  target = @target(tally)
+  if shown < target { :short } else if shown == target { :met } else { :over }
+}
+
+// The player wins by meeting the counts, and that happens just when every cell is right.
+pub fn Game.is_solved(self) -> Bool {
+  claim result == @painting.extends(@puzzle.hidden)
+
+  prove every tally: Tally {
+    if @painting.extends(@puzzle.hidden) and @painting.has_line(tally.line) {
+      @painting.count(tally) == @puzzle.hidden.count(tally)
+    }
+  } by {
+    if @painting.extends(@puzzle.hidden) {
+      counts_grow(@painting, @puzzle.hidden, tally, @puzzle.size())
+      counts_grow(@puzzle.hidden, @painting, tally, @puzzle.size())
+    }
+  }
+
+  @painting.is_complete() and @painting.has_counts_of(@puzzle.hidden)
+}

@@ -1,0 +1,38 @@
+import ./helpers { cell, drawn }
+
+fn example() -> Game { Game(Puzzle(drawn(2, "GR GG  GB GY  BY GR"))) }
+
+test "a blank cell can be painted and wiped, but a given one can't" {
+  var game = example()
+  game.paint(cell(:desk, 0, 0), :red)
+  game.paint(cell(:map, 0, 1), none)
+  expect not game.is_started()
+  game.paint(cell(:forecaster, 1, 0), :red)
+  expect game.painting == drawn(2, ".. R.  G. ..  .Y .R")
+  game.paint(cell(:forecaster, 1, 0), none)
+  expect not game.is_started()
+}
+
+test "a count is short, then met, then over" {
+  var game = example()
+  greens = Tally { removed: :blue, line: :row(0), pixel: :lit(:green) }
+  expect game.target(greens) == 1 and game.standing(greens) == :short
+  game.paint(cell(:forecaster, 0, 0), :green)
+  expect game.standing(greens) == :met
+  game.paint(cell(:forecaster, 0, 1), :green)
+  expect game.standing(greens) == :over
+}
+
+test "the game is solved by its last right cell" {
+  var game = Game.resume(example().puzzle, drawn(2, "GR GG  GB GY  BY .R"))
+  expect not game.is_solved()
+  game.paint(cell(:map, 1, 0), :blue)
+  expect not game.is_solved()
+  game.paint(cell(:map, 1, 0), :green)
+  expect game.is_solved()
+}
+
+test "a saved painting can't change a given cell" {
+  game = Game.resume(example().puzzle, drawn(2, "Y. ..  R. ..  .. .B"))
+  expect game.painting == drawn(2, "Y. ..  G. ..  .Y .R")
+}
