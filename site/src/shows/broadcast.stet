@@ -1,0 +1,6 @@
+import ../rules/scene { Scene }
+import ../rules/stack { Color }
+
+// A scene with its story. `opening` is said while the player paints, and `forecast` once it's
+// solved, when it goes on air with `backdrop` removed.
+pub data Broadcast { title: Text, opening: Text, forecast: Text, backdrop: Color, scene: Scene }
