@@ -25,26 +25,44 @@ pub fn objection(known: Scene, hidden: Scene, cell: Cell, color: Color) -> Tally
     if result is not none and is_answer(answer, known, hidden) { answer.at(cell) != color }
   }
 
-  before = known.stack(cell.spot)
-  after = before.painted(cell.layer, color)
-  for removed in Color.all {
-    if before.pixel(removed) is not none { continue }
-    pixel = after.pixel(removed) else continue
-    for line in [Line.row(cell.spot.row), Line.column(cell.spot.column)] {
-      tally = Tally { removed, line, pixel }
-      if known.count(tally) >= hidden.count(tally) {
-        prove every answer: Scene {
-          if is_answer(answer, known, hidden) { answer.at(cell) != color }
-        } by {
-          full_count_rules_out(answer, known, hidden, cell, color, tally)
-        }
-
-        return tally
+  for tally in tallies_raised(known, cell, color) {
+    if known.count(tally) >= hidden.count(tally) {
+      prove every answer: Scene {
+        if is_answer(answer, known, hidden) { answer.at(cell) != color }
+      } by {
+        full_count_rules_out(answer, known, hidden, cell, color, tally)
       }
+
+      return tally
     }
   }
 
   none
+}
+
+// The counts that would go up by one if this blank cell were painted.
+pub fn tallies_raised(known: Scene, cell: Cell, color: Color) -> List<Tally> {
+  require known.has(cell.spot)
+  claim every tally in result { raises(known, cell, color, tally) }
+
+  before = known.stack(cell.spot)
+  after = before.painted(cell.layer, color)
+  var tallies = List<Tally>()
+  for removed in Color.all {
+    if before.pixel(removed) is none and after.pixel(removed) is some(pixel) {
+      tallies.push(Tally { removed, line: :row(cell.spot.row), pixel })
+      tallies.push(Tally { removed, line: :column(cell.spot.column), pixel })
+    }
+  }
+
+  tallies
+}
+
+pub spec fn raises(known: Scene, cell: Cell, color: Color, tally: Tally) -> Bool {
+  known.has(cell.spot)
+    and (tally.line == Line.row(cell.spot.row) or tally.line == Line.column(cell.spot.column))
+    and known.stack(cell.spot).pixel(tally.removed) is none
+    and known.stack(cell.spot).painted(cell.layer, color).pixel(tally.removed) == tally.pixel
 }
 
 // The color of a cell, if there's an objection to each of the other three.
@@ -90,10 +108,7 @@ proof fn full_count_rules_out(
   color: Color,
   tally: Tally,
 ) {
-  require known.size() == hidden.size() and known.has(cell.spot)
-  require tally.line == Line.row(cell.spot.row) or tally.line == Line.column(cell.spot.column)
-  require known.stack(cell.spot).pixel(tally.removed) is none
-  require known.stack(cell.spot).painted(cell.layer, color).pixel(tally.removed) == tally.pixel
+  require known.size() == hidden.size() and raises(known, cell, color, tally)
   require known.count(tally) >= hidden.count(tally)
   claim if is_answer(answer, known, hidden) { answer.at(cell) != color }
 

@@ -1,5 +1,5 @@
 // A hidden scene, and the cells of it that the player is given.
-import ./deduction { is_answer, next_step }
+import ./deduction { is_answer, next_step, tallies_raised }
 import ./scene { Cell, Scene, Spot }
 
 pub type Puzzle { pub readonly hidden: Scene, pub readonly givens: Scene }
@@ -32,13 +32,26 @@ pub fn Puzzle.new(hidden: Scene) -> Puzzle {
     if next_step(known, hidden) is some(step) {
       known.paint(step.cell, step.color)
     } else {
-      cell = known.cells().first_where(cell => known.at(cell) is none) else break
+      blanks = known.cells().filter(cell => known.at(cell) is none)
+      prove every cell: Cell {
+        blanks.has(cell) == (known.has(cell.spot) and known.at(cell) is none)
+      }
+
+      cell = blanks.max_by(cell => counts_filled(known, hidden, cell)) else break
       givens.paint(cell, hidden.at(cell))
       known.paint(cell, hidden.at(cell))
     }
   }
 
+  prove every cell: Cell { not known.has(cell.spot) or known.at(cell) is not none }
+  prove known.extends(hidden)
   Puzzle { hidden, givens }
+}
+
+// A cell that fills more counts rules out more colors elsewhere, so it's a better one to give away.
+fn counts_filled(known: Scene, hidden: Scene, cell: Cell) -> Int {
+  color = hidden.at(cell) else panic("a hidden scene has no blanks")
+  tallies_raised(known, cell, color).count(tally => known.count(tally) + 1 == hidden.count(tally))
 }
 
 fn unrevealed_cells(hidden: Scene) -> Scene {
