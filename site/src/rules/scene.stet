@@ -104,6 +104,12 @@ pub fn Scene.cells(self) -> List<Cell> {
   Layer.all.flat_map(layer => spots.map(spot => Cell { layer, spot }))
 }
 
+// Every row, and then every column.
+pub fn Scene.lines(self) -> List<Line> {
+  List.filled_by(@size(), row => Line.row(row))
+    + List.filled_by(@size(), column => Line.column(column))
+}
+
 pub fn Scene.has_line(self, line: Line) -> Bool { 0 <= line.number() < @size() }
 
 pub spec fn Scene.shows(self, tally: Tally, along: Int) -> Bool {

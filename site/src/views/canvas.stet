@@ -1,0 +1,70 @@
+// A square canvas that shows a picture, sharply, at whatever size the styles give it.
+import browser
+import ../pictures/shape { Shape, extent }
+
+pub view Canvas(shapes: List<Shape>, ...canvas) {
+  var surface: HTMLCanvasElement? = none
+  var device_pixels = 0
+
+  fn follow_size(element: HTMLCanvasElement) {
+    @surface = element
+    ResizeObserver(_ => {
+      @device_pixels =
+        (F64(element.client_width) * window.device_pixel_ratio).to_int_clamped(0, 4096)
+    }).observe(element)
+  }
+
+  task repaint {
+    restart on shapes, @device_pixels
+
+    if @surface is some(surface) { paint(surface, @device_pixels, shapes) }
+  }
+
+  <canvas ... on.mount={follow_size(element)}></canvas>
+}
+
+fn paint(surface: HTMLCanvasElement, device_pixels: Int, shapes: [Shape]) {
+  // Setting the size also wipes the canvas and resets its pen.
+  surface.width = device_pixels
+  surface.height = device_pixels
+  pen = surface.get_context("2d") else return
+  scale = F64(device_pixels) / extent
+  pen.scale(scale, scale)
+  for shape in shapes {
+    pen.save()
+    pen.begin_path()
+    draw(pen, shape)
+    pen.restore()
+  }
+}
+
+fn draw(pen: CanvasRenderingContext2D, shape: Shape) {
+  match shape {
+    :tile(area, radius, fill) => {
+      pen.fill_style = fill
+      pen.round_rect(area.x, area.y, area.width, area.height, radius)
+      pen.fill()
+    }
+    :frame(area, radius, stroke, thickness) => {
+      pen.stroke_style = stroke
+      pen.line_width = thickness
+      pen.round_rect(area.x, area.y, area.width, area.height, radius)
+      pen.stroke()
+    }
+    :number(value, area, fill) => {
+      // Browsers have a smallest font, so the digit is drawn large and scaled down.
+      pen.translate(area.center().x, area.center().y)
+      pen.scale(area.height / 26.0, area.height / 26.0)
+      pen.font = "700 20px system-ui, sans-serif"
+      pen.text_align = :center
+      pen.fill_style = fill
+      pen.fill_text("{value}", 0, 7.2)
+    }
+    :symbol(outline, area, fill) => {
+      pen.translate(area.x, area.y)
+      pen.scale(area.width / 24.0, area.height / 24.0)
+      pen.fill_style = fill
+      pen.fill(Path2D(outline), :nonzero)
+    }
+  }
+}
