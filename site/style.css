@@ -73,3 +73,30 @@ canvas { display: block; width: 100%; height: auto; aspect-ratio: 1 }
 
 .monitor { background: #090b14 }
 .monitor h2 b { color: var(--ink) }
+
+.layers { display: contents }
+.layer h2 small { color: var(--quiet); font-size: inherit; font-weight: 400 }
+.blanks { margin-left: auto; color: var(--quiet); font-weight: 400; font-variant-numeric: tabular-nums }
+.sheet { border-radius: 4px; cursor: crosshair; touch-action: none; user-select: none }
+
+/* The console along the bottom */
+
+.console { grid-column: 1 / -1; display: grid; grid-template-columns: subgrid; align-items: start }
+
+.brushes { display: grid; grid-template-columns: repeat(5, 1fr); gap: 8px }
+
+.brush {
+  position: relative;
+  display: grid;
+  place-items: center;
+  height: 46px;
+  border-radius: 10px;
+  background: var(--ink);
+  color: #0b0e1ab0;
+}
+
+.brush svg { width: 22px; height: 22px }
+.brush:not(.eraser) svg { fill: currentColor }
+.brush.eraser { --ink: #3a4368; color: white }
+.brush:hover { filter: brightness(1.12) }
+.brush[aria-pressed="true"] { box-shadow: 0 0 0 2px var(--night), 0 0 0 4px white }

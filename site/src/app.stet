@@ -1,4 +1,6 @@
+import ./views/layers { Layers }
 import ./views/monitors { Monitors }
+import ./views/tools { Palette }
 
 view Page() {
   <main class="dark">
@@ -6,5 +8,7 @@ view Page() {
       <h1>"The " <span>"Vanishing"</span> " Forecaster"</h1>
     </header>
     <Monitors/>
+    <Layers/>
+    <footer class="console"><Palette/></footer>
   </main>
 }

@@ -1,7 +1,15 @@
 // Things in the game, put into words.
 import ./rules/game { Game }
-import ./rules/scene { Line, Tally, pixels }
-import ./rules/stack { Color, Pixel }
+import ./rules/scene { Cell, Line, Spot, Tally, pixels }
+import ./rules/stack { Color, Layer, Pixel }
+
+pub table title(layer: Layer) -> Str {
+  :forecaster => "Forecaster"
+  :desk       => "Desk"
+  :map        => "Map"
+}
+
+pub fn of_paint(color: Color?) -> Str { color?.name else "blank" }
 
 pub fn of_pixel(pixel: Pixel) -> Str {
   match pixel {
@@ -37,4 +45,10 @@ fn of_counts(game: Game, removed: Color, line: Line) -> Text {
   }
 
   counts.join(", ")
+}
+
+// A layer's cells, for someone who can't see the canvas.
+pub fn of_layer(game: Game, layer: Layer) -> Text {
+  colors = game.painting.spots().map(spot => of_paint(game.painting.at(Cell { layer, spot })))
+  colors.chunks(game.puzzle.size()).map(row => row.join(" ")).join("; ")
 }

@@ -6,7 +6,7 @@ import ../rules/scene { Line, Spot, Tally, pixels }
 import ../rules/stack { Color, Pixel }
 import ./grid { Grid }
 import ./ink
-import ./shape { Area, Point, Shape, square_at }
+import ./shape { Area, Point, Shape, extent, square_at }
 
 const screen_side = 64.0
 const first_lane = 66.0
@@ -34,6 +34,17 @@ pub fn draw(game: Game, removed: Color) -> List<Shape> {
   }
 
   shapes
+}
+
+// Outlines the cursor's row and column, out to the ends of their counts.
+pub fn draw_cursor(size: Int, cursor: Spot?) -> List<Shape> {
+  area = screen(size).area(cursor else return [])
+  guide = ink.faded(ink.white, 0.55)
+  [
+    :frame(Area { ..area, x: 0.0, width: extent }.inset(0.2), 1.0, guide, 0.4),
+    :frame(Area { ..area, y: 0.0, height: extent }.inset(0.2), 1.0, guide, 0.4),
+    :frame(area.inset(0.4), 0.6, ink.white, 0.9),
+  ]
 }
 
 fn preview(pixel: Pixel?, area: Area) -> List<Shape> {

@@ -1,7 +1,7 @@
 // A puzzle, and what the player has painted of it so far.
 import ./puzzle { Puzzle }
 import ./scene { Cell, Scene, Tally, counts_grow }
-import ./stack { Color }
+import ./stack { Color, Layer }
 
 // How the pixels in a preview compare with one of its counts.
 pub type Standing = short | met | over
@@ -40,6 +40,10 @@ pub fn Game.paint(edit self, cell: Cell, color: Color?) {
 }
 
 pub fn Game.is_started(self) -> Bool { @painting != @puzzle.givens }
+
+pub fn Game.blanks(self, layer: Layer) -> Int {
+  @painting.spots().count(spot => @painting.at(Cell { layer, spot }) is none)
+}
 
 // The number that's printed beside a line of a shot.
 pub fn Game.target(self, tally: Tally) -> Int {

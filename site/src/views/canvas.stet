@@ -1,6 +1,6 @@
 // A square canvas that shows a picture, sharply, at whatever size the styles give it.
 import browser
-import ../pictures/shape { Shape, extent }
+import ../pictures/shape { Point, Shape, extent }
 
 pub view Canvas(shapes: List<Shape>, ...canvas) {
   var surface: HTMLCanvasElement? = none
@@ -21,6 +21,11 @@ pub view Canvas(shapes: List<Shape>, ...canvas) {
   }
 
   <canvas ... on.mount={follow_size(element)}></canvas>
+}
+
+// Where the pointer is in the picture. The handler's element has to be just the canvas's size.
+pub fn point_of(x: F64, y: F64, width: F64) -> Point {
+  Point { x: x * extent / width, y: y * extent / width }
 }
 
 fn paint(surface: HTMLCanvasElement, device_pixels: Int, shapes: [Shape]) {

@@ -3,7 +3,7 @@ import ../pictures/monitor
 import ../rules/stack { Color }
 import ../session
 import ../words
-import ./canvas { Canvas }
+import ./canvas { Canvas, point_of }
 
 pub view Monitors() {
   <section class="monitors" aria-label="Test shots">
@@ -12,12 +12,20 @@ pub view Monitors() {
 }
 
 view Monitor(removed: Color) {
+  live picture = monitor.draw(session.game, removed)
+
+  fn follow(event: PointerEvent) {
+    session.point_at(monitor.screen(session.size).spot_at(point_of(event.x, event.y, event.width)))
+  }
+
   <div class="panel monitor {removed.name}">
     <h2>"Without " <b>{removed.name}</b></h2>
     <Canvas
-      shapes={monitor.draw(session.game, removed)}
+      shapes={@picture + monitor.draw_cursor(session.size, session.cursor)}
       role="img"
       aria-label={words.of_shot(session.game, removed)}
+      on.pointermove={follow(event)}
+      on.click={follow(event)}
     />
   </div>
 }

@@ -1,0 +1,44 @@
+// One layer, laid flat for painting.
+import ../rules/game { Game }
+import ../rules/scene { Cell, Spot }
+import ../rules/stack { Color, Layer }
+import ./grid { Grid }
+import ./ink
+import ./shape { Area, Shape, extent, square_at }
+
+const padlock =
+  "M12 2a5 5 0 0 1 5 5v3h2v12H5V10h2V7a5 5 0 0 1 5-5zm0 3a2 2 0 0 0-2 2v3h4V7a2 2 0 0 0-2-2z"
+
+pub fn grid(size: Int) -> Grid { Grid { size, side: extent } }
+
+pub fn draw(game: Game, layer: Layer) -> List<Shape> {
+  game.painting.spots().flat_map(spot => {
+    cell = Cell { layer, spot }
+    area = grid(game.puzzle.size()).area(spot).inset(0.5)
+    draw_cell(area, game.painting.at(cell), game.puzzle.is_given(cell))
+  })
+}
+
+fn draw_cell(area: Area, paint: Color?, is_given: Bool) -> List<Shape> {
+  color = paint else return [:tile(area, 1.6, ink.blank)]
+  var shapes: List<Shape> = [
+    :tile(area, 1.6, ink.of(:lit(color))),
+    :symbol(ink.symbol(:lit(color)), square_at(area.center(), area.width * 0.45), ink.shade),
+  ]
+  if is_given {
+    corner = Area { x: area.x + 0.7, y: area.y + 0.7, width: 4.4, height: 4.4 }
+    shapes.push(:tile(area, 1.6, ink.faded(ink.dark, 0.25)))
+    shapes.push(:symbol(padlock, corner, ink.faded(ink.dark, 0.8)))
+  }
+
+  shapes
+}
+
+// The cursor is on all three layers, and is boldest on the one that's being painted.
+pub fn draw_cursor(size: Int, cursor: Spot?, is_active: Bool) -> List<Shape> {
+  area = grid(size).area(cursor else return []).inset(0.8)
+  [
+    :frame(area.inset(0.8), 1.0, ink.faded(ink.dark, 0.6), 0.8),
+    :frame(area, 1.6, ink.white, if is_active { 1.4 } else { 0.6 }),
+  ]
+}

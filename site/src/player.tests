@@ -1,0 +1,44 @@
+// What a player does and sees, for the page tests.
+import test_tabs { BrowserTab, css, open_tab }
+
+pub fn open_game() -> BrowserTab { open_tab("/") }
+
+pub fn sheet(layer: Str) -> Text { css(".layer.{layer} .sheet") }
+
+// A layer's rows, with the first letter of each color and a dot for each blank.
+pub fn cells(tab: BrowserTab, layer: Str) -> Text {
+  label = tab.attribute(css(".layer.{layer} canvas"), "aria-label") else panic("there's no label")
+  label
+    .replace(" ", "")
+    .replace(";", " ")
+    .replace("blank", ".")
+    .replace("green", "G")
+    .replace("blue", "B")
+    .replace("red", "R")
+    .replace("yellow", "Y")
+}
+
+// The middle of a cell, in pixels. Rows and columns are numbered from 1, as the page says them.
+pub fn middle(tab: BrowserTab, layer: Str, row: Int, column: Int) -> (F64, F64) {
+  pitch = tab.bounding_box(sheet(layer)).width / F64(cells(tab, layer).words().list().size)
+  ((F64(column) - 0.5) * pitch, (F64(row) - 0.5) * pitch)
+}
+
+pub fn move_to(tab: BrowserTab, layer: Str, row: Int, column: Int) {
+  (x, y) = middle(tab, layer, row, column)
+  tab.point_at(sheet(layer), x, y)
+}
+
+pub fn dab(tab: BrowserTab, layer: Str, row: Int, column: Int) {
+  move_to(tab, layer, row, column)
+  tab.pointer_down()
+  tab.pointer_up()
+}
+
+// The color at a point of a canvas, whose coordinates are percentages of its width.
+pub fn color_in(tab: BrowserTab, panel: Str, x: F64, y: F64) -> Text {
+  canvas = css("{panel} canvas")
+  scale = tab.bounding_box(canvas).width / 100.0
+  color = tab.color_at(canvas, x * scale, y * scale)
+  "#{color.r.hex(2)}{color.g.hex(2)}{color.b.hex(2)}"
+}

@@ -1,0 +1,63 @@
+// The three layers that the player paints.
+import ../pictures/sheet
+import ../rules/scene { Cell, Spot }
+import ../rules/stack { Layer }
+import ../session
+import ../words
+import ./canvas { Canvas, point_of }
+
+const main_button = 0
+const right_button = 2
+
+table depth(layer: Layer) -> Str {
+  :forecaster => "front"
+  :desk       => "middle"
+  :map        => "back"
+}
+
+pub view Layers() {
+  <section class="layers" aria-label="Layers">
+    for layer in Layer.all { <Sheet layer={layer}/> }
+  </section>
+}
+
+fn spot_under(event: PointerEvent) -> Spot? {
+  sheet.grid(session.size).spot_at(point_of(event.x, event.y, event.width))
+}
+
+fn press(layer: Layer, event: PointerEvent) {
+  cell = Cell { layer, spot: spot_under(event) else return }
+  if event.button == main_button { session.begin_stroke(event.id, cell, session.brush) }
+  if event.button == right_button { session.begin_stroke(event.id, cell, none) }
+}
+
+view Sheet(layer: Layer) {
+  live is_active = session.layer == layer
+  live picture = sheet.draw(session.game, layer)
+  live blanks = session.game.blanks(layer)
+
+  <div class="panel layer {layer.name}" class.active={@is_active}>
+    <h2>
+      {words.title(layer)}
+      <small>{depth(layer)}</small>
+      <span class="blanks">
+        if @blanks > 0 { "{@blanks} to paint" }
+      </span>
+    </h2>
+    <div
+      class="sheet"
+      on.pointerdown={press(layer, event)}
+      on.pointermove={session.move_pointer(event.id, layer, spot_under(event))}
+      on.pointerup={session.end_stroke(event.id)}
+      on.pointercancel={session.end_stroke(event.id)}
+      on.lostpointercapture={session.end_stroke(event.id)}
+      on.contextmenu={event.prevent_default()}
+    >
+      <Canvas
+        shapes={@picture + sheet.draw_cursor(session.size, session.cursor, @is_active)}
+        role="img"
+        aria-label={words.of_layer(session.game, layer)}
+      />
+    </div>
+  </div>
+}

@@ -1,0 +1,84 @@
+import test_tabs { css, open_blank_tab }
+import ../pictures/ink
+import ../player { cells, color_in, dab, middle, move_to, open_game, sheet }
+
+with test_tabs
+
+test "Monday starts with just the cells that no shot reveals" {
+  tab = open_game()
+  expect cells(tab, "forecaster") == "... ... ..."
+  expect cells(tab, "desk") == "G.G ... ..."
+  expect cells(tab, "map") == ".B. BBB BBB"
+  expect tab.texts(css(".blanks")) == ["9 to paint", "7 to paint", "2 to paint"]
+}
+
+test "a painted cell shows on its layer, and in every shot that keeps its color" {
+  tab = open_game()
+  tab.click("Paint red")
+  dab(tab, "forecaster", 2, 1)
+  expect cells(tab, "forecaster") == "... R.. ..."
+  expect tab.texts(css(".blanks")) == ["8 to paint", "7 to paint", "2 to paint"]
+  red = ink.of(:lit(:red))
+  expect color_in(tab, ".forecaster", 6.0, 50.0) == red
+  expect color_in(tab, ".forecaster", 50.0, 6.0) == ink.blank
+  for shot in [".monitor.green", ".monitor.blue", ".monitor.yellow"] {
+    expect color_in(tab, shot, 3.5, 32.0) == red
+  }
+
+  expect color_in(tab, ".monitor.red", 3.5, 32.0) != red
+
+  tab.click("Paint yellow")
+  dab(tab, "desk", 2, 1)
+  expect color_in(tab, ".monitor.red", 3.5, 32.0) == ink.of(:lit(:yellow))
+  expect color_in(tab, ".monitor.green", 3.5, 32.0) == red
+}
+
+test "a drag paints every cell that it crosses, until the button is let go" {
+  tab = open_game()
+  move_to(tab, "forecaster", 1, 1)
+  tab.pointer_down()
+  move_to(tab, "forecaster", 1, 3)
+  tab.pointer_up()
+  move_to(tab, "forecaster", 3, 3)
+  expect cells(tab, "forecaster") == "GGG ... ..."
+}
+
+test "a drag that strays onto another layer paints nothing there, or on its way back" {
+  tab = open_game()
+  move_to(tab, "forecaster", 1, 3)
+  tab.pointer_down()
+  move_to(tab, "desk", 1, 2)
+  move_to(tab, "desk", 3, 2)
+  move_to(tab, "forecaster", 3, 3)
+  tab.pointer_up()
+  expect cells(tab, "forecaster") == "..G ... ..G"
+  expect cells(tab, "desk") == "G.G ... ..."
+}
+
+test "the eraser and the right button wipe a cell, unless it's given" {
+  tab = open_game()
+  dab(tab, "desk", 2, 1)
+  dab(tab, "desk", 2, 2)
+  tab.right_click(sheet("desk"))
+  expect cells(tab, "desk") == "G.G G.. ..."
+  tab.click("Erase")
+  dab(tab, "desk", 2, 1)
+  dab(tab, "desk", 1, 1)
+  expect cells(tab, "desk") == "G.G ... ..."
+}
+
+test "a second finger takes over the stroke, and draws no line from the first" {
+  tab = open_blank_tab()
+  tab.add_touch_screen()
+  tab.visit("/")
+  (left, top) = middle(tab, "forecaster", 1, 1)
+  (right, bottom) = middle(tab, "forecaster", 3, 3)
+  tab.finger_down(sheet("forecaster"), left, top)
+  tab.finger_down(sheet("forecaster"), right, bottom, finger: 2)
+  tab.finger_move(sheet("forecaster"), right, top)
+  tab.finger_up()
+  tab.finger_move(sheet("forecaster"), left, bottom, finger: 2)
+  tab.cancel_touch()
+  move_to(tab, "forecaster", 2, 2)
+  expect cells(tab, "forecaster") == "G.. ... GGG"
+}
