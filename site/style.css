@@ -100,3 +100,8 @@ canvas { display: block; width: 100%; height: auto; aspect-ratio: 1 }
 .brush.eraser { --ink: #3a4368; color: white }
 .brush:hover { filter: brightness(1.12) }
 .brush[aria-pressed="true"] { box-shadow: 0 0 0 2px var(--night), 0 0 0 4px white }
+.brush small { position: absolute; top: 1px; left: 5px; color: inherit; font-size: 0.65rem; font-weight: 700 }
+
+.controls { display: grid; gap: 10px }
+.tools { display: grid; grid-template-columns: repeat(5, 1fr); gap: 8px }
+.tools button { width: auto; min-width: 0; padding-inline: 0 }

@@ -1,14 +1,17 @@
+import widgets/tooltips
+import ./keys
 import ./views/layers { Layers }
 import ./views/monitors { Monitors }
-import ./views/tools { Palette }
+import ./views/tools { Palette, Tools }
 
 view Page() {
-  <main class="dark">
+  <main class="dark" on.keydown={keys.press(event)}>
     <header class="masthead">
       <h1>"The " <span>"Vanishing"</span> " Forecaster"</h1>
     </header>
     <Monitors/>
     <Layers/>
-    <footer class="console"><Palette/></footer>
+    <footer class="console"><div class="controls"><Palette/><Tools/></div></footer>
+    <tooltips.Tooltips/>
   </main>
 }

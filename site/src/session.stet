@@ -1,4 +1,5 @@
 // The game that's being played, and all that can be done to it.
+import extra/undo { History }
 import ./pictures/grid
 import ./rules/game { Game }
 import ./rules/puzzle { Puzzle }
@@ -7,7 +8,13 @@ import ./rules/stack { Color, Layer }
 import ./shows/show { Show }
 
 // A drag of the brush. `last` is none while the pointer is outside the layer.
-data Stroke { pointer: Int, layer: Layer, color: Color?, last: Spot? }
+data Stroke {
+  pointer: Int,
+  layer: Layer,
+  color: Color?,
+  last: Spot? = none,
+  has_painted: Bool = false,
+}
 
 pub var show = Show.day(:monday)
 pub live broadcast = @show.broadcast()
@@ -20,6 +27,10 @@ pub var layer = Layer.forecaster
 pub var cursor: Spot? = none
 
 var stroke: Stroke? = none
+var history = History<Game>.new()
+
+pub live can_undo = @history.can_undo()
+pub live can_redo = @history.can_redo()
 
 pub fn choose_brush(color: Color?) { @brush = color }
 
@@ -31,7 +42,7 @@ pub fn point_at(spot: Spot?) {
 }
 
 pub fn begin_stroke(pointer: Int, cell: Cell, color: Color?) {
-  @stroke = Stroke { pointer, layer: cell.layer, color, last: none }
+  @stroke = Stroke { pointer, layer: cell.layer, color }
   @layer = cell.layer
   move_pointer(pointer, cell.layer, cell.spot)
 }
@@ -41,13 +52,64 @@ pub fn move_pointer(pointer: Int, over: Layer, spot: Spot?) {
   drag = @stroke else return
   if drag.pointer != pointer or drag.layer != over { return }
 
-  @stroke = Stroke { ..drag, last: spot }
-  to = spot else return
-  for crossed in if drag.last is some(from) { grid.path(from, to) } else { [to] } {
-    @game.paint(Cell { layer: over, spot: crossed }, drag.color)
+  var painted = copy @game
+  for crossed in spots_crossed(drag.last, spot) {
+    painted.paint(Cell { layer: over, spot: crossed }, drag.color)
   }
+
+  // A whole stroke is one step to undo.
+  is_changed = painted != @game
+  if is_changed and not drag.has_painted { @history.record(@game) }
+  @stroke = Stroke { ..drag, last: spot, has_painted: drag.has_painted or is_changed }
+  if is_changed { set_game(painted) }
+}
+
+fn spots_crossed(from: Spot?, to: Spot?) -> List<Spot> {
+  end = to else return []
+  grid.path(from else return [end], end)
 }
 
 pub fn end_stroke(pointer: Int) {
   if @stroke?.pointer == pointer { @stroke = none }
 }
+
+// The first press of an arrow key only brings the cursor into view.
+pub fn move_cursor(down: Int, right: Int) {
+  @cursor = match @cursor {
+    none => Spot { row: 0, column: 0 }
+    some(spot) => Spot {
+      row: (spot.row + down).clamp(0, @size - 1),
+      column: (spot.column + right).clamp(0, @size - 1),
+    }
+  }
+}
+
+pub fn paint_at_cursor(on_layer: Layer, color: Color?) {
+  var painted = copy @game
+  painted.paint(Cell { layer: on_layer, spot: @cursor else return }, color)
+  take_step(painted)
+}
+
+pub fn start_over() { take_step(Game(@game.puzzle)) }
+
+pub fn undo() {
+  @stroke = none
+  var earlier = copy @game
+  if @history.undo(edit earlier) { set_game(earlier) }
+}
+
+pub fn redo() {
+  @stroke = none
+  var later = copy @game
+  if @history.redo(edit later) { set_game(later) }
+}
+
+fn take_step(next: Game) {
+  @stroke = none
+  if next == @game { return }
+  @history.record(@game)
+  set_game(next)
+}
+
+// Every change to the painting ends here.
+fn set_game(next: Game) { @game = next }

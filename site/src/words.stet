@@ -52,3 +52,12 @@ pub fn of_layer(game: Game, layer: Layer) -> Text {
   colors = game.painting.spots().map(spot => of_paint(game.painting.at(Cell { layer, spot })))
   colors.chunks(game.puzzle.size()).map(row => row.join(" ")).join("; ")
 }
+
+pub fn of_cell(cell: Cell) -> Text {
+  "{title(cell.layer)}, row {cell.spot.row + 1}, column {cell.spot.column + 1}"
+}
+
+pub fn of_contents(game: Game, cell: Cell) -> Text {
+  given = if game.puzzle.is_given(cell) { ", given" } else { "" }
+  "{of_cell(cell)}: {of_paint(game.painting.at(cell))}{given}"
+}

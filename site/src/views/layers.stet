@@ -18,6 +18,11 @@ table depth(layer: Layer) -> Str {
 pub view Layers() {
   <section class="layers" aria-label="Layers">
     for layer in Layer.all { <Sheet layer={layer}/> }
+    <p class="sr-only cursor" aria-live="polite">
+      if session.cursor is some(spot) {
+        {words.of_contents(session.game, Cell { layer: session.layer, spot })}
+      }
+    </p>
   </section>
 }
 
@@ -29,6 +34,21 @@ fn press(layer: Layer, event: PointerEvent) {
   cell = Cell { layer, spot: spot_under(event) else return }
   if event.button == main_button { session.begin_stroke(event.id, cell, session.brush) }
   if event.button == right_button { session.begin_stroke(event.id, cell, none) }
+}
+
+fn press_key(layer: Layer, event: KeyEvent) {
+  if event.ctrl or event.meta or event.alt { return }
+  match event.key {
+    "ArrowUp" => session.move_cursor(-1, 0)
+    "ArrowDown" => session.move_cursor(1, 0)
+    "ArrowLeft" => session.move_cursor(0, -1)
+    "ArrowRight" => session.move_cursor(0, 1)
+    " " | "Enter" => session.paint_at_cursor(layer, session.brush)
+    "Backspace" | "Delete" => session.paint_at_cursor(layer, none)
+    else => return
+  }
+
+  event.prevent_default()
 }
 
 view Sheet(layer: Layer) {
@@ -46,6 +66,11 @@ view Sheet(layer: Layer) {
     </h2>
     <div
       class="sheet"
+      role="application"
+      tabindex="0"
+      aria-label="{words.title(layer)} layer"
+      on.focus={session.choose_layer(layer)}
+      on.keydown={press_key(layer, event)}
       on.pointerdown={press(layer, event)}
       on.pointermove={session.move_pointer(event.id, layer, spot_under(event))}
       on.pointerup={session.end_stroke(event.id)}

@@ -1,4 +1,4 @@
-// The brushes.
+// The brushes, and the buttons that change the painting as a whole.
 import icons { Icon }
 import ../pictures/ink
 import ../rules/stack { Color }
@@ -14,6 +14,7 @@ pub view Palette() {
         on.click={session.choose_brush(color)}
       >
         <svg viewBox="0 0 24 24" aria-hidden="true"><path d={ink.symbol(:lit(color))}/></svg>
+        <small aria-hidden="true">"{Int(color) + 1}"</small>
       </button>
     }
     <button
@@ -23,6 +24,41 @@ pub view Palette() {
       on.click={session.choose_brush(none)}
     >
       <Icon name={icons.eraser}/>
+      <small aria-hidden="true">"5"</small>
+    </button>
+  </div>
+}
+
+pub view Tools() {
+  <div class="tools">
+    <button
+      class="icon"
+      aria-label="Undo"
+      data-tip="Undo"
+      data-tip-keys="Z"
+      disabled={not session.can_undo}
+      on.click={session.undo()}
+    >
+      <Icon name={icons.undo_2}/>
+    </button>
+    <button
+      class="icon"
+      aria-label="Redo"
+      data-tip="Redo"
+      data-tip-keys="Y"
+      disabled={not session.can_redo}
+      on.click={session.redo()}
+    >
+      <Icon name={icons.redo_2}/>
+    </button>
+    <button
+      class="icon"
+      aria-label="Start over"
+      data-tip="Start over"
+      disabled={not session.game.is_started()}
+      on.click={session.start_over()}
+    >
+      <Icon name={icons.trash_2}/>
     </button>
   </div>
 }

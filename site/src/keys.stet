@@ -1,0 +1,34 @@
+// The shortcuts that work anywhere on the page. The keys that paint belong to views/layers.stet.
+import widgets/shortcuts { Command }
+import ./rules/stack { Color }
+import ./session
+
+pub type Action = brush(Color?) | undo | redo
+
+pub const commands: List<Command<Action>> = [
+  Command { id: :brush(:green), label: "Green brush", keys: "1" },
+  Command { id: :brush(:blue), label: "Blue brush", keys: "2" },
+  Command { id: :brush(:red), label: "Red brush", keys: "3" },
+  Command { id: :brush(:yellow), label: "Yellow brush", keys: "4" },
+  Command { id: :brush(none), label: "Eraser", keys: "5" },
+  Command { id: :undo, label: "Undo", keys: "z" },
+  Command { id: :redo, label: "Redo", keys: "y" },
+]
+
+// People try these without being told, so the help leaves them out.
+const habits: List<Command<Action>> = [
+  Command { id: :undo, label: "Undo", keys: "mod+z" },
+  Command { id: :redo, label: "Redo", keys: "mod+shift+z" },
+  Command { id: :redo, label: "Redo", keys: "mod+y" },
+]
+
+var listener = shortcuts.Listener()
+
+pub fn press(event: KeyEvent) {
+  chosen = @listener.press(event, commands + habits) else return
+  match chosen {
+    :brush(color) => session.choose_brush(color)
+    :undo => session.undo()
+    :redo => session.redo()
+  }
+}
