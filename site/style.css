@@ -47,6 +47,26 @@ canvas { display: block; width: 100%; height: auto; aspect-ratio: 1 }
   color: transparent;
 }
 
+.schedule { display: flex; gap: 2px; padding: 3px; border-radius: 10px; background: #0b0e1a99 }
+.schedule input { width: 5.5em; height: 30px; min-height: 0; margin-left: 2px }
+
+.schedule button {
+  display: flex;
+  align-items: center;
+  justify-content: center;
+  gap: 3px;
+  height: 30px;
+  padding: 0 11px;
+  border-radius: 7px;
+  color: var(--quiet);
+  font-weight: 600;
+}
+
+.schedule button svg { width: 13px; height: 13px; stroke-width: 3.5 }
+.schedule button.aired { color: #5fe39a }
+.schedule button:hover { background: var(--edge) }
+.schedule button[aria-current="true"] { background: #f4f6ff; color: var(--night) }
+
 /* The panels that hold the pictures */
 
 .monitors { display: contents }
@@ -105,3 +125,37 @@ canvas { display: block; width: 100%; height: auto; aspect-ratio: 1 }
 .controls { display: grid; gap: 10px }
 .tools { display: grid; grid-template-columns: repeat(5, 1fr); gap: 8px }
 .tools button { width: auto; min-width: 0; padding-inline: 0 }
+
+.caption {
+  grid-column: span 3;
+  align-self: stretch;
+  overflow: hidden;
+  border-radius: 12px;
+  background: linear-gradient(90deg, #232b52, var(--panel));
+}
+
+.caption h2 {
+  display: flex;
+  align-items: center;
+  gap: 12px;
+  margin: 0;
+  background: linear-gradient(90deg, #f4f6ff 30%, #f4f6ff00 85%);
+  color: var(--night);
+  font-size: 1rem;
+  font-weight: 800;
+}
+
+.tag {
+  padding: 4px 22px 4px 14px;
+  clip-path: polygon(0 0, 100% 0, calc(100% - 10px) 100%, 0 100%);
+  background: #3346d3;
+  color: white;
+  font-size: 0.8rem;
+  letter-spacing: 0.08em;
+  line-height: 20px;
+  text-transform: uppercase;
+}
+
+.message { display: flex; align-items: center; gap: 6px 16px; min-height: 64px; padding: 4px 14px }
+.message p { margin: 0; font-size: 1rem }
+.alarm { color: #ff7ac2 }

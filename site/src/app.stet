@@ -1,17 +1,23 @@
 import widgets/tooltips
 import ./keys
+import ./views/caption { Caption }
 import ./views/layers { Layers }
 import ./views/monitors { Monitors }
+import ./views/schedule { Schedule }
 import ./views/tools { Palette, Tools }
 
 view Page() {
   <main class="dark" on.keydown={keys.press(event)}>
     <header class="masthead">
       <h1>"The " <span>"Vanishing"</span> " Forecaster"</h1>
+      <Schedule/>
     </header>
     <Monitors/>
     <Layers/>
-    <footer class="console"><div class="controls"><Palette/><Tools/></div></footer>
+    <footer class="console">
+      <Caption/>
+      <div class="controls"><Palette/><Tools/></div>
+    </footer>
     <tooltips.Tooltips/>
   </main>
 }

@@ -1,8 +1,9 @@
 // The game that's being played, and all that can be done to it.
+import storage
 import extra/undo { History }
 import ./pictures/grid
+import ./progress { Progress }
 import ./rules/game { Game }
-import ./rules/puzzle { Puzzle }
 import ./rules/scene { Cell, Spot }
 import ./rules/stack { Color, Layer }
 import ./shows/show { Show }
@@ -16,9 +17,15 @@ data Stroke {
   has_painted: Bool = false,
 }
 
-pub var show = Show.day(:monday)
+live saved =
+  storage.slot("vanishing-forecaster", Progress {}, on.outside_change: follow_other_tab())
+
+pub live progress = @saved.value
+
+pub var show = @progress.show
+pub live late_number = if @show is :late(number) { number } else { @progress.late_number }
 pub live broadcast = @show.broadcast()
-pub var game = Game(Puzzle(@broadcast.scene))
+pub var game = @progress.game(@show)
 pub live size = @game.puzzle.size()
 
 // The eraser is none.
@@ -31,6 +38,27 @@ var history = History<Game>.new()
 
 pub live can_undo = @history.can_undo()
 pub live can_redo = @history.can_redo()
+
+pub fn open(chosen: Show) {
+  if chosen == @show { return }
+  @saved.change(progress => progress.visit(chosen))
+  @show = chosen
+  @layer = :forecaster
+  @cursor = none
+  load(@progress.game(chosen))
+}
+
+// If another tab has painted this show, Undo here would wipe out its work.
+fn follow_other_tab() {
+  theirs = @progress.game(@show)
+  if theirs != @game { load(theirs) }
+}
+
+fn load(loaded: Game) {
+  @game = loaded
+  @stroke = none
+  @history.clear()
+}
 
 pub fn choose_brush(color: Color?) { @brush = color }
 
@@ -112,4 +140,8 @@ fn take_step(next: Game) {
 }
 
 // Every change to the painting ends here.
-fn set_game(next: Game) { @game = next }
+fn set_game(next: Game) {
+  @game = next
+  current = @show
+  @saved.change(progress => progress.keep(current, next))
+}

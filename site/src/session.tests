@@ -1,4 +1,4 @@
-import test_tabs { css }
+import test_tabs { css, open_tab }
 import ./player { cells, dab, move_to, open_game, sheet }
 
 with test_tabs
@@ -60,4 +60,73 @@ test "the keyboard alone can paint any layer" {
   for key in ["delete", "tab", "down", "down", "right", "right", "delete"] { tab.press(key) }
   expect cells(tab, "desk") == "G.G ... ..."
   expect tab.texts(css(".cursor")) == ["Map, row 3, column 3: blue, given"]
+}
+
+test "each show keeps its own painting, through a reload too" {
+  tab = open_game()
+  dab(tab, "forecaster", 1, 1)
+  tab.click("Tuesday")
+  expect cells(tab, "forecaster") == ".... .... .... ...." and tab.is_disabled("Undo")
+  dab(tab, "forecaster", 4, 4)
+  tab.reload()
+  expect cells(tab, "forecaster") == ".... .... .... ...G"
+  expect tab.texts(css("[aria-current=true]")) == ["Tue"]
+  tab.click("Monday")
+  expect cells(tab, "forecaster") == "G.. ... ..."
+}
+
+test "choosing the show that's open keeps its history" {
+  tab = open_game()
+  dab(tab, "forecaster", 1, 1)
+  tab.click("Monday")
+  expect tab.is_enabled("Undo")
+}
+
+test "a late show is chosen by its number, which is remembered" {
+  tab = open_game()
+  tab.click("Late show")
+  expect tab.has_text(css(".caption h2"), "Number 1")
+  for typed in ["42", "0", "", "10000", "1.5"] {
+    tab.type("Late show number", typed)
+    tab.press("enter")
+    expect tab.has_text(css(".caption h2"), "Number 42")
+  }
+
+  tab.click("Monday")
+  tab.click("Late show")
+  expect tab.value("Late show number") == "42"
+}
+
+test "two tabs share a painting, and neither can undo the other's work" {
+  first = open_game()
+  second = open_tab("/")
+  dab(first, "forecaster", 1, 1)
+  dab(second, "forecaster", 2, 2)
+  expect cells(first, "forecaster") == "G.. .G. ..." and first.is_disabled("Undo")
+
+  first.click("Tuesday")
+  dab(first, "forecaster", 1, 1)
+  expect cells(second, "forecaster") == "G.. .G. ..." and second.is_enabled("Undo")
+}
+
+test "the game goes on when nothing can be saved, or what was saved is damaged" {
+  tab = open_game()
+  tab.store(:local, "vanishing-forecaster", "\{\"show\":7")
+  tab.reload()
+  tab.set_storage_full(true)
+  tab.click("Tuesday")
+  dab(tab, "forecaster", 1, 1)
+  dab(tab, "forecaster", 1, 2)
+  expect cells(tab, "forecaster") == "GG.. .... .... ...."
+}
+
+test "the caption counts the lines that show too much of a color" {
+  tab = open_game()
+  tab.click("Paint yellow")
+  dab(tab, "forecaster", 1, 2)
+  expect tab.count(css(".alarm")) == 0
+
+  // Row 1 now has one yellow too many without blue and without red, and so has column 1.
+  dab(tab, "forecaster", 1, 1)
+  expect tab.texts(css(".alarm")) == ["4 counts are overrun."]
 }

@@ -69,6 +69,10 @@ pub fn Game.standing(self, tally: Tally) -> Standing {
   if shown < target { :short } else if shown == target { :met } else { :over }
 }
 
+pub fn Game.overrun(self) -> Int {
+  @painting.tallies().count(tally => @standing(tally) == :over)
+}
+
 // The player wins by meeting the counts, and that happens just when every cell is right.
 pub fn Game.is_solved(self) -> Bool {
   claim result == @painting.extends(@puzzle.hidden)

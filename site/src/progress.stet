@@ -1,0 +1,42 @@
+// What the browser remembers between visits.
+import json { Json }
+import ./rules/game { Game }
+import ./rules/puzzle { Puzzle }
+import ./rules/sketch
+import ./shows/late { LateNumber }
+import ./shows/show { Show }
+
+// `has_aired` stays true even if the player starts the show over.
+pub data Attempt { show: Show, painting: Text, has_aired: Bool }
+Attempt is Json
+
+pub data Progress {
+  show: Show = :day(:monday),
+  late_number: LateNumber = 1,
+  attempts: List<Attempt> = [],
+}
+
+Progress is Json
+
+pub fn Progress.visit(edit self, show: Show) {
+  @show = show
+  if show is :late(number) { @late_number = number }
+}
+
+pub fn Progress.has_aired(self, show: Show) -> Bool {
+  @attempts.any(attempt => attempt.show == show and attempt.has_aired)
+}
+
+pub fn Progress.keep(edit self, show: Show, game: Game) {
+  has_aired = @has_aired(show) or game.is_solved()
+  @attempts.retain(attempt => attempt.show != show)
+  @attempts.push(Attempt { show, painting: sketch.write(game.painting), has_aired })
+}
+
+// A show starts afresh if it has no painting that can be read.
+pub fn Progress.game(self, show: Show) -> Game {
+  puzzle = Puzzle(show.broadcast().scene)
+  attempt = @attempts.first_where(attempt => attempt.show == show) else return Game(puzzle)
+  painting = sketch.read(puzzle.size(), attempt.painting) else return Game(puzzle)
+  Game.resume(puzzle, painting)
+}
