@@ -99,6 +99,27 @@ canvas { display: block; width: 100%; height: auto; aspect-ratio: 1 }
 .blanks { margin-left: auto; color: var(--quiet); font-weight: 400; font-variant-numeric: tabular-nums }
 .sheet { border-radius: 4px; cursor: crosshair; touch-action: none; user-select: none }
 
+.studio { background: none }
+.studio header { display: flex; align-items: center; justify-content: space-between }
+.sight { position: absolute; inset: auto 0 8px; margin: 0; color: var(--quiet); font-size: 0.8rem; text-align: center }
+
+.removals { display: flex; align-items: center; gap: 3px; color: var(--quiet); font-size: 0.8rem }
+.removals span { margin-right: 3px }
+
+.removals button {
+  display: grid;
+  place-items: center;
+  width: var(--removal, 22px);
+  height: var(--removal, 22px);
+  border: 1.5px solid var(--ink);
+  border-radius: 50%;
+  background: var(--ink);
+}
+
+.removals svg { width: 62%; height: 62%; fill: #0b0e1ab0 }
+.removals button[aria-pressed="true"] { border-style: dashed; background: none }
+.removals button[aria-pressed="true"] svg { fill: var(--ink) }
+
 /* The console along the bottom */
 
 .console { grid-column: 1 / -1; display: grid; grid-template-columns: subgrid; align-items: start }

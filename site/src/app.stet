@@ -4,6 +4,7 @@ import ./views/caption { Caption }
 import ./views/layers { Layers }
 import ./views/monitors { Monitors }
 import ./views/schedule { Schedule }
+import ./views/studio { Studio }
 import ./views/tools { Palette, Tools }
 
 view Page() {
@@ -14,6 +15,7 @@ view Page() {
     </header>
     <Monitors/>
     <Layers/>
+    <Studio/>
     <footer class="console">
       <Caption/>
       <div class="controls"><Palette/><Tools/></div>

@@ -33,6 +33,9 @@ pub var brush: Color? = :green
 pub var layer = Layer.forecaster
 pub var cursor: Spot? = none
 
+// The color that the side view leaves out.
+pub var removed = @broadcast.backdrop
+
 var stroke: Stroke? = none
 var history = History<Game>.new()
 
@@ -45,6 +48,7 @@ pub fn open(chosen: Show) {
   @show = chosen
   @layer = :forecaster
   @cursor = none
+  @removed = @broadcast.backdrop
   load(@progress.game(chosen))
 }
 
@@ -61,6 +65,8 @@ fn load(loaded: Game) {
 }
 
 pub fn choose_brush(color: Color?) { @brush = color }
+
+pub fn look_without(color: Color) { @removed = color }
 
 pub fn choose_layer(chosen: Layer) { @layer = chosen }
 

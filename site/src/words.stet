@@ -1,7 +1,7 @@
 // Things in the game, put into words.
 import ./rules/game { Game }
 import ./rules/scene { Cell, Line, Spot, Tally, pixels }
-import ./rules/stack { Color, Layer, Pixel }
+import ./rules/stack { Color, Layer, Pixel, Stack }
 
 pub table title(layer: Layer) -> Str {
   :forecaster => "Forecaster"
@@ -60,4 +60,10 @@ pub fn of_cell(cell: Cell) -> Text {
 pub fn of_contents(game: Game, cell: Cell) -> Text {
   given = if game.puzzle.is_given(cell) { ", given" } else { "" }
   "{of_cell(cell)}: {of_paint(game.painting.at(cell))}{given}"
+}
+
+pub fn of_sight(stack: Stack, removed: Color) -> Text {
+  layer = stack.frontmost(removed) else return "Nothing is left here, so it's black."
+  color = stack.at(layer) else return "The {layer.name} is blank here."
+  "The camera sees the {layer.name}'s {color.name}."
 }

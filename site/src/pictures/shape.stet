@@ -10,6 +10,8 @@ pub data Area { x: F64, y: F64, width: F64, height: F64 }
 pub type Shape =
   | tile(area: Area, radius: F64, fill: Text)
   | frame(area: Area, radius: F64, stroke: Text, thickness: F64)
+  | polygon(corners: List<Point>, fill: Text, stroke: Text)
+  | beam(from: Point, to: Point, stroke: Text)
   | number(value: Int, area: Area, fill: Text)
   // The outline is an SVG path, in a square that's 24 across.
   | symbol(outline: Text, area: Area, fill: Text)

@@ -56,6 +56,23 @@ fn draw(pen: CanvasRenderingContext2D, shape: Shape) {
       pen.round_rect(area.x, area.y, area.width, area.height, radius)
       pen.stroke()
     }
+    :polygon(corners, fill, stroke) => {
+      for corner in corners { pen.line_to(corner.x, corner.y) }
+      pen.close_path()
+      pen.fill_style = fill
+      pen.fill()
+      pen.stroke_style = stroke
+      pen.line_width = 0.3
+      pen.stroke()
+    }
+    :beam(from, to, stroke) => {
+      pen.move_to(from.x, from.y)
+      pen.line_to(to.x, to.y)
+      pen.stroke_style = stroke
+      pen.line_width = 0.9
+      pen.line_cap = :round
+      pen.stroke()
+    }
     :number(value, area, fill) => {
       // Browsers have a smallest font, so the digit is drawn large and scaled down.
       pen.translate(area.center().x, area.center().y)

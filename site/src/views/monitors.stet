@@ -15,6 +15,7 @@ view Monitor(removed: Color) {
   live picture = monitor.draw(session.game, removed)
 
   fn follow(event: PointerEvent) {
+    session.look_without(removed)
     session.point_at(monitor.screen(session.size).spot_at(point_of(event.x, event.y, event.width)))
   }
 

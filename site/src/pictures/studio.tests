@@ -1,0 +1,27 @@
+import ../rules/helpers { drawn }
+
+fn example() -> Scene { drawn(2, "GR GG  GB GY  BY GR") }
+
+// How many stretches the line of sight has, and where it stops.
+fn sight(removed: Color, row: Int, column: Int) -> (Int, Point?) {
+  shapes = draw(example(), removed, 1.0, Spot { row, column })
+  var stop: Point? = none
+  for shape in shapes {
+    if shape is :tile(area, _, fill) and fill == ink.white { stop = area.center() }
+  }
+
+  (shapes.count(shape => shape is :beam(_, _, _)), stop)
+}
+
+fn is_on(point: Point?, layer: Layer, row: Int, column: Int) -> Bool {
+  found = point else return false
+  corners = Angle { size: 2, spread: 1.0 }.corners(Cell { layer, spot: Spot { row, column } })
+  corners[0].x < found.x < corners[2].x and corners[1].y < found.y < corners[3].y
+}
+
+test "the line of sight stops at the first cell that isn't removed" {
+  expect sight(:green, 0, 1).0 == 1 and is_on(sight(:green, 0, 1).1, :forecaster, 0, 1)
+  expect sight(:green, 1, 1).0 == 2 and is_on(sight(:green, 1, 1).1, :desk, 1, 1)
+  expect sight(:green, 0, 0).0 == 3 and is_on(sight(:green, 0, 0).1, :map, 0, 0)
+  expect sight(:green, 1, 0) == (4, none)
+}

@@ -1,0 +1,44 @@
+// The side view, which shows why a shot sees what it does.
+import ../pictures/ink
+import ../pictures/studio
+import ../rules/stack { Color }
+import ../session
+import ../words
+import ./canvas { Canvas }
+
+pub view Studio() {
+  <section class="panel studio" aria-label="Side view">
+    <header>
+      <h2>"Side view"</h2>
+      <RemovalPicker removed={session.removed} on.pick={session.look_without(value)}/>
+    </header>
+    <Canvas
+      shapes={studio.draw(session.game.painting, session.removed, 1.0, session.cursor)}
+      role="img"
+      aria-label="The three layers, without {session.removed.name}"
+    />
+    <p class="sight">
+      if session.cursor is some(spot) {
+        {words.of_sight(session.game.painting.stack(spot), session.removed)}
+      } else {
+        "Point at a cell to look through it."
+      }
+    </p>
+  </section>
+}
+
+pub view RemovalPicker(removed: Color, on.pick: Color) {
+  <div class="removals" role="group" aria-label="Color to remove">
+    <span aria-hidden="true">"Remove"</span>
+    for color in Color.all {
+      <button
+        class="plain {color.name}"
+        aria-label="Remove {color.name}"
+        aria-pressed={color == removed}
+        on.click={on.pick(color)}
+      >
+        <svg viewBox="0 0 24 24" aria-hidden="true"><path d={ink.symbol(:lit(color))}/></svg>
+      </button>
+    }
+  </div>
+}
