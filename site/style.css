@@ -99,8 +99,8 @@ canvas { display: block; width: 100%; height: auto; aspect-ratio: 1 }
 .blanks { margin-left: auto; color: var(--quiet); font-weight: 400; font-variant-numeric: tabular-nums }
 .sheet { border-radius: 4px; cursor: crosshair; touch-action: none; user-select: none }
 
-.studio { background: none }
-.studio header { display: flex; align-items: center; justify-content: space-between }
+.side-view { background: none }
+.side-view header { display: flex; align-items: center; justify-content: space-between }
 .sight { position: absolute; inset: auto 0 8px; margin: 0; color: var(--quiet); font-size: 0.8rem; text-align: center }
 
 .removals { display: flex; align-items: center; gap: 3px; color: var(--quiet); font-size: 0.8rem }
@@ -178,5 +178,36 @@ canvas { display: block; width: 100%; height: auto; aspect-ratio: 1 }
 }
 
 .message { display: flex; align-items: center; gap: 6px 16px; min-height: 64px; padding: 4px 14px }
-.message p { margin: 0; font-size: 1rem }
+.message p { flex: 1; margin: 0; font-size: 1rem }
 .alarm { color: #ff7ac2 }
+.solved { color: #5fe39a }
+
+/* The dialogs */
+
+dialog { border: 1px solid var(--edge); border-radius: 18px; background: var(--panel); --removal: 32px }
+dialog::backdrop { background: #05060dc0; backdrop-filter: blur(3px) }
+dialog :is(h2, p) { margin: 0 }
+dialog footer { display: flex; gap: 8px; margin: 0 }
+dialog .removals { gap: 8px; font-size: inherit }
+
+.on-air { display: grid; justify-items: center; gap: 14px; width: 28rem; text-align: center }
+.forecast { color: var(--quiet); font-size: 1rem; text-wrap: balance }
+
+.lamp {
+  padding: 3px 18px;
+  border-radius: 6px;
+  background: #e5243b;
+  box-shadow: 0 0 28px #ff2e4688;
+  color: white;
+  font-weight: 800;
+  letter-spacing: 0.2em;
+  text-transform: uppercase;
+}
+
+.television {
+  width: min(100%, 44dvh);
+  overflow: hidden;
+  border: 8px solid #2f3860;
+  border-radius: 20px;
+  background: var(--night);
+}

@@ -1,10 +1,12 @@
 import widgets/tooltips
 import ./keys
+import ./session
 import ./views/caption { Caption }
 import ./views/layers { Layers }
 import ./views/monitors { Monitors }
+import ./views/on_air { OnAir }
 import ./views/schedule { Schedule }
-import ./views/studio { Studio }
+import ./views/side_view { SideView }
 import ./views/tools { Palette, Tools }
 
 view Page() {
@@ -15,11 +17,12 @@ view Page() {
     </header>
     <Monitors/>
     <Layers/>
-    <Studio/>
+    <SideView/>
     <footer class="console">
-      <Caption/>
       <div class="controls"><Palette/><Tools/></div>
+      <Caption/>
     </footer>
+    if session.is_on_air { <OnAir/> }
     <tooltips.Tooltips/>
   </main>
 }

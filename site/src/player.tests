@@ -42,3 +42,22 @@ pub fn color_in(tab: BrowserTab, panel: Str, x: F64, y: F64) -> Text {
   color = tab.color_at(canvas, x * scale, y * scale)
   "#{color.r.hex(2)}{color.g.hex(2)}{color.b.hex(2)}"
 }
+
+// Paints the cells of a layer that have letters in the drawing, which is written as `cells` gives
+// it.
+pub fn paint(tab: BrowserTab, layer: Str, drawing: Str) {
+  for row, letters in drawing.words().list() {
+    for column, letter in letters.bytes {
+      brush = "GBRY".bytes.find(letter) else continue
+      tab.press("{brush + 1}")
+      dab(tab, layer, row + 1, column + 1)
+    }
+  }
+}
+
+// This leaves just the top right corner of Monday's map, which is yellow.
+pub fn nearly_solve_monday(tab: BrowserTab) {
+  paint(tab, "forecaster", "GYG RRR GRG")
+  paint(tab, "desk", ".G. GGG YYY")
+  paint(tab, "map", "B.. ... ...")
+}

@@ -26,6 +26,8 @@ pub var show = @progress.show
 pub live late_number = if @show is :late(number) { number } else { @progress.late_number }
 pub live broadcast = @show.broadcast()
 pub var game = @progress.game(@show)
+pub live is_solved = @game.is_solved()
+pub var is_on_air = false
 pub live size = @game.puzzle.size()
 
 // The eraser is none.
@@ -62,6 +64,7 @@ fn load(loaded: Game) {
   @game = loaded
   @stroke = none
   @history.clear()
+  go_off_air()
 }
 
 pub fn choose_brush(color: Color?) { @brush = color }
@@ -76,7 +79,7 @@ pub fn point_at(spot: Spot?) {
 }
 
 pub fn begin_stroke(pointer: Int, cell: Cell, color: Color?) {
-  @stroke = Stroke { pointer, layer: cell.layer, color }
+  if not @is_solved { @stroke = Stroke { pointer, layer: cell.layer, color } }
   @layer = cell.layer
   move_pointer(pointer, cell.layer, cell.spot)
 }
@@ -119,6 +122,7 @@ pub fn move_cursor(down: Int, right: Int) {
 }
 
 pub fn paint_at_cursor(on_layer: Layer, color: Color?) {
+  if @is_solved { return }
   var painted = copy @game
   painted.paint(Cell { layer: on_layer, spot: @cursor else return }, color)
   take_step(painted)
@@ -150,4 +154,25 @@ fn set_game(next: Game) {
   @game = next
   current = @show
   @saved.change(progress => progress.keep(current, next))
+  if @is_solved {
+    @stroke = none
+    go_on_air_soon()
+  } else {
+    go_off_air()
+  }
+}
+
+// The pause lets the player see the last counts go out, and lift their finger.
+action go_on_air_soon() {
+  restart if running
+
+  await sleep(700ms)
+  go_on_air()
+}
+
+pub fn go_on_air() { @is_on_air = true }
+
+pub fn go_off_air() {
+  go_on_air_soon.stop()
+  @is_on_air = false
 }

@@ -6,8 +6,8 @@ import ../session
 import ../words
 import ./canvas { Canvas }
 
-pub view Studio() {
-  <section class="panel studio" aria-label="Side view">
+pub view SideView() {
+  <section class="panel side-view" aria-label="Side view">
     <header>
       <h2>"Side view"</h2>
       <RemovalPicker removed={session.removed} on.pick={session.look_without(value)}/>

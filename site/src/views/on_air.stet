@@ -1,0 +1,44 @@
+// The reward for solving a show: its layers close up into the picture that viewers see.
+import widgets/dialog
+import ../pictures/studio
+import ../session
+import ./canvas { Canvas }
+import ./side_view { RemovalPicker }
+
+const pause_ms = 900.0
+const closing_ms = 1600.0
+
+pub view OnAir() {
+  var removed = session.broadcast.backdrop
+  var spread = 1.0
+
+  task close_up {
+    if Window.matches_media("(prefers-reduced-motion: reduce)") { @spread = 0.0 }
+    start = await Window.next_frame()
+    while @spread > 0.0 {
+      now = await Window.next_frame()
+      done = ((now - start - pause_ms) / closing_ms).clamp(0.0, 1.0)
+      @spread = 1.0 - done * done * (3.0 - 2.0 * done)
+    }
+  }
+
+  <dialog.Dialog class="on-air" aria-label="On air" on.close={session.go_off_air()}>
+    <p class="lamp">"On air"</p>
+    <div class="television">
+      <Canvas
+        shapes={studio.draw(session.game.painting, @removed, @spread, none)}
+        role="img"
+        aria-label="The finished broadcast, without {@removed.name}"
+      />
+    </div>
+    <RemovalPicker removed={@removed} on.pick={@removed = value}/>
+    <h2>"{session.show.label()}: {session.broadcast.title}"</h2>
+    <p class="forecast">{session.broadcast.forecast}</p>
+    <footer>
+      <button on.click={session.go_off_air()}>"Close"</button>
+      <button class="primary" autofocus on.click={session.open(session.show.next())}>
+        "Next show"
+      </button>
+    </footer>
+  </dialog.Dialog>
+}

@@ -1,0 +1,64 @@
+import test_tabs { css, role, wait }
+import ../pictures/ink
+import ../player { cells, color_in, move_to, nearly_solve_monday, open_game, paint }
+
+with test_tabs
+
+test "the last right cell puts the show on air, and leads to the next" {
+  set_time_limit(120s)
+  tab = open_game()
+  nearly_solve_monday(tab)
+  paint(tab, "map", "..R")
+  wait(1s)
+  expect tab.count(role(:dialog)) == 0 and tab.is_visible("Monday")
+
+  paint(tab, "map", "..Y")
+  wait(4s)
+  expect tab.is_visible(role(:dialog, "On air"))
+  expect color_in(tab, ".television", 16.0, 16.0) == ink.of(:lit(:blue))
+  expect color_in(tab, ".television", 16.0, 50.0) == ink.of(:lit(:red))
+  expect color_in(tab, ".television", 16.0, 83.0) == ink.of(:lit(:yellow))
+  tab.click(css(".on-air .removals .red"))
+  expect color_in(tab, ".television", 16.0, 50.0) == ink.of(:lit(:green))
+
+  tab.click("Next show")
+  expect tab.count(role(:dialog)) == 0 and tab.is_visible("Monday, solved")
+  expect tab.texts(css("[aria-current=true]")) == ["Tue"]
+}
+
+test "a solved show can't be smudged, but can be watched again or started over" {
+  set_time_limit(120s)
+  tab = open_game()
+  nearly_solve_monday(tab)
+  tab.press("4")
+  move_to(tab, "map", 1, 3)
+  tab.pointer_down()
+  move_to(tab, "map", 1, 1)
+  wait(1s)
+  tab.pointer_up()
+  tab.click("Close")
+  paint(tab, "map", "R..")
+  tab.press("delete")
+  expect cells(tab, "map") == "BBY BBB BBB"
+
+  tab.reload()
+  tab.click("Watch")
+  expect tab.is_visible(role(:dialog, "On air"))
+  tab.press("escape")
+  tab.click("Start over")
+  expect cells(tab, "map") == ".B. BBB BBB" and tab.is_visible("Monday, solved")
+}
+
+test "nothing goes on air if the player undoes or leaves during the pause" {
+  set_time_limit(120s)
+  tab = open_game()
+  nearly_solve_monday(tab)
+  paint(tab, "map", "..Y")
+  tab.press("z")
+  wait(1s)
+  expect tab.count(role(:dialog)) == 0
+  tab.press("y")
+  tab.click("Friday")
+  wait(1s)
+  expect tab.count(role(:dialog)) == 0
+}
