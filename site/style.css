@@ -145,6 +145,7 @@ canvas { display: block; width: 100%; height: auto; aspect-ratio: 1 }
 
 .controls { display: grid; gap: 10px }
 .tools { display: grid; grid-template-columns: repeat(5, 1fr); gap: 8px }
+.tools .ask { grid-column: span 2 }
 .tools button { width: auto; min-width: 0; padding-inline: 0 }
 
 .caption {
@@ -179,6 +180,10 @@ canvas { display: block; width: 100%; height: auto; aspect-ratio: 1 }
 
 .message { display: flex; align-items: center; gap: 6px 16px; min-height: 64px; padding: 4px 14px }
 .message p { flex: 1; margin: 0; font-size: 1rem }
+.message ul { flex: 1.6; margin: 0; padding: 0; font-size: 0.85rem; line-height: 1.35; list-style: none }
+.message li { margin: 0 }
+.advice { color: #7df3ff; font-weight: 600 }
+.advice b { color: var(--ink) }
 .alarm { color: #ff7ac2 }
 .solved { color: #5fe39a }
 

@@ -3,7 +3,7 @@ import widgets/shortcuts { Command }
 import ./rules/stack { Color }
 import ./session
 
-pub type Action = brush(Color?) | undo | redo
+pub type Action = brush(Color?) | undo | redo | hint
 
 pub const commands: List<Command<Action>> = [
   Command { id: :brush(:green), label: "Green brush", keys: "1" },
@@ -13,6 +13,7 @@ pub const commands: List<Command<Action>> = [
   Command { id: :brush(none), label: "Eraser", keys: "5" },
   Command { id: :undo, label: "Undo", keys: "z" },
   Command { id: :redo, label: "Redo", keys: "y" },
+  Command { id: :hint, label: "Hint", keys: "h" },
 ]
 
 // People try these without being told, so the help leaves them out.
@@ -30,5 +31,6 @@ pub fn press(event: KeyEvent) {
     :brush(color) => session.choose_brush(color)
     :undo => session.undo()
     :redo => session.redo()
+    :hint => session.ask_for_hint()
   }
 }

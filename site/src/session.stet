@@ -4,6 +4,7 @@ import extra/undo { History }
 import ./pictures/grid
 import ./progress { Progress }
 import ./rules/game { Game }
+import ./rules/hint { Hint }
 import ./rules/scene { Cell, Spot }
 import ./rules/stack { Color, Layer }
 import ./shows/show { Show }
@@ -38,6 +39,8 @@ pub var cursor: Spot? = none
 // The color that the side view leaves out.
 pub var removed = @broadcast.backdrop
 
+pub var advice: Hint? = none
+
 var stroke: Stroke? = none
 var history = History<Game>.new()
 
@@ -63,6 +66,7 @@ fn follow_other_tab() {
 fn load(loaded: Game) {
   @game = loaded
   @stroke = none
+  @advice = none
   @history.clear()
   go_off_air()
 }
@@ -122,9 +126,25 @@ pub fn move_cursor(down: Int, right: Int) {
 }
 
 pub fn paint_at_cursor(on_layer: Layer, color: Color?) {
+  paint_cell(Cell { layer: on_layer, spot: @cursor else return }, color)
+}
+
+pub fn ask_for_hint() {
+  found = hint.find(@game) else return
+  @advice = found
+  @layer = found.cell.layer
+  @cursor = found.cell.spot
+}
+
+pub fn take_hint() {
+  taken = @advice else return
+  paint_cell(taken.cell, taken.color)
+}
+
+fn paint_cell(cell: Cell, color: Color?) {
   if @is_solved { return }
   var painted = copy @game
-  painted.paint(Cell { layer: on_layer, spot: @cursor else return }, color)
+  painted.paint(cell, color)
   take_step(painted)
 }
 
@@ -152,6 +172,7 @@ fn take_step(next: Game) {
 // Every change to the painting ends here.
 fn set_game(next: Game) {
   @game = next
+  @advice = none
   current = @show
   @saved.change(progress => progress.keep(current, next))
   if @is_solved {

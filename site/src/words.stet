@@ -1,5 +1,6 @@
 // Things in the game, put into words.
 import ./rules/game { Game }
+import ./rules/hint { Reason }
 import ./rules/scene { Cell, Line, Spot, Tally, pixels }
 import ./rules/stack { Color, Layer, Pixel, Stack }
 
@@ -66,4 +67,13 @@ pub fn of_sight(stack: Stack, removed: Color) -> Text {
   layer = stack.frontmost(removed) else return "Nothing is left here, so it's black."
   color = stack.at(layer) else return "The {layer.name} is blank here."
   "The camera sees the {layer.name}'s {color.name}."
+}
+
+pub fn of_reason(game: Game, reason: Reason) -> Text {
+  Tally { removed, line, pixel } = reason.tally
+  target = game.target(reason.tally)
+  limit = if target == 0 { "has no" } else { "already has its {target}" }
+  effect = if pixel == :lit(reason.color) { "" } else { "it would show {of_pixel(pixel)}, but " }
+  place = "in the shot without {removed.name}, {of_line(line)}"
+  "Not {reason.color.name}: {effect}{place} {limit} {of_pixel(pixel)}."
 }

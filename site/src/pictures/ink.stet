@@ -4,6 +4,7 @@ import ../rules/stack { Pixel }
 pub const white = "#ffffff"
 pub const dark = "#0b0e1a"
 pub const blank = "#272e48"
+pub const hint = "#7df3ff"
 pub const alarm = "#e0007a"
 
 // A symbol is a darker shade of the cell that it's on.

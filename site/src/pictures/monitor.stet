@@ -2,6 +2,7 @@
 // of pixel has a lane, which runs down the right side for the rows and along the bottom for the
 // columns.
 import ../rules/game { Game, Standing }
+import ../rules/hint { Reason }
 import ../rules/scene { Line, Spot, Tally, pixels }
 import ../rules/stack { Color, Pixel }
 import ./grid { Grid }
@@ -45,6 +46,14 @@ pub fn draw_cursor(size: Int, cursor: Spot?) -> List<Shape> {
     :frame(Area { ..area, y: 0.0, height: extent }.inset(0.2), 1.0, guide, 0.4),
     :frame(area.inset(0.4), 0.6, ink.white, 0.9),
   ]
+}
+
+// Rings those of a hint's counts that are in this shot.
+pub fn draw_reasons(size: Int, removed: Color, reasons: [Reason]) -> List<Shape> {
+  reasons.filter(reason => reason.tally.removed == removed).map(reason => {
+    lane = lanes(removed).find(reason.tally.pixel) else panic("a shot can't show what it removes")
+    Shape.frame(chip_area(screen(size), lane, reason.tally.line), chip_side / 2.0, ink.hint, 1.1)
+  })
 }
 
 fn preview(pixel: Pixel?, area: Area) -> List<Shape> {

@@ -1,5 +1,6 @@
 // One layer, laid flat for painting.
 import ../rules/game { Game }
+import ../rules/hint { Hint }
 import ../rules/scene { Cell, Spot }
 import ../rules/stack { Color, Layer }
 import ./grid { Grid }
@@ -41,4 +42,12 @@ pub fn draw_cursor(size: Int, cursor: Spot?, is_active: Bool) -> List<Shape> {
     :frame(area.inset(0.8), 1.0, ink.faded(ink.dark, 0.6), 0.8),
     :frame(area, 1.6, ink.white, if is_active { 1.4 } else { 0.6 }),
   ]
+}
+
+pub fn draw_hint(size: Int, layer: Layer, hint: Hint?) -> List<Shape> {
+  cell = hint?.cell else return []
+  if cell.layer != layer { return [] }
+  area = grid(size).area(cell.spot)
+  ring = square_at(area.center(), area.width * 0.6)
+  [:frame(ring, ring.width / 2.0, ink.dark, 2.6), :frame(ring, ring.width / 2.0, ink.hint, 1.4)]
 }

@@ -1,5 +1,7 @@
 // The strip of text along the bottom, like a newscast's lower third.
+import ../rules/hint { Hint }
 import ../session
+import ../words
 
 pub view Caption() {
   <div class="caption">
@@ -9,6 +11,8 @@ pub view Caption() {
         <p><strong class="solved">"Every count is met."</strong> " {session.broadcast.forecast}"</p>
         <button on.click={session.go_on_air()}>"Watch"</button>
         <button class="primary" on.click={session.open(session.show.next())}>"Next"</button>
+      } else if session.advice is some(hint) {
+        <Advice hint={hint}/>
       } else if session.game.overrun() > 0 {
         <p>
           <strong class="alarm">
@@ -21,4 +25,21 @@ pub view Caption() {
       }
     </div>
   </div>
+}
+
+view Advice(hint: Hint) {
+  if hint.color is some(color) {
+    <p class="advice">
+      "{words.of_cell(hint.cell)} has to be " <b class="{color.name}">{color.name}</b> "."
+    </p>
+    <ul>
+      for reason in hint.reasons key reason.color {
+        <li>{words.of_reason(session.game, reason)}</li>
+      }
+    </ul>
+    <button on.click={session.take_hint()}>"Paint it"</button>
+  } else {
+    <p class="advice">"{words.of_cell(hint.cell)} is the wrong color."</p>
+    <button on.click={session.take_hint()}>"Wipe it"</button>
+  }
 }

@@ -53,7 +53,8 @@ fn press_key(layer: Layer, event: KeyEvent) {
 
 view Sheet(layer: Layer) {
   live is_active = session.layer == layer
-  live picture = sheet.draw(session.game, layer)
+  live picture =
+    sheet.draw(session.game, layer) + sheet.draw_hint(session.size, layer, session.advice)
   live blanks = session.game.blanks(layer)
 
   <div class="panel layer {layer.name}" class.active={@is_active}>

@@ -13,6 +13,7 @@ pub view Monitors() {
 
 view Monitor(removed: Color) {
   live picture = monitor.draw(session.game, removed)
+    + monitor.draw_reasons(session.size, removed, session.advice?.reasons else [])
 
   fn follow(event: PointerEvent) {
     session.look_without(removed)
@@ -26,7 +27,7 @@ view Monitor(removed: Color) {
       role="img"
       aria-label={words.of_shot(session.game, removed)}
       on.pointermove={follow(event)}
-      on.click={follow(event)}
+      on.pointerdown={follow(event)}
     />
   </div>
 }

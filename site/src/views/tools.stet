@@ -60,5 +60,8 @@ pub view Tools() {
     >
       <Icon name={icons.trash_2}/>
     </button>
+    <button class="ask" disabled={session.is_solved} on.click={session.ask_for_hint()}>
+      <Icon name={icons.lightbulb}/>"Hint"
+    </button>
   </div>
 }

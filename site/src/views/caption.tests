@@ -1,0 +1,65 @@
+import test_tabs { css, role, wait }
+import ../pictures/ink
+import ../player { cells, color_in, open_game, paint }
+
+with test_tabs
+
+test "a hint gives its reasons, rings them, and paints only when asked" {
+  tab = open_game()
+  tab.click("Hint")
+  expect tab.texts(css(".advice")) == ["Forecaster, row 1, column 1 has to be green."]
+  expect tab.texts(css(".message li")) == [
+    "Not blue: in the shot without red, row 1 has no blue.",
+    "Not red: in the shot without green, row 1 has no red.",
+    "Not yellow: in the shot without blue, column 1 has no yellow.",
+  ]
+
+  // The ring on row 1's red count is in the shot without green, and not the one without yellow.
+  expect color_in(tab, ".monitor.green", 78.75, 6.87) == ink.hint
+  expect color_in(tab, ".monitor.yellow", 78.75, 6.87) != ink.hint
+  expect color_in(tab, ".forecaster", 26.67, 16.67) == ink.hint
+  expect color_in(tab, ".desk", 26.67, 16.67) != ink.hint
+
+  expect cells(tab, "forecaster") == "... ... ..."
+  tab.click("Paint it")
+  expect cells(tab, "forecaster") == "G.. ... ..." and tab.count(css(".advice")) == 0
+}
+
+test "a hint explains a color that would let the map show through" {
+  tab = open_game()
+  paint(tab, "forecaster", "GYG RRR GRG")
+  tab.press("h")
+  expect tab.texts(css(".message li")) == [
+    "Not blue: in the shot without yellow, row 1 has no blue.",
+    "Not red: in the shot without yellow, row 1 has no red.",
+    "Not yellow: it would show blue, but in the shot without yellow, row 1 has no blue.",
+  ]
+}
+
+test "a hint points out a mistake, and goes when the painting or the show changes" {
+  tab = open_game()
+  paint(tab, "desk", "... ..R")
+  tab.click("Hint")
+  expect tab.texts(css(".advice")) == ["Desk, row 2, column 3 is the wrong color."]
+  tab.click("Wipe it")
+  expect cells(tab, "desk") == "G.G ... ..."
+  tab.click("Hint")
+  tab.click("Undo")
+  expect tab.count(css(".advice")) == 0
+  tab.click("Hint")
+  tab.click("Sunday")
+  expect tab.count(css(".advice")) == 0
+}
+
+test "hints alone solve a show" {
+  set_time_limit(120s)
+  tab = open_game()
+  for _ in 0..18 {
+    tab.click("Hint")
+    tab.click("Paint it")
+  }
+
+  expect tab.is_disabled("Hint")
+  wait(1s)
+  expect tab.is_visible(role(:dialog, "On air"))
+}
