@@ -216,3 +216,22 @@ dialog .removals { gap: 8px; font-size: inherit }
   border-radius: 20px;
   background: var(--night);
 }
+
+.help { display: grid; grid-template-columns: 18rem 1fr; gap: 32px; width: 52rem; max-width: calc(100vw - 32px) }
+.lesson { display: grid; gap: 14px; align-content: start; font-size: 0.95rem }
+.lesson h2 { font-size: 1.4rem }
+.lesson :is(p, details) { margin: 0; color: #cdd3ea }
+.lesson strong { color: white }
+.lesson details p { margin-block: 8px }
+
+.demonstration { display: grid; gap: 14px; align-content: start; justify-items: center }
+.demonstration figure { display: flex; align-items: center; gap: 12px; margin: 0 }
+.demonstration figcaption { margin: 0; color: var(--quiet) }
+.demonstration .television { flex: none; width: 128px; border-width: 5px; border-radius: 12px }
+
+.legend { display: grid; gap: 6px; margin: 0; padding: 12px; border-radius: 10px; background: #090b14 }
+.legend li { display: flex; align-items: center; gap: 10px; margin: 0 }
+.legend .count { display: grid; flex: none; place-items: center; width: 24px; height: 24px; padding: 0; font-weight: 700 }
+.count.short { border-radius: 50%; background: #4596ff; color: var(--night) }
+.count.met { background: none; color: #4596ff }
+.count.over { border: 2px solid #e0007a; border-radius: 3px; background: white; color: #e0007a }

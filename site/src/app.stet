@@ -2,6 +2,7 @@ import widgets/tooltips
 import ./keys
 import ./session
 import ./views/caption { Caption }
+import ./views/help { Help }
 import ./views/layers { Layers }
 import ./views/monitors { Monitors }
 import ./views/on_air { OnAir }
@@ -14,6 +15,7 @@ view Page() {
     <header class="masthead">
       <h1>"The " <span>"Vanishing"</span> " Forecaster"</h1>
       <Schedule/>
+      <button class="ghost how" on.click={session.open_help()}>"How to play"</button>
     </header>
     <Monitors/>
     <Layers/>
@@ -23,6 +25,7 @@ view Page() {
       <Caption/>
     </footer>
     if session.is_on_air { <OnAir/> }
+    if session.is_help_open { <Help on.close={session.close_help()}/> }
     <tooltips.Tooltips/>
   </main>
 }

@@ -1,9 +1,10 @@
-import test_tabs { css, open_tab }
+import test_tabs { css }
+import ./player { open_game }
 
 with test_tabs
 
 test "Monday's shot without green gives the counts of a forecaster at a desk" {
-  tab = open_tab("/")
+  tab = open_game()
   expect tab.texts(css(".monitor h2"))
     == ["Without green", "Without blue", "Without red", "Without yellow"]
   expect tab.attribute(css(".monitor.green canvas"), "aria-label")

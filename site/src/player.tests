@@ -1,7 +1,11 @@
 // What a player does and sees, for the page tests.
 import test_tabs { BrowserTab, css, open_tab }
 
-pub fn open_game() -> BrowserTab { open_tab("/") }
+pub fn open_game() -> BrowserTab {
+  tab = open_tab("/")
+  tab.click("Start painting")
+  tab
+}
 
 pub fn sheet(layer: Str) -> Text { css(".layer.{layer} .sheet") }
 

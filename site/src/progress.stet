@@ -14,6 +14,7 @@ pub data Progress {
   show: Show = :day(:monday),
   late_number: LateNumber = 1,
   attempts: List<Attempt> = [],
+  has_read_help: Bool = false,
 }
 
 Progress is Json

@@ -29,6 +29,7 @@ pub live broadcast = @show.broadcast()
 pub var game = @progress.game(@show)
 pub live is_solved = @game.is_solved()
 pub var is_on_air = false
+pub var is_help_open = not @progress.has_read_help
 pub live size = @game.puzzle.size()
 
 // The eraser is none.
@@ -69,6 +70,13 @@ fn load(loaded: Game) {
   @advice = none
   @history.clear()
   go_off_air()
+}
+
+pub fn open_help() { @is_help_open = true }
+
+pub fn close_help() {
+  @is_help_open = false
+  @saved.change(progress => progress.has_read_help = true)
 }
 
 pub fn choose_brush(color: Color?) { @brush = color }

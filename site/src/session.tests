@@ -114,6 +114,7 @@ test "the game goes on when nothing can be saved, or what was saved is damaged" 
   tab.store(:local, "vanishing-forecaster", "\{\"show\":7")
   tab.reload()
   tab.set_storage_full(true)
+  tab.click("Start painting")
   tab.click("Tuesday")
   dab(tab, "forecaster", 1, 1)
   dab(tab, "forecaster", 1, 2)

@@ -31,6 +31,7 @@ pub fn find(game: Game) -> Hint? {
   prove every cell: Cell {
     not painting.has(cell.spot) or painting.at(cell) is none or painting.at(cell) == hidden.at(cell)
   }
+
   prove is_answer(hidden, painting, hidden)
   step = try next_step(painting, hidden)
   reasons = Color.all.filter_map(color => {

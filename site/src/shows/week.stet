@@ -113,7 +113,7 @@ pub fn Day.broadcast(self) -> Broadcast {
   }
 }
 
-fn side_by_side(drawing: Str) -> Scene {
+pub fn side_by_side(drawing: Str) -> Scene {
   rows = drawing.lines()
   var letters = ""
   for layer in 0..3 {

@@ -71,6 +71,7 @@ test "a second finger takes over the stroke, and draws no line from the first" {
   tab = open_blank_tab()
   tab.add_touch_screen()
   tab.visit("/")
+  tab.click("Start painting")
   (left, top) = middle(tab, "forecaster", 1, 1)
   (right, bottom) = middle(tab, "forecaster", 3, 3)
   tab.finger_down(sheet("forecaster"), left, top)

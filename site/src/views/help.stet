@@ -1,0 +1,83 @@
+// How to play, beside a finished scene to try the test shots on.
+import widgets/dialog
+import widgets/shortcuts
+import ../keys
+import ../pictures/studio
+import ../rules/stack { Color }
+import ../shows/week { side_by_side }
+import ./canvas { Canvas }
+import ./side_view { RemovalPicker }
+
+const sample = side_by_side("""
+  GYGGG  GGGGG  BBBYY
+  RRRGG  GGGGG  BBBYY
+  RRGGG  GGGGG  BBBBB
+  RRGGG  GGGGR  BBBBB
+  RRGGG  YYYYY  GGGGG
+  """)
+
+pub view Help(on.close) {
+  <dialog.Dialog class="help" aria-label="How to play" on.close={on.close()}>
+    <Demonstration/>
+    <div class="lesson">
+      <h2>"How to play"</h2>
+      <p>
+        "A forecaster stands in front of a desk, which stands in front of a map. "
+        <strong>"Paint all three layers so that the four test shots match their counts."</strong>
+      </p>
+      <p>
+        "Each shot makes one color see-through. A pixel shows the frontmost color that's left, "
+        "or black if there's none. The counts say how much of each color a row or column shows."
+      </p>
+      <ul class="legend">
+        <li>
+          <span class="count short">"2"</span>"This line needs more blue, to make two in all."
+        </li>
+        <li><span class="count met">"2"</span>"It has its two, so no other pixel can be blue."</li>
+        <li><span class="count over">"2"</span>"It has too many. Something is wrong."</li>
+      </ul>
+      <p>
+        "Cells with a padlock are given. You never have to guess: there's always a cell for which "
+        "the counts leave just one color, and Hint will show you why."
+      </p>
+      <Controls/>
+      <footer>
+        <button class="primary" autofocus on.click={on.close()}>"Start painting"</button>
+      </footer>
+    </div>
+  </dialog.Dialog>
+}
+
+view Demonstration() {
+  var removed = Color.green
+
+  <div class="demonstration">
+    <Canvas
+      shapes={studio.draw(sample, @removed, 1.0, none)}
+      role="img"
+      aria-label="Three sample layers from the side, without {@removed.name}"
+    />
+    <figure>
+      <div class="television">
+        <Canvas
+          shapes={studio.draw(sample, @removed, 0.0, none)}
+          role="img"
+          aria-label="What the camera sees of them"
+        />
+      </div>
+      <figcaption>"What the camera sees without {@removed.name}"</figcaption>
+    </figure>
+    <RemovalPicker removed={@removed} on.pick={@removed = value}/>
+  </div>
+}
+
+view Controls() {
+  <details>
+    <summary>"Mouse and keyboard"</summary>
+    <p>
+      "Drag to paint, and use the right button to wipe. Or Tab to a layer, move with the arrows, "
+      "paint with Space and wipe with Delete."
+    </p>
+    <shortcuts.Sheet commands={keys.commands}/>
+  </details>
+}
