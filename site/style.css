@@ -34,6 +34,9 @@ main {
   background: none;
 }
 
+button:not(.plain, .primary, .ghost) { background: #343d66 }
+button:not(.plain, .primary, .ghost, :disabled):hover { background: #444f80 }
+
 canvas { display: block; width: 100%; height: auto; aspect-ratio: 1 }
 
 /* The masthead */
@@ -97,6 +100,7 @@ canvas { display: block; width: 100%; height: auto; aspect-ratio: 1 }
 .layers { display: contents }
 .layer h2 small { color: var(--quiet); font-size: inherit; font-weight: 400 }
 .blanks { margin-left: auto; color: var(--quiet); font-weight: 400; font-variant-numeric: tabular-nums }
+.enlarge { display: none }
 .sheet { border-radius: 4px; cursor: crosshair; touch-action: none; user-select: none }
 
 .side-view { background: none }
@@ -180,7 +184,7 @@ canvas { display: block; width: 100%; height: auto; aspect-ratio: 1 }
 
 .message { display: flex; align-items: center; gap: 6px 16px; min-height: 64px; padding: 4px 14px }
 .message p { flex: 1; margin: 0; font-size: 1rem }
-.message ul { flex: 1.6; margin: 0; padding: 0; font-size: 0.85rem; line-height: 1.35; list-style: none }
+.message ul { flex: 2.8; margin: 0; padding: 0; font-size: 0.85rem; line-height: 1.35; list-style: none }
 .message li { margin: 0 }
 .advice { color: #7df3ff; font-weight: 600 }
 .advice b { color: var(--ink) }
@@ -190,7 +194,7 @@ canvas { display: block; width: 100%; height: auto; aspect-ratio: 1 }
 /* The dialogs */
 
 dialog { border: 1px solid var(--edge); border-radius: 18px; background: var(--panel); --removal: 32px }
-dialog::backdrop { background: #05060dc0; backdrop-filter: blur(3px) }
+dialog::backdrop { background: #05060dd0 }
 dialog :is(h2, p) { margin: 0 }
 dialog footer { display: flex; gap: 8px; margin: 0 }
 dialog .removals { gap: 8px; font-size: inherit }
@@ -235,3 +239,45 @@ dialog .removals { gap: 8px; font-size: inherit }
 .count.short { border-radius: 50%; background: #4596ff; color: var(--night) }
 .count.met { background: none; color: #4596ff }
 .count.over { border: 2px solid #e0007a; border-radius: 3px; background: white; color: #e0007a }
+
+/* A narrow screen has the shots in two rows, and shows two of the layers small. */
+
+@media (width < 960px) {
+  :root { --gap: 6px; --padding: 4px }
+
+  main { grid-template-columns: 1fr 1fr; max-width: 560px; margin-inline: auto; padding-inline: var(--gap) }
+
+  .masthead { gap: 2px 8px }
+  .masthead h1 { font-size: 1.1rem }
+  .schedule { order: 1; flex: 1 0 100%; min-width: 0 }
+  .schedule button { flex: 1; gap: 1px; min-width: 0; padding: 0; font-size: 0.8rem }
+  .schedule button svg { width: 10px }
+  .schedule input { width: 4em; padding-inline: 6px }
+
+  .panel { border-radius: 8px }
+  .panel h2 { height: 22px; font-size: 0.8rem }
+
+  .layers { grid-column: 1 / -1; display: grid; grid-template-columns: 1fr 0.415fr; gap: var(--gap) }
+  .layer { grid-column: 2 }
+  .layer.active { grid-area: 1 / 1 / 3 }
+  .layer:not(.active) :is(small, .blanks) { display: none }
+  .layer:not(.active) .enlarge { display: block; position: absolute; inset: 0; width: 100% }
+
+  .console { grid-template-columns: 1fr; gap: 10px; padding-top: 4px }
+  .controls { gap: 8px }
+  .brush { height: 40px }
+  .caption { grid-column: auto }
+  .caption h2 { background: #f4f6ff }
+  .message { flex-wrap: wrap; padding-block: 10px }
+  .message :is(p, ul) { flex-basis: 100% }
+
+  .side-view { grid-column: 1 / -1; order: 1; padding: 8px 12px; --removal: 30px }
+
+  .help { grid-template-columns: 1fr; gap: 20px; width: 30rem }
+  .lesson footer { position: sticky; bottom: 0 }
+  .lesson footer button { flex: 1 }
+  .demonstration { grid-template-columns: 1.3fr 1fr; gap: 4px 12px; align-items: center }
+  .demonstration figure { flex-direction: column; gap: 4px; font-size: 0.75rem; text-align: center }
+  .demonstration .television { width: 100px }
+  .demonstration .removals { grid-column: 1 / -1 }
+}

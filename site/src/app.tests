@@ -1,5 +1,5 @@
-import test_tabs { css }
-import ./player { open_game }
+import test_tabs { css, open_blank_tab }
+import ./player { cells, open_game, sheet }
 
 with test_tabs
 
@@ -11,4 +11,28 @@ test "Monday's shot without green gives the counts of a forecaster at a desk" {
     == "Without green, row 1 has 1 blue, 2 yellow; row 2 has 3 red; row 3 has 1 red, 2 yellow; "
       + "column 1 has 1 blue, 1 red, 1 yellow; column 2 has 2 red, 1 yellow; "
       + "column 3 has 1 red, 2 yellow."
+}
+
+test "the whole game fits a laptop's window" {
+  tab = open_game()
+  tab.resize(1366, 720)
+  tab.click("Sunday")
+  bottom = tab.bounding_box(css(".console"))
+  expect bottom.y + bottom.height <= 720.0 and not tab.overflows_horizontally(css("html"))
+}
+
+test "on a phone, a tap on a small layer enlarges it and paints nothing" {
+  tab = open_blank_tab()
+  tab.add_touch_screen()
+  tab.resize(360, 740)
+  tab.visit("/")
+  tab.tap("Start painting")
+  expect tab.bounding_box(sheet("desk")).width < 110.0
+  tab.tap("Enlarge the desk")
+  expect tab.bounding_box(sheet("desk")).width > 220.0
+  expect cells(tab, "desk") == "G.G ... ..."
+  tab.tap(sheet("desk"))
+  expect cells(tab, "desk") == "G.G .G. ..."
+  tab.tap("Late show")
+  expect not tab.overflows_horizontally(css("html"))
 }

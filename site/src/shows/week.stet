@@ -18,8 +18,8 @@ pub fn Day.broadcast(self) -> Broadcast {
   match self {
     :monday => Broadcast {
       title: "Sound check",
-      opening: "Start with the forecaster. A cell can only take a color whose counts are still lit, "
-        + "in both its row and its column.",
+      opening: "Start with the forecaster. A cell can only take a color if its row and its column "
+        + "still have that color lit, in all three shots that show it.",
       forecast: "Blue skies, a small sun, and one forecaster, present and visible.",
       backdrop: :green,
       scene: side_by_side("""

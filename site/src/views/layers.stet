@@ -85,5 +85,7 @@ view Sheet(layer: Layer) {
         aria-label={words.of_layer(session.game, layer)}
       />
     </div>
+    // A narrow screen has room for one layer at full size, and this covers each of the others.
+    <button class="plain enlarge" aria-label="Enlarge the {layer.name}" on.click={session.choose_layer(layer)}></button>
   </div>
 }
