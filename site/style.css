@@ -273,8 +273,8 @@ dialog .removals { gap: 8px; font-size: inherit }
 
   .side-view { grid-column: 1 / -1; order: 1; padding: 8px 12px; --removal: 30px }
 
-  .help { grid-template-columns: 1fr; gap: 20px; width: 30rem }
-  .lesson footer { position: sticky; bottom: 0 }
+  .help { grid-template-columns: 1fr; gap: 20px; width: 30rem; padding-bottom: 0 }
+  .lesson footer { position: sticky; bottom: 0; padding-block: 12px 16px; background: var(--panel) }
   .lesson footer button { flex: 1 }
   .demonstration { grid-template-columns: 1.3fr 1fr; gap: 4px 12px; align-items: center }
   .demonstration figure { flex-direction: column; gap: 4px; font-size: 0.75rem; text-align: center }

@@ -25,3 +25,10 @@ test "the line of sight stops at the first cell that isn't removed" {
   expect sight(:green, 0, 0).0 == 3 and is_on(sight(:green, 0, 0).1, :map, 0, 0)
   expect sight(:green, 1, 0) == (4, none)
 }
+
+test "the face is on its cell, and vanishes with it" {
+  face = [Spot { row: 0, column: 1 }]
+  expect draw_face(example(), :green, 0.0, face)
+    == [:symbol(smile, Area { x: 50.0, y: 0.0, width: 50.0, height: 50.0 }, ink.dark)]
+  expect draw_face(example(), :red, 0.0, face).is_empty()
+}

@@ -11,12 +11,12 @@ const size = 6
 // This many cells are given a color at random, so that the picture can't simply be guessed.
 const glitches = 14
 
-// H is hair, S is skin, J is the jacket and T is the trousers.
+// H is hair, F is the face, S is skin, J is the jacket and T is the trousers.
 const poses: List<List<Text>> = [
-  [".HH...", ".SS..S", "JJJJJ.", "SJJ...", ".TT...", ".TT..."],
-  [".HH...", ".SS...", "JJJJS.", "JJJ...", "STT...", ".TT..."],
-  ["S.HH.S", "J.SS.J", ".JJJJ.", "..JJ..", "..TT..", ".T..T."],
-  ["HHHH..", ".SS...", ".JJJJS", ".JJ...", "TTTT..", ".S.S.."],
+  [".HH...", ".FF..S", "JJJJJ.", "SJJ...", ".TT...", ".TT..."],
+  [".HH...", ".FF...", "JJJJS.", "JJJ...", "STT...", ".TT..."],
+  ["S.HH.S", "J.FF.J", ".JJJJ.", "..JJ..", "..TT..", ".T..T."],
+  ["HHHH..", ".FF...", ".JJJJS", ".JJ...", "TTTT..", ".S.S.."],
 ]
 
 table outlook(commonest: Color) -> Str {
@@ -29,7 +29,8 @@ table outlook(commonest: Color) -> Str {
 pub fn broadcast(number: LateNumber) -> Broadcast {
   var rng = random.new(number), scene = Scene.blank(size)
   backdrop = any_color(edit rng)
-  paint_forecaster(edit scene, backdrop, edit rng)
+  pose = any_pose(edit rng)
+  paint_forecaster(edit scene, pose, backdrop, edit rng)
   paint_desk(edit scene, backdrop, edit rng)
   paint_map(edit scene, edit rng)
   for cell in rng.sample(scene.cells(), glitches) { scene.paint(cell, any_color(edit rng)) }
@@ -40,19 +41,23 @@ pub fn broadcast(number: LateNumber) -> Broadcast {
     forecast: outlook(commonest_on_map(scene)),
     backdrop,
     scene,
+    face: scene.spots().filter(spot => pose[spot.row][spot.column] == 'F'),
   }
 }
 
 fn any_color(edit rng: Rng) -> Color { Color.all[rng.below(Color.all.size)] }
 
-fn paint_forecaster(edit scene: Scene, backdrop: Color, edit rng: Rng) {
+fn any_pose(edit rng: Rng) -> List<List<u8>> {
   pose = poses[rng.below(poses.size)]
   is_mirrored = rng.chance(0.5)
+  pose.map(row => if is_mirrored { row.bytes.reversed() } else { row.bytes })
+}
+
+fn paint_forecaster(edit scene: Scene, pose: [List<u8>], backdrop: Color, edit rng: Rng) {
   outfit = rng.sample(Color.all.filter(color => color != backdrop), 3)
   for spot in scene.spots() {
-    column = if is_mirrored { size - 1 - spot.column } else { spot.column }
-    color = match pose[spot.row][column] {
-      'S' => outfit[0]
+    color = match pose[spot.row][spot.column] {
+      'F' | 'S' => outfit[0]
       'J' => outfit[1]
       'H' | 'T' => outfit[2]
       else => backdrop

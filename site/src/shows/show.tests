@@ -1,6 +1,7 @@
 import ../rules/deduction { next_step }
 import ../rules/puzzle { Puzzle }
 import ../rules/scene { Scene }
+import ../rules/stack { Color }
 
 fn solved_by_steps(puzzle: Puzzle) -> Scene {
   var known = copy puzzle.givens
@@ -33,4 +34,10 @@ test "the late shows follow the week" {
   expect Show.day(:sunday).next() == Show.late(1)
   expect Show.late(1).next() == Show.late(2)
   expect Show.late(9999).next() == Show.late(1)
+}
+
+test "each of the week's faces is on yellow cells of the forecaster" {
+  broadcast = Day.all[each(0..7)].broadcast()
+  expect broadcast.face.size > 0
+  expect broadcast.face.all(spot => broadcast.scene.stack(spot).forecaster == Color.yellow)
 }

@@ -1,6 +1,6 @@
 // The seven shows that are drawn by hand. Each drawing has the forecaster, the desk and the map
 // side by side.
-import ../rules/scene { Scene }
+import ../rules/scene { Scene, Spot }
 import ../rules/sketch
 import ./broadcast { Broadcast }
 
@@ -20,8 +20,9 @@ pub fn Day.broadcast(self) -> Broadcast {
       title: "Sound check",
       opening: "Start with the forecaster. A cell can only take a color if its row and its column "
         + "still have that color lit, in all three shots that show it.",
-      forecast: "Blue skies, a small sun, and one forecaster, present and visible.",
+      forecast: "Sunshine, showers, and one forecaster, present and visible.",
       backdrop: :green,
+      face: in_row(0, [1]),
       scene: side_by_side("""
         GYG  GGG  BBY
         RRR  GGG  BBB
@@ -33,6 +34,7 @@ pub fn Day.broadcast(self) -> Broadcast {
       opening: "A black pixel means that all three layers have the color that the shot removes.",
       forecast: "A clear night with a crescent moon. The sky was painted green, which saved on lighting.",
       backdrop: :green,
+      face: in_row(0, [1]),
       scene: side_by_side("""
         GYGG  GGGG  GGYY
         BBBG  GGGG  GGGY
@@ -44,8 +46,9 @@ pub fn Day.broadcast(self) -> Broadcast {
       title: "The green jacket",
       opening: "Wardrobe did warn them. To find a desk cell, read the shot that removes the color "
         + "in front of it.",
-      forecast: "Bright and dry, says a floating head. Two hands and a tie agree.",
+      forecast: "Rain with one sunny spell, says a floating head. Two hands and a tie agree.",
       backdrop: :green,
+      face: in_row(1, [2]),
       scene: side_by_side("""
         GGRGG  GGGGG  BBBBY
         GGYGG  GGGGG  BBBBB
@@ -59,6 +62,7 @@ pub fn Day.broadcast(self) -> Broadcast {
       opening: "After yesterday, the studio has switched to a blue screen. Nobody thought about the rain.",
       forecast: "Heavy showers all day, though you'll have to take our word for it.",
       backdrop: :blue,
+      face: in_row(2, [2]),
       scene: side_by_side("""
         BRRRB  BBBBB  GGGGG
         RRRRR  BBBBB  GYGYG
@@ -72,6 +76,7 @@ pub fn Day.broadcast(self) -> Broadcast {
       opening: "When a line won't give, look at the lines that cross it.",
       forecast: "Storms after dark. Please don't stand as close to the lightning as our forecaster.",
       backdrop: :green,
+      face: in_row(1, [1, 2]),
       scene: side_by_side("""
         GRRGGG  GGGGGG  GGGBBB
         GYYGGG  GGGGGG  GGGBBB
@@ -86,6 +91,7 @@ pub fn Day.broadcast(self) -> Broadcast {
       opening: "It's so hot that the screen has turned red. Something is hiding behind the forecaster.",
       forecast: "Scorching on the coast. The studio cat has found the only shade, behind the forecaster.",
       backdrop: :red,
+      face: in_row(1, [3, 4]),
       scene: side_by_side("""
         RRRGGR  RRRRRR  YYBBBB
         RRRYYR  RRRRRR  YYBBRB
@@ -100,6 +106,7 @@ pub fn Day.broadcast(self) -> Broadcast {
       opening: "The last show of the week uses every color in the building.",
       forecast: "A rainbow to end the week, with one stripe fewer than we ordered.",
       backdrop: :blue,
+      face: in_row(3, [3]),
       scene: side_by_side("""
         BBBBBBB  BBBBBBB  BRRRRRB
         BBBBBBB  BBBBBBB  RYYYYYR
@@ -112,6 +119,8 @@ pub fn Day.broadcast(self) -> Broadcast {
     }
   }
 }
+
+fn in_row(row: Int, columns: [Int]) -> List<Spot> { columns.map(column => Spot { row, column }) }
 
 pub fn side_by_side(drawing: Str) -> Scene {
   rows = drawing.lines()

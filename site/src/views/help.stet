@@ -2,7 +2,9 @@
 import widgets/dialog
 import widgets/shortcuts
 import ../keys
+import ../pictures/shape { Shape }
 import ../pictures/studio
+import ../rules/scene { Spot }
 import ../rules/stack { Color }
 import ../shows/week { side_by_side }
 import ./canvas { Canvas }
@@ -15,6 +17,11 @@ const sample = side_by_side("""
   RRGGG  GGGGR  BBBBB
   RRGGG  YYYYY  GGGGG
   """)
+
+fn sample_picture(removed: Color, spread: F64) -> List<Shape> {
+  studio.draw(sample, removed, spread, none)
+    + studio.draw_face(sample, removed, spread, [Spot { row: 0, column: 1 }])
+}
 
 pub view Help(on.close) {
   <dialog.Dialog class="help" aria-label="How to play" on.close={on.close()}>
@@ -53,14 +60,14 @@ view Demonstration() {
 
   <div class="demonstration">
     <Canvas
-      shapes={studio.draw(sample, @removed, 1.0, none)}
+      shapes={sample_picture(@removed, 1.0)}
       role="img"
       aria-label="Three sample layers from the side, without {@removed.name}"
     />
     <figure>
       <div class="television">
         <Canvas
-          shapes={studio.draw(sample, @removed, 0.0, none)}
+          shapes={sample_picture(@removed, 0.0)}
           role="img"
           aria-label="What the camera sees of them"
         />

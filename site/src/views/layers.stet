@@ -86,6 +86,10 @@ view Sheet(layer: Layer) {
       />
     </div>
     // A narrow screen has room for one layer at full size, and this covers each of the others.
-    <button class="plain enlarge" aria-label="Enlarge the {layer.name}" on.click={session.choose_layer(layer)}></button>
+    <button
+      class="plain enlarge"
+      aria-label="Enlarge the {layer.name}"
+      on.click={session.choose_layer(layer)}
+    ></button>
   </div>
 }

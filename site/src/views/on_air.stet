@@ -26,7 +26,10 @@ pub view OnAir() {
     <p class="lamp">"On air"</p>
     <div class="television">
       <Canvas
-        shapes={studio.draw(session.game.painting, @removed, @spread, none)}
+        shapes={
+          studio.draw(session.game.painting, @removed, @spread, none)
+            + studio.draw_face(session.game.painting, @removed, @spread, session.broadcast.face)
+        }
         role="img"
         aria-label="The finished broadcast, without {@removed.name}"
       />

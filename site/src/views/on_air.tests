@@ -15,7 +15,7 @@ test "the last right cell puts the show on air, and leads to the next" {
   paint(tab, "map", "..Y")
   wait(4s)
   expect tab.is_visible(role(:dialog, "On air"))
-  expect color_in(tab, ".television", 16.0, 16.0) == ink.of(:lit(:blue))
+  expect color_in(tab, ".television", 5.0, 16.0) == ink.of(:lit(:blue))
   expect color_in(tab, ".television", 16.0, 50.0) == ink.of(:lit(:red))
   expect color_in(tab, ".television", 16.0, 83.0) == ink.of(:lit(:yellow))
   tab.click(css(".on-air .removals .red"))
