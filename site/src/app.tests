@@ -36,3 +36,8 @@ test "on a phone, a tap on a small layer enlarges it and paints nothing" {
   tab.tap("Late show")
   expect not tab.overflows_horizontally(css("html"))
 }
+
+test "random clicks and keys never break the page" {
+  set_time_limit(120s)
+  open_game().run_random_steps(120)
+}

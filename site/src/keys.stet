@@ -2,6 +2,7 @@
 import widgets/shortcuts { Command }
 import ./rules/stack { Color }
 import ./session
+import ./views/layers
 
 pub type Action = brush(Color?) | undo | redo | hint
 
@@ -31,6 +32,9 @@ pub fn press(event: KeyEvent) {
     :brush(color) => session.choose_brush(color)
     :undo => session.undo()
     :redo => session.redo()
-    :hint => session.ask_for_hint()
+    :hint => {
+      session.ask_for_hint()
+      layers.focus_sheet(session.layer)
+    }
   }
 }

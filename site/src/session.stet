@@ -133,8 +133,8 @@ pub fn move_cursor(down: Int, right: Int) {
   }
 }
 
-pub fn paint_at_cursor(on_layer: Layer, color: Color?) {
-  paint_cell(Cell { layer: on_layer, spot: @cursor else return }, color)
+pub fn paint_at_cursor(color: Color?) {
+  paint_cell(Cell { layer: @layer, spot: @cursor else return }, color)
 }
 
 pub fn ask_for_hint() {

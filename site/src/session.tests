@@ -131,3 +131,29 @@ test "the caption counts the lines that show too much of a color" {
   dab(tab, "forecaster", 1, 1)
   expect tab.texts(css(".alarm")) == ["4 counts are overrun."]
 }
+
+test "the keys paint the layer that a hint points to" {
+  tab = open_game()
+  tab.focus(sheet("map"))
+  for key in ["h", "1", "space"] { tab.press(key) }
+  expect cells(tab, "forecaster") == "G.. ... ..." and cells(tab, "map") == ".B. BBB BBB"
+}
+
+test "a painting that can't be saved is still there after a look at another show" {
+  tab = open_game()
+  tab.set_storage_full(true)
+  dab(tab, "forecaster", 1, 1)
+  tab.click("Tuesday")
+  tab.click("Monday")
+  expect cells(tab, "forecaster") == "G.. ... ..."
+}
+
+test "a hint and a cursor on a large show don't outlast a move to a small one" {
+  tab = open_game()
+  tab.click("Sunday")
+  dab(tab, "forecaster", 7, 7)
+  tab.click("Hint")
+  expect tab.texts(css(".advice")) == ["Forecaster, row 7, column 7 is the wrong color."]
+  tab.click("Monday")
+  expect tab.texts(css(".cursor")) == [""] and tab.count(css(".advice")) == 0
+}

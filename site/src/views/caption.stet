@@ -2,6 +2,7 @@
 import ../rules/hint { Hint }
 import ../session
 import ../words
+import ./on_air { open_next_show }
 
 pub view Caption() {
   <div class="caption">
@@ -10,7 +11,7 @@ pub view Caption() {
       if session.is_solved {
         <p><strong class="solved">"Every count is met."</strong> " {session.broadcast.forecast}"</p>
         <button on.click={session.go_on_air()}>"Watch"</button>
-        <button class="primary" on.click={session.open(session.show.next())}>"Next"</button>
+        <button class="primary" on.click={open_next_show()}>"Next"</button>
       } else if session.advice is some(hint) {
         <Advice hint={hint}/>
       } else if session.game.overrun() > 0 {

@@ -26,6 +26,14 @@ pub view Layers() {
   </section>
 }
 
+// This waits for any dialog to close, since that hands the focus back to where it was before.
+pub action focus_sheet(layer: Layer) {
+  restart if running
+
+  await next_draw()
+  Window.focus("sheet-{layer.name}")
+}
+
 fn spot_under(event: PointerEvent) -> Spot? {
   sheet.grid(session.size).spot_at(point_of(event.x, event.y, event.width))
 }
@@ -36,15 +44,15 @@ fn press(layer: Layer, event: PointerEvent) {
   if event.button == right_button { session.begin_stroke(event.id, cell, none) }
 }
 
-fn press_key(layer: Layer, event: KeyEvent) {
+fn press_key(event: KeyEvent) {
   if event.ctrl or event.meta or event.alt { return }
   match event.key {
     "ArrowUp" => session.move_cursor(-1, 0)
     "ArrowDown" => session.move_cursor(1, 0)
     "ArrowLeft" => session.move_cursor(0, -1)
     "ArrowRight" => session.move_cursor(0, 1)
-    " " | "Enter" => session.paint_at_cursor(layer, session.brush)
-    "Backspace" | "Delete" => session.paint_at_cursor(layer, none)
+    " " | "Enter" => session.paint_at_cursor(session.brush)
+    "Backspace" | "Delete" => session.paint_at_cursor(none)
     else => return
   }
 
@@ -66,12 +74,13 @@ view Sheet(layer: Layer) {
       </span>
     </h2>
     <div
+      id="sheet-{layer.name}"
       class="sheet"
       role="application"
       tabindex="0"
       aria-label="{words.title(layer)} layer"
       on.focus={session.choose_layer(layer)}
-      on.keydown={press_key(layer, event)}
+      on.keydown={press_key(event)}
       on.pointerdown={press(layer, event)}
       on.pointermove={session.move_pointer(event.id, layer, spot_under(event))}
       on.pointerup={session.end_stroke(event.id)}

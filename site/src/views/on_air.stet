@@ -3,10 +3,16 @@ import widgets/dialog
 import ../pictures/studio
 import ../session
 import ./canvas { Canvas }
+import ./layers
 import ./side_view { RemovalPicker }
 
 const pause_ms = 900.0
 const closing_ms = 1600.0
+
+pub fn open_next_show() {
+  session.open(session.show.next())
+  layers.focus_sheet(:forecaster)
+}
 
 pub view OnAir() {
   var removed = session.broadcast.backdrop
@@ -39,9 +45,7 @@ pub view OnAir() {
     <p class="forecast">{session.broadcast.forecast}</p>
     <footer>
       <button on.click={session.go_off_air()}>"Close"</button>
-      <button class="primary" autofocus on.click={session.open(session.show.next())}>
-        "Next show"
-      </button>
+      <button class="primary" autofocus on.click={open_next_show()}>"Next show"</button>
     </footer>
   </dialog.Dialog>
 }

@@ -24,6 +24,7 @@ test "the last right cell puts the show on air, and leads to the next" {
   tab.click("Next show")
   expect tab.count(role(:dialog)) == 0 and tab.is_visible("Monday, solved")
   expect tab.texts(css("[aria-current=true]")) == ["Tue"]
+  expect tab.count(css(".forecaster.active")) == 1
 }
 
 test "a solved show can't be smudged, but can be watched again or started over" {
