@@ -1,5 +1,6 @@
 // The shortcuts that work anywhere on the page. The keys that paint belong to views/layers.stet.
 import widgets/shortcuts { Command }
+import ./easel
 import ./rules/stack { Color }
 import ./session
 import ./views/layers
@@ -29,12 +30,12 @@ var listener = shortcuts.Listener()
 pub fn press(event: KeyEvent) {
   chosen = @listener.press(event, commands + habits) else return
   match chosen {
-    :brush(color) => session.choose_brush(color)
+    :brush(color) => easel.choose_brush(color)
     :undo => session.undo()
     :redo => session.redo()
     :hint => {
       session.ask_for_hint()
-      layers.focus_sheet(session.layer)
+      layers.focus_sheet(easel.layer)
     }
   }
 }

@@ -1,6 +1,7 @@
 // The game that's being played, and all that can be done to it.
 import storage
 import extra/undo { History }
+import ./easel
 import ./pictures/grid
 import ./progress { Progress }
 import ./rules/game { Game }
@@ -28,19 +29,11 @@ pub live late_number = if @show is :late(number) { number } else { @progress.lat
 pub live broadcast = @show.broadcast()
 pub var game = @progress.game(@show)
 pub live is_solved = @game.is_solved()
-pub var is_on_air = false
-pub var is_help_open = not @progress.has_read_help
 pub live size = @game.puzzle.size()
 
-// The eraser is none.
-pub var brush: Color? = :green
-pub var layer = Layer.forecaster
-pub var cursor: Spot? = none
-
-// The color that the side view leaves out.
-pub var removed = @broadcast.backdrop
-
 pub var advice: Hint? = none
+pub var is_on_air = false
+pub var is_help_open = not @progress.has_read_help
 
 var stroke: Stroke? = none
 var history = History<Game>.new()
@@ -52,9 +45,7 @@ pub fn open(chosen: Show) {
   if chosen == @show { return }
   @saved.change(progress => progress.visit(chosen))
   @show = chosen
-  @layer = :forecaster
-  @cursor = none
-  @removed = @broadcast.backdrop
+  easel.clear()
   load(@progress.game(chosen))
 }
 
@@ -79,25 +70,14 @@ pub fn close_help() {
   @saved.change(progress => progress.has_read_help = true)
 }
 
-pub fn choose_brush(color: Color?) { @brush = color }
-
-pub fn look_without(color: Color) { @removed = color }
-
-pub fn choose_layer(chosen: Layer) { @layer = chosen }
-
-// The cursor stays where it was when the pointer leaves a grid, so that its counts can be read.
-pub fn point_at(spot: Spot?) {
-  if spot is not none { @cursor = spot }
-}
-
 pub fn begin_stroke(pointer: Int, cell: Cell, color: Color?) {
   if not @is_solved { @stroke = Stroke { pointer, layer: cell.layer, color } }
-  @layer = cell.layer
+  easel.go_to(cell)
   move_pointer(pointer, cell.layer, cell.spot)
 }
 
 pub fn move_pointer(pointer: Int, over: Layer, spot: Spot?) {
-  point_at(spot)
+  easel.point_at(spot)
   drag = @stroke else return
   if drag.pointer != pointer or drag.layer != over { return }
 
@@ -122,26 +102,14 @@ pub fn end_stroke(pointer: Int) {
   if @stroke?.pointer == pointer { @stroke = none }
 }
 
-// The first press of an arrow key only brings the cursor into view.
-pub fn move_cursor(down: Int, right: Int) {
-  @cursor = match @cursor {
-    none => Spot { row: 0, column: 0 }
-    some(spot) => Spot {
-      row: (spot.row + down).clamp(0, @size - 1),
-      column: (spot.column + right).clamp(0, @size - 1),
-    }
-  }
-}
-
 pub fn paint_at_cursor(color: Color?) {
-  paint_cell(Cell { layer: @layer, spot: @cursor else return }, color)
+  paint_cell(Cell { layer: easel.layer, spot: easel.cursor else return }, color)
 }
 
 pub fn ask_for_hint() {
   found = hint.find(@game) else return
   @advice = found
-  @layer = found.cell.layer
-  @cursor = found.cell.spot
+  easel.go_to(found.cell)
 }
 
 pub fn take_hint() {
@@ -177,7 +145,7 @@ fn take_step(next: Game) {
   set_game(next)
 }
 
-// Every change to the painting ends here.
+// Every change that the player makes to the painting ends here.
 fn set_game(next: Game) {
   @game = next
   @advice = none

@@ -1,4 +1,5 @@
 // The three layers that the player paints.
+import ../easel
 import ../pictures/sheet
 import ../rules/scene { Cell, Spot }
 import ../rules/stack { Layer }
@@ -19,8 +20,8 @@ pub view Layers() {
   <section class="layers" aria-label="Layers">
     for layer in Layer.all { <Sheet layer={layer}/> }
     <p class="sr-only cursor" aria-live="polite">
-      if session.cursor is some(spot) {
-        {words.of_contents(session.game, Cell { layer: session.layer, spot })}
+      if easel.cursor is some(spot) {
+        {words.of_contents(session.game, Cell { layer: easel.layer, spot })}
       }
     </p>
   </section>
@@ -40,18 +41,18 @@ fn spot_under(event: PointerEvent) -> Spot? {
 
 fn press(layer: Layer, event: PointerEvent) {
   cell = Cell { layer, spot: spot_under(event) else return }
-  if event.button == main_button { session.begin_stroke(event.id, cell, session.brush) }
+  if event.button == main_button { session.begin_stroke(event.id, cell, easel.brush) }
   if event.button == right_button { session.begin_stroke(event.id, cell, none) }
 }
 
 fn press_key(event: KeyEvent) {
   if event.ctrl or event.meta or event.alt { return }
   match event.key {
-    "ArrowUp" => session.move_cursor(-1, 0)
-    "ArrowDown" => session.move_cursor(1, 0)
-    "ArrowLeft" => session.move_cursor(0, -1)
-    "ArrowRight" => session.move_cursor(0, 1)
-    " " | "Enter" => session.paint_at_cursor(session.brush)
+    "ArrowUp" => easel.move_cursor(-1, 0, session.size)
+    "ArrowDown" => easel.move_cursor(1, 0, session.size)
+    "ArrowLeft" => easel.move_cursor(0, -1, session.size)
+    "ArrowRight" => easel.move_cursor(0, 1, session.size)
+    " " | "Enter" => session.paint_at_cursor(easel.brush)
     "Backspace" | "Delete" => session.paint_at_cursor(none)
     else => return
   }
@@ -60,7 +61,7 @@ fn press_key(event: KeyEvent) {
 }
 
 view Sheet(layer: Layer) {
-  live is_active = session.layer == layer
+  live is_active = easel.layer == layer
   live picture =
     sheet.draw(session.game, layer) + sheet.draw_hint(session.size, layer, session.advice)
   live blanks = session.game.blanks(layer)
@@ -79,7 +80,7 @@ view Sheet(layer: Layer) {
       role="application"
       tabindex="0"
       aria-label="{words.title(layer)} layer"
-      on.focus={session.choose_layer(layer)}
+      on.focus={easel.choose_layer(layer)}
       on.keydown={press_key(event)}
       on.pointerdown={press(layer, event)}
       on.pointermove={session.move_pointer(event.id, layer, spot_under(event))}
@@ -89,7 +90,7 @@ view Sheet(layer: Layer) {
       on.contextmenu={event.prevent_default()}
     >
       <Canvas
-        shapes={@picture + sheet.draw_cursor(session.size, session.cursor, @is_active)}
+        shapes={@picture + sheet.draw_cursor(session.size, easel.cursor, @is_active)}
         role="img"
         aria-label={words.of_layer(session.game, layer)}
       />
@@ -98,7 +99,7 @@ view Sheet(layer: Layer) {
     <button
       class="plain enlarge"
       aria-label="Enlarge the {layer.name}"
-      on.click={session.choose_layer(layer)}
+      on.click={easel.choose_layer(layer)}
     ></button>
   </div>
 }

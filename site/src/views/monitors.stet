@@ -1,4 +1,5 @@
 // The four test shots.
+import ../easel
 import ../pictures/monitor
 import ../rules/stack { Color }
 import ../session
@@ -16,14 +17,14 @@ view Monitor(removed: Color) {
     + monitor.draw_reasons(session.size, removed, session.advice?.reasons else [])
 
   fn follow(event: PointerEvent) {
-    session.look_without(removed)
-    session.point_at(monitor.screen(session.size).spot_at(point_of(event.x, event.y, event.width)))
+    easel.look_without(removed)
+    easel.point_at(monitor.screen(session.size).spot_at(point_of(event.x, event.y, event.width)))
   }
 
   <div class="panel monitor {removed.name}">
     <h2>"Without " <b>{removed.name}</b></h2>
     <Canvas
-      shapes={@picture + monitor.draw_cursor(session.size, session.cursor)}
+      shapes={@picture + monitor.draw_cursor(session.size, easel.cursor)}
       role="img"
       aria-label={words.of_shot(session.game, removed)}
       on.pointermove={follow(event)}

@@ -1,4 +1,5 @@
 // The side view, which shows why a shot sees what it does.
+import ../easel
 import ../pictures/ink
 import ../pictures/studio
 import ../rules/stack { Color }
@@ -7,19 +8,21 @@ import ../words
 import ./canvas { Canvas }
 
 pub view SideView() {
+  live removed = easel.removed else session.broadcast.backdrop
+
   <section class="panel side-view" aria-label="Side view">
     <header>
       <h2>"Side view"</h2>
-      <RemovalPicker removed={session.removed} on.pick={session.look_without(value)}/>
+      <RemovalPicker removed={@removed} on.pick={easel.look_without(value)}/>
     </header>
     <Canvas
-      shapes={studio.draw(session.game.painting, session.removed, 1.0, session.cursor)}
+      shapes={studio.draw(session.game.painting, @removed, 1.0, easel.cursor)}
       role="img"
-      aria-label="The three layers, without {session.removed.name}"
+      aria-label="The three layers, without {@removed.name}"
     />
     <p class="sight">
-      if session.cursor is some(spot) {
-        {words.of_sight(session.game.painting.stack(spot), session.removed)}
+      if easel.cursor is some(spot) {
+        {words.of_sight(session.game.painting.stack(spot), @removed)}
       } else {
         "Point at a cell to look through it."
       }

@@ -23,3 +23,10 @@ test "pointing at a shot turns the side view to it, and moves the cursor" {
   expect tab.attribute("Remove yellow", "aria-pressed") == "true"
   expect tab.texts(css(".cursor")) == ["Forecaster, row 2, column 1: blank"]
 }
+
+test "each show starts with its own backdrop removed" {
+  tab = open_game()
+  tab.click("Remove red")
+  tab.click("Thursday")
+  expect tab.attribute("Remove blue", "aria-pressed") == "true"
+}

@@ -1,5 +1,6 @@
 // The brushes, and the buttons that change the painting as a whole.
 import icons { Icon }
+import ../easel
 import ../pictures/ink
 import ../rules/stack { Color }
 import ../session
@@ -10,8 +11,8 @@ pub view Palette() {
       <button
         class="plain brush {color.name}"
         aria-label="Paint {color.name}"
-        aria-pressed={session.brush == color}
-        on.click={session.choose_brush(color)}
+        aria-pressed={easel.brush == color}
+        on.click={easel.choose_brush(color)}
       >
         <svg viewBox="0 0 24 24" aria-hidden="true"><path d={ink.symbol(:lit(color))}/></svg>
         <small aria-hidden="true">"{Int(color) + 1}"</small>
@@ -20,8 +21,8 @@ pub view Palette() {
     <button
       class="plain brush eraser"
       aria-label="Erase"
-      aria-pressed={session.brush is none}
-      on.click={session.choose_brush(none)}
+      aria-pressed={easel.brush is none}
+      on.click={easel.choose_brush(none)}
     >
       <Icon name={icons.eraser}/>
       <small aria-hidden="true">"5"</small>
