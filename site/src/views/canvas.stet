@@ -29,12 +29,16 @@ pub fn point_of(x: F64, y: F64, width: F64) -> Point {
 }
 
 fn paint(surface: HTMLCanvasElement, device_pixels: Int, shapes: [Shape]) {
-  // Setting the size also wipes the canvas and resets its pen.
-  surface.width = device_pixels
-  surface.height = device_pixels
+  // Setting the size makes the browser lay out the page again, even if it's the same.
+  if surface.width != device_pixels {
+    surface.width = device_pixels
+    surface.height = device_pixels
+  }
+
   pen = surface.get_context("2d") else return
   scale = F64(device_pixels) / extent
-  pen.scale(scale, scale)
+  pen.set_transform(scale, 0, 0, scale, 0, 0)
+  pen.clear_rect(0, 0, extent, extent)
   for shape in shapes {
     pen.save()
     pen.begin_path()
