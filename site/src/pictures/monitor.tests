@@ -1,5 +1,6 @@
-import ../rules/helpers { cell, drawn }
+import ../rules/helpers { cell, drawn, scrambled }
 import ../rules/puzzle { Puzzle }
+import ../rules/sketch
 
 // Without green, this shows blue and red over black and yellow.
 fn example() -> Game { Game(Puzzle(drawn(2, "GR GG  GB GY  BY GR"))) }
@@ -55,4 +56,30 @@ test "a count is lit, goes out when it's met, and is white when it's overrun" {
   game.paint(cell(:forecaster, 0, 1), :red)
   expect tile_at(draw(game, :green), 79.0, 16.0) == ink.white
   expect numbers(draw(game, :green), at => at.x > 64.0 and at.y < 32.0) == [1, 1, 0, 0]
+}
+
+// A shot's 25 pixels, worked out from the scene's letters alone. K is black.
+fn plain_shot(letters: Str, removed: u8) -> List<u8> {
+  List.filled_by(25, i => {
+    [letters[i], letters[25 + i], letters[50 + i]].first_where(letter => letter != removed) else 'K'
+  })
+}
+
+test "every number that's drawn matches a plain count of the hidden layers" (
+  seed: Int,
+  removed: Color,
+) {
+  hidden = scrambled(5, seed)
+  letter = "GBRY"[Int(removed)]
+  shot = plain_shot(sketch.write(hidden), letter)
+  kinds = "GBRYK".bytes.filter(kind => kind != letter)
+  shapes = draw(Game(Puzzle(hidden)), removed)
+  for line in 0..5 {
+    (from, to) = (12.8 * F64(line), 12.8 * F64(line + 1))
+    row = List.filled_by(5, along => shot[5 * line + along])
+    column = List.filled_by(5, along => shot[5 * along + line])
+    expect numbers(shapes, at => from < at.y < to) == kinds.map(kind => row.count(it => it == kind))
+    expect numbers(shapes, at => from < at.x < to)
+      == kinds.map(kind => column.count(it => it == kind))
+  }
 }

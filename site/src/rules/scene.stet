@@ -112,8 +112,13 @@ pub fn Scene.lines(self) -> List<Line> {
 
 pub fn Scene.has_line(self, line: Line) -> Bool { 0 <= line.number() < @size() }
 
+// Whether the pixel that's this far along the tally's line is of the kind that it counts.
 pub spec fn Scene.shows(self, tally: Tally, along: Int) -> Bool {
-  spot = tally.line.spot(along)
+  spot = match tally.line {
+    :row(row) => Spot { row, column: along }
+    :column(column) => Spot { row: along, column }
+  }
+
   @has(spot) and @stack(spot).pixel(tally.removed) == tally.pixel
 }
 
@@ -172,5 +177,8 @@ pub proof fn counts_grow(fuller: Scene, sketch: Scene, tally: Tally, length: Siz
     if fuller.shows(tally, along) and not sketch.shows(tally, along) { after > before }
   }
 
-  if length > 0 { counts_grow(fuller, sketch, tally, length - 1) }
+  if length > 0 {
+    counts_grow(fuller, sketch, tally, length - 1)
+    prove not sketch.shows(tally, length - 1) or fuller.shows(tally, length - 1)
+  }
 }

@@ -41,3 +41,14 @@ test "each of the week's faces is on yellow cells of the forecaster" {
   expect broadcast.face.size > 0
   expect broadcast.face.all(spot => broadcast.scene.stack(spot).forecaster == Color.yellow)
 }
+
+test "few cells are given besides those that no shot reveals" {
+  extras = Day.all.map(day => {
+    puzzle = Puzzle(day.broadcast().scene)
+    revealed =
+      puzzle.hidden.cells().filter(cell => puzzle.hidden.stack(cell.spot).is_revealed(cell.layer))
+    revealed.count(cell => puzzle.is_given(cell))
+  })
+
+  expect extras == [0, 0, 0, 0, 1, 0, 5]
+}

@@ -83,3 +83,20 @@ test "a second finger takes over the stroke, and draws no line from the first" {
   move_to(tab, "forecaster", 2, 2)
   expect cells(tab, "forecaster") == "G.. ... GGG"
 }
+
+test "a shot's description says how much of each count is showing" {
+  tab = open_game()
+  dab(tab, "forecaster", 1, 1)
+  label = tab.attribute(css(".monitor.blue canvas"), "aria-label") else ""
+  expect label.starts_with(
+    "Without blue, row 1 has 2 green (1 showing), 1 yellow; row 2 has 3 red;"
+  )
+}
+
+test "the cursor is drawn on every layer and every shot" {
+  tab = open_game()
+  move_to(tab, "desk", 2, 3)
+  expect color_in(tab, ".forecaster", 83.0, 34.2) == ink.white
+  expect color_in(tab, ".monitor.red", 53.0, 21.75) == ink.white
+  expect color_in(tab, ".monitor.red", 32.0, 43.1) != ink.white
+}
