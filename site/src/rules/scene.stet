@@ -82,8 +82,6 @@ pub fn Scene.spots(self) -> List<Spot> {
 
   var spots = List<Spot>()
   for row in 0..@size() {
-    invariant every spot: Spot { spots.has(spot) == (@has(spot) and spot.row < row) }
-
     for column in 0..@size() {
       invariant every spot: Spot {
         spots.has(spot) == (@has(spot) and (spot.row, spot.column) < (row, column))
@@ -151,8 +149,6 @@ pub fn Scene.tallies(self) -> List<Tally> {
 
   var tallies = List<Tally>()
   for number in 0..@size() {
-    invariant every tally: Tally { tallies.has(tally) == (0 <= tally.line.number() < number) }
-
     tallies += tallies_along(:row(number)) + tallies_along(:column(number))
   }
 
