@@ -103,12 +103,13 @@ canvas { display: block; width: 100%; height: auto; aspect-ratio: 1 }
 .enlarge { display: none }
 .sheet { border-radius: 4px; cursor: crosshair; touch-action: none; user-select: none }
 
-.side-view { background: none }
+.side-view { container-type: inline-size; background: none }
 .side-view header { display: flex; align-items: center; justify-content: space-between }
 .sight { position: absolute; inset: auto 0 8px; margin: 0; color: var(--quiet); font-size: 0.8rem; text-align: center }
 
 .removals { display: flex; align-items: center; gap: 3px; color: var(--quiet); font-size: 0.8rem }
 .removals span { margin-right: 3px }
+@container (width < 235px) { .removals span { display: none } }
 
 .removals button {
   display: grid;
