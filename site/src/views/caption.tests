@@ -63,3 +63,11 @@ test "hints alone solve a show" {
   wait(1s)
   expect tab.is_visible(role(:dialog, "On air"))
 }
+
+test "a hint names a count that the player has filled" {
+  tab = open_game()
+  paint(tab, "forecaster", ".Y.")
+  tab.click("Hint")
+  expect tab.texts(css(".message li")).last()
+    == "Not yellow: in the shot without blue, row 1 already has its 1 yellow."
+}
