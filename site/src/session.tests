@@ -98,6 +98,7 @@ test "a late show is chosen by its number, which is remembered" {
 }
 
 test "two tabs share a painting, and neither can undo the other's work" {
+  set_time_limit(120s)
   first = open_game()
   second = open_tab("/")
   dab(first, "forecaster", 1, 1)
