@@ -97,6 +97,23 @@ test "a late show is chosen by its number, which is remembered" {
   expect tab.value("Late show number") == "42"
 }
 
+// Other tests run as native code, and the page as JavaScript, which has no 64-bit numbers.
+test "the browser makes the same late shows" {
+  tab = open_game()
+  tab.click("Late show")
+  tab.type("Late show number", "2")
+  tab.press("enter")
+  expect cells(tab, "forecaster") == "Y.RR.B B.Y..B .R.... ...... ...... ....R."
+  expect cells(tab, "desk") == ".G..G. .G..G. G....G GGB.GG ...GBB YY...B"
+  expect cells(tab, "map") == "R.RR.R R.RR.R .RRRR. ...B.. YYG.BB Y.GBBB"
+
+  tab.type("Late show number", "9999")
+  tab.press("enter")
+  expect cells(tab, "forecaster") == "...... ...... ...... R..... ...... ......"
+  expect cells(tab, "desk") == "..GR.R RRR.RR .Y.... .G.... ....BB .....B"
+  expect cells(tab, "map") == ".GG.B. R..BR. ..BBBB Y.YBBB YYYYBB YYYYYB"
+}
+
 test "two tabs share a painting, and neither can undo the other's work" {
   set_time_limit(120s)
   first = open_game()

@@ -1,6 +1,9 @@
+import codec
+import sha256
 import ../rules/deduction { next_step }
 import ../rules/puzzle { Puzzle }
 import ../rules/scene { Scene }
+import ../rules/sketch
 import ../rules/stack { Color }
 
 fn solved_by_steps(puzzle: Puzzle) -> Scene {
@@ -51,4 +54,37 @@ test "few cells are given besides those that no shot reveals" {
   })
 
   expect extras == [0, 0, 0, 0, 1, 0, 5]
+}
+
+// Paintings and ticks are saved by a show's day or number, so each has to mean the same puzzle in
+// every version. If a fingerprint changes, so has a puzzle that players may have half painted. Put
+// the puzzle back, and don't record the new fingerprint.
+fn fingerprint(puzzles: [Puzzle]) -> Text {
+  lines = puzzles.map(puzzle => "{sketch.write(puzzle.hidden)} {sketch.write(puzzle.givens)}")
+  codec.hex(sha256.sha256(lines.join("\n"))[..8])
+}
+
+test "the week's puzzles never change" {
+  expect fingerprint(Day.all.map(day => Puzzle(day.broadcast().scene))) == "e982dde266089638"
+}
+
+fn late_puzzle(number: LateNumber) -> Puzzle { Puzzle(Show.late(number).broadcast().scene) }
+
+// The late shows from 1 to 999, from 1000 to 1999, and so on.
+fn late_puzzles(thousand: Int) -> List<Puzzle> {
+  var puzzles = List<Puzzle>()
+  for number in max(1, 1000 * thousand)..1000 * (thousand + 1) { puzzles.push(late_puzzle(number)) }
+  puzzles
+}
+
+const late_fingerprints: List<Text> = [
+  "1e28a6bb29803bb2", "1e6bc3f9e242ac7b", "1c00a131e27436d7", "4d138de288adfce2",
+  "808c9fe03375e9c8", "d1869580385b97fe", "9b1a16e53e5c64c3", "a1c482e06fb8da95",
+  "5190c18623fcae5b", "7d388a76ffc5b66c",
+]
+
+test "no late show's puzzle ever changes" {
+  set_time_limit(5m)
+  thousand = each(0..10)
+  expect fingerprint(late_puzzles(thousand)) == late_fingerprints[thousand]
 }
