@@ -20,7 +20,8 @@ Keys 1 to 5 choose a brush, Z and Y undo and redo, and H gives a hint. Tab to a 
 ## Where the brief left room
 
 - **A shot reveals a cell** if giving that cell any other color would change the shot. So the map is given wherever the forecaster and the desk differ. The desk is given where no shot can tell a see-through desk from one that matches the map. A black pixel reveals all three of its cells, so those are left to the player.
-- **A puzzle may give a few more cells** than that, where the player would otherwise be stuck. Friday gives one and Sunday five.
+- **A puzzle may give extra cells,** so that it needs no guess. It's made by solving it as Hint would, and giving a cell each time that gets stuck. A later cell can make an earlier one needless, so these aren't the fewest that would do: late show 2 gives nine, and can be finished without four of them. Friday gives one and Sunday five. The late shows give 2.4 on average, about a fifth of them give none, and number 1324 gives the most, 15.
+- **A show's puzzle never changes,** since paintings and ticks are saved by its day or number. It's the same for everyone, and from one version to the next.
 - **A pixel that depends on a blank cell** is drawn as static, and isn't counted.
 - **A solved show is locked** until it's undone or started over. Starting over keeps its tick in the schedule.
 

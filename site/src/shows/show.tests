@@ -1,14 +1,15 @@
 import codec
 import sha256
 import ../rules/deduction { next_step }
+import ../rules/helpers { cell }
 import ../rules/puzzle { Puzzle }
 import ../rules/scene { Scene }
 import ../rules/sketch
 import ../rules/stack { Color }
 
-fn solved_by_steps(puzzle: Puzzle) -> Scene {
-  var known = copy puzzle.givens
-  while next_step(known, puzzle.hidden) is some(step) { known.paint(step.cell, step.color) }
+fn solved_by_steps(givens: Scene, hidden: Scene) -> Scene {
+  var known = copy givens
+  while next_step(known, hidden) is some(step) { known.paint(step.cell, step.color) }
   known
 }
 
@@ -18,12 +19,12 @@ test "the week's shows grow from three cells across to seven" {
 
 test "every show of the week can be solved with no guess" {
   scene = Day.all[each(0..7)].broadcast().scene
-  expect solved_by_steps(Puzzle(scene)) == scene
+  expect solved_by_steps(Puzzle(scene).givens, scene) == scene
 }
 
 test "late shows can be solved with no guess" {
   scene = Show.late(each(1, 2, 3, 4, 5, 77, 500, 9999)).broadcast().scene
-  expect solved_by_steps(Puzzle(scene)) == scene
+  expect solved_by_steps(Puzzle(scene).givens, scene) == scene
 }
 
 test "a late show is complete, and differs from the next" (number: LateNumber) {
@@ -45,15 +46,15 @@ test "each of the week's faces is on yellow cells of the forecaster" {
   expect broadcast.face.all(spot => broadcast.scene.stack(spot).forecaster == Color.yellow)
 }
 
-test "few cells are given besides those that no shot reveals" {
-  extras = Day.all.map(day => {
-    puzzle = Puzzle(day.broadcast().scene)
-    revealed =
-      puzzle.hidden.cells().filter(cell => puzzle.hidden.stack(cell.spot).is_revealed(cell.layer))
-    revealed.count(cell => puzzle.is_given(cell))
+// How many cells are given though a shot could reveal them.
+fn extra_cells(puzzle: Puzzle) -> Int {
+  puzzle.hidden.cells().count(place => {
+    puzzle.is_given(place) and puzzle.hidden.stack(place.spot).is_revealed(place.layer)
   })
+}
 
-  expect extras == [0, 0, 0, 0, 1, 0, 5]
+test "of the week's shows, only Friday and Sunday give extra cells" {
+  expect Day.all.map(day => extra_cells(Puzzle(day.broadcast().scene))) == [0, 0, 0, 0, 1, 0, 5]
 }
 
 // Paintings and ticks are saved by a show's day or number, so each has to mean the same puzzle in
@@ -77,14 +78,48 @@ fn late_puzzles(thousand: Int) -> List<Puzzle> {
   puzzles
 }
 
-const late_fingerprints: List<Text> = [
-  "1e28a6bb29803bb2", "1e6bc3f9e242ac7b", "1c00a131e27436d7", "4d138de288adfce2",
-  "808c9fe03375e9c8", "d1869580385b97fe", "9b1a16e53e5c64c3", "a1c482e06fb8da95",
-  "5190c18623fcae5b", "7d388a76ffc5b66c",
+// For each thousand late shows: their fingerprint, how many have no extra cell, how many extra
+// cells they have in all, and the most that any one has. README.md's figures come from here.
+const late_record: List<(Text, Int, Int, Int)> = [
+  ("1e28a6bb29803bb2", 211, 2435, 10),
+  ("1e6bc3f9e242ac7b", 210, 2450, 15),
+  ("1c00a131e27436d7", 213, 2434, 14),
+  ("4d138de288adfce2", 209, 2417, 12),
+  ("808c9fe03375e9c8", 207, 2461, 13),
+  ("d1869580385b97fe", 203, 2450, 13),
+  ("9b1a16e53e5c64c3", 241, 2358, 13),
+  ("a1c482e06fb8da95", 199, 2521, 12),
+  ("5190c18623fcae5b", 209, 2494, 13),
+  ("7d388a76ffc5b66c", 206, 2417, 12),
 ]
 
-test "no late show's puzzle ever changes" {
+test "no late show's puzzle ever changes, or gives more than 15 extra cells" {
   set_time_limit(5m)
   thousand = each(0..10)
-  expect fingerprint(late_puzzles(thousand)) == late_fingerprints[thousand]
+  puzzles = late_puzzles(thousand)
+  extras = puzzles.map(extra_cells)
+  expect extras.all(count => count <= 15)
+  expect (
+    fingerprint(puzzles),
+    extras.count(count => count == 0),
+    extras.sum(),
+    extras.max() else 0,
+  ) == late_record[thousand]
+}
+
+test "late show 1324 gives the most extra cells" { expect extra_cells(late_puzzle(1324)) == 15 }
+
+// Each cell is given because the solver was stuck at the time, and a later one can make it
+// needless.
+test "late show 2 could do without four of its nine extra cells" {
+  puzzle = late_puzzle(2)
+  expect extra_cells(puzzle) == 9
+
+  var fewer = copy puzzle.givens
+  for (row, column) in [(0, 0), (0, 2), (0, 3), (2, 1)] {
+    expect puzzle.is_given(cell(:forecaster, row, column))
+    fewer.paint(cell(:forecaster, row, column), none)
+  }
+
+  expect solved_by_steps(fewer, puzzle.hidden) == puzzle.hidden
 }
