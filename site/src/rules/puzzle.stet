@@ -1,6 +1,6 @@
 // A hidden scene, and the cells of it that the player is given.
-import ./deduction { is_answer, next_step, tallies_raised }
-import ./scene { Cell, Scene, Spot }
+import ./deduction { is_answer, is_stuck, next_step, stays_forced, tallies_raised }
+import ./scene { Cell, Scene, Spot, full_sketch_is_whole }
 
 pub type Puzzle { pub readonly hidden: Scene, pub readonly givens: Scene }
   claim @hidden.is_complete() and @hidden.extends(@givens)
@@ -14,6 +14,16 @@ pub type Puzzle { pub readonly hidden: Scene, pub readonly givens: Scene }
   claim every answer: Scene {
     if is_answer(answer, @givens, @hidden) { answer.extends(@hidden) }
   }
+  // Nobody has to guess. Whichever cells have been painted, if they're right and some are left,
+  // then the counts leave one of those just one color.
+  claim every painting: Scene {
+    if steps_run_out(painting, @givens, @hidden) { painting.extends(@hidden) }
+  }
+
+// Whether a player could get to this painting with no mistake, and then find no step to take.
+pub spec fn steps_run_out(painting: Scene, givens: Scene, hidden: Scene) -> Bool {
+  painting.extends(givens) and hidden.extends(painting) and is_stuck(painting, hidden)
+}
 
 // Solves the puzzle as a player would, and gives away one more cell whenever that gets stuck.
 pub fn Puzzle.new(hidden: Scene) -> Puzzle {
@@ -29,7 +39,20 @@ pub fn Puzzle.new(hidden: Scene) -> Puzzle {
       if is_answer(answer, givens, hidden) { answer.extends(known) }
     }
 
+    invariant every painting: Scene {
+      if steps_run_out(painting, givens, hidden) { painting.extends(known) }
+    }
+
     if next_step(known, hidden) is some(step) {
+      prove is_answer(hidden, known, hidden)
+      prove every painting: Scene {
+        if steps_run_out(painting, givens, hidden) { painting.at(step.cell) == step.color }
+      } by {
+        if painting.at(step.cell) is none {
+          stays_forced(known, painting, hidden, step.cell, step.color)
+        }
+      }
+
       known.paint(step.cell, step.color)
     } else {
       blanks = known.cells().filter(cell => known.at(cell) is none)
@@ -44,7 +67,7 @@ pub fn Puzzle.new(hidden: Scene) -> Puzzle {
   }
 
   prove every cell: Cell { not known.has(cell.spot) or known.at(cell) is not none }
-  prove known.extends(hidden)
+  proof full_sketch_is_whole(known, hidden)
   Puzzle { hidden, givens }
 }
 

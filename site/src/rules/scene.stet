@@ -76,6 +76,21 @@ pub spec fn Scene.extends(self, sketch: Scene) -> Bool {
     and every spot: Spot { not @has(spot) or @stack(spot).extends(sketch.stack(spot)) }
 }
 
+// A sketch with no blanks is the scene that extends it.
+pub proof fn full_sketch_is_whole(sketch: Scene, whole: Scene) {
+  require whole.extends(sketch)
+  require every cell: Cell { not sketch.has(cell.spot) or sketch.at(cell) is not none }
+  claim sketch.extends(whole)
+
+  prove every spot: Spot {
+    if sketch.has(spot) { sketch.stack(spot) == whole.stack(spot) }
+  } by {
+    prove sketch.at(Cell { layer: :forecaster, spot }) is not none
+    prove sketch.at(Cell { layer: :desk, spot }) is not none
+    prove sketch.at(Cell { layer: :map, spot }) is not none
+  }
+}
+
 // Every spot, in reading order.
 pub fn Scene.spots(self) -> List<Spot> {
   claim every spot: Spot { result.has(spot) == @has(spot) }
