@@ -56,6 +56,7 @@ pub fn Game.target(self, tally: Tally) -> Int {
 pub fn Game.standing(self, tally: Tally) -> Standing {
   require @painting.has_line(tally.line)
   claim (result == :met) == (@painting.count(tally) == @target(tally))
+  claim (result == :over) == (@painting.count(tally) > @target(tally))
 
   // A player who has made no mistake is never told of one.
   claim if @puzzle.hidden.extends(@painting) { result != :over }

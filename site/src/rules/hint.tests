@@ -27,3 +27,8 @@ test "hints finish any game, and each reason is a count that its color would ove
 
   expect game.is_solved()
 }
+
+test "there's no hint once the game is solved" {
+  hidden = drawn(2, "GR GG  GB GY  BY GR")
+  expect find(Game.resume(Puzzle(hidden), hidden)) is none
+}
