@@ -27,6 +27,8 @@ spec fn is_true(reason: Reason, game: Game, cell: Cell) -> Bool {
 pub fn find(game: Game) -> Hint? {
   // There's a hint until the game is solved.
   claim (result is none) == game.is_solved()
+  claim terminates
+  claim never panics
 
   // It's to wipe a cell just when there's a mistake, and otherwise to paint one.
   claim if result is some(hint) {

@@ -25,14 +25,38 @@ pub spec fn steps_run_out(painting: Scene, givens: Scene, hidden: Scene) -> Bool
   painting.extends(givens) and hidden.extends(painting) and is_stuck(painting, hidden)
 }
 
+// Whether the steps can run out while this cell is still blank.
+pub spec fn is_out_of_reach(cell: Cell, givens: Scene, hidden: Scene) -> Bool {
+  any painting: Scene {
+    steps_run_out(painting, givens, hidden) and is_blank(painting, cell)
+  }
+}
+
+pub spec fn is_blank(scene: Scene, cell: Cell) -> Bool {
+  scene.has(cell.spot) and scene.at(cell) is none
+}
+
 // Solves the puzzle as a player would, and gives away one more cell whenever that gets stuck.
 pub fn Puzzle.new(hidden: Scene) -> Puzzle {
   require hidden.is_complete()
   claim result.hidden == hidden
+  claim terminates
+  claim never panics
 
+  // An extra cell is never one that a player could have got to without any.
+  claim every cell: Cell {
+    if hidden.has(cell.spot)
+        and result.is_given(cell)
+        and hidden.stack(cell.spot).is_revealed(cell.layer) {
+      is_out_of_reach(cell, unrevealed_cells(hidden), hidden)
+    }
+  }
+
+  cells = hidden.cells()
   var givens = unrevealed_cells(hidden)
   var known = copy givens
   loop {
+    decreases cells.count(cell => is_blank(known, cell))
     invariant hidden.extends(givens) and hidden.extends(known)
     invariant givens.extends(unrevealed_cells(hidden))
     invariant every answer: Scene {
@@ -43,6 +67,16 @@ pub fn Puzzle.new(hidden: Scene) -> Puzzle {
       if steps_run_out(painting, givens, hidden) { painting.extends(known) }
     }
 
+    invariant known.extends(givens)
+    invariant every cell: Cell {
+      if hidden.has(cell.spot)
+          and givens.at(cell) is not none
+          and hidden.stack(cell.spot).is_revealed(cell.layer) {
+        is_out_of_reach(cell, unrevealed_cells(hidden), hidden)
+      }
+    }
+
+    spec before = known
     if next_step(known, hidden) is some(step) {
       prove is_answer(hidden, known, hidden)
       prove every painting: Scene {
@@ -54,15 +88,18 @@ pub fn Puzzle.new(hidden: Scene) -> Puzzle {
       }
 
       known.paint(step.cell, step.color)
+      proof blanks_shrink(known, before, cells, step.cell)
     } else {
-      blanks = known.cells().filter(cell => known.at(cell) is none)
+      blanks = cells.filter(cell => known.at(cell) is none)
       prove every cell: Cell {
         blanks.has(cell) == (known.has(cell.spot) and known.at(cell) is none)
       }
 
       cell = blanks.max_by(cell => counts_filled(known, hidden, cell)) else break
+      prove steps_run_out(known, unrevealed_cells(hidden), hidden) and is_blank(known, cell)
       givens.paint(cell, hidden.at(cell))
       known.paint(cell, hidden.at(cell))
+      proof blanks_shrink(known, before, cells, cell)
     }
   }
 
@@ -109,4 +146,17 @@ pub fn Puzzle.is_given(self, cell: Cell) -> Bool {
   require @hidden.has(cell.spot)
 
   @givens.at(cell) is not none
+}
+
+proof fn blanks_shrink(fuller: Scene, sketch: Scene, cells: [Cell], filled: Cell) {
+  require fuller.extends(sketch) and is_blank(sketch, filled) and not is_blank(fuller, filled)
+
+  spec before = cells.count(cell => is_blank(sketch, cell))
+  spec after = cells.count(cell => is_blank(fuller, cell))
+  claim after <= before
+  claim if cells.has(filled) { after < before }
+
+  if cells.size > 0 {
+    blanks_shrink(fuller, sketch, cells[..cells.size - 1], filled)
+  }
 }
