@@ -29,6 +29,17 @@ pub fn Progress.has_aired(self, show: Show) -> Bool {
 }
 
 pub fn Progress.keep(edit self, show: Show, game: Game) {
+  // A tick is never lost, and comes only from solving that show.
+  claim every other: Show {
+    @has_aired(other) == ((old self).has_aired(other) or (other == show and game.is_solved()))
+  }
+
+  // This show's painting is replaced, and every other show's is left as it was.
+  claim @attempts.filter(attempt => attempt.show == show).map(attempt => attempt.painting)
+    == [sketch.write(game.painting)]
+  claim @attempts.filter(attempt => attempt.show != show)
+    == (old @attempts).filter(attempt => attempt.show != show)
+
   has_aired = @has_aired(show) or game.is_solved()
   @attempts.retain(attempt => attempt.show != show)
   @attempts.push(Attempt { show, painting: sketch.write(game.painting), has_aired })

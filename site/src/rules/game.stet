@@ -19,9 +19,25 @@ pub fn Game.new(puzzle: Puzzle) -> Game {
 // Carries on from a saved painting, which can't be trusted to have kept the given cells.
 pub fn Game.resume(puzzle: Puzzle, saved: Scene) -> Game {
   require saved.size() == puzzle.size()
+  claim result.puzzle == puzzle
+  claim every cell: Cell {
+    if saved.has(cell.spot) {
+      result.painting.at(cell)
+        == if puzzle.is_given(cell) { puzzle.hidden.at(cell) } else { saved.at(cell) }
+    }
+  }
 
   var game = Game(puzzle)
-  for cell in saved.cells() { game.paint(cell, saved.at(cell)) }
+  cells = saved.cells()
+  for i, cell in cells {
+    invariant identical(game.puzzle, puzzle)
+    invariant every done in cells[..i] {
+      puzzle.is_given(done) or game.painting.at(done) == saved.at(done)
+    }
+
+    game.paint(cell, saved.at(cell))
+  }
+
   game
 }
 
