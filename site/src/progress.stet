@@ -1,7 +1,6 @@
 // What the browser remembers between visits.
 import json { Json }
 import ./rules/game { Game }
-import ./rules/puzzle { Puzzle }
 import ./rules/sketch
 import ./shows/late { LateNumber }
 import ./shows/show { Show }
@@ -47,7 +46,7 @@ pub fn Progress.keep(edit self, show: Show, game: Game) {
 
 // A show starts afresh if it has no painting that can be read.
 pub fn Progress.game(self, show: Show) -> Game {
-  puzzle = Puzzle(show.broadcast().scene)
+  puzzle = show.puzzle()
   attempt = @attempts.first_where(attempt => attempt.show == show) else return Game(puzzle)
   painting = sketch.read(puzzle.size(), attempt.painting) else return Game(puzzle)
   Game.resume(puzzle, painting)

@@ -9,7 +9,10 @@ test "a show that has aired stays so when it's started over" {
   fresh = progress.game(monday)
   progress.keep(monday, fresh)
   expect not progress.has_aired(monday)
-  progress.keep(monday, Game.resume(fresh.puzzle, fresh.puzzle.hidden))
+  progress.keep(
+    monday,
+    Game.resume(fresh.puzzle, drawn(3, "GYG RRR GRG  GGG GGG YYY  BBY BBB BBB")),
+  )
   progress.keep(monday, fresh)
   expect progress.has_aired(monday) and not progress.has_aired(monday.next())
   expect progress.game(monday) == fresh and progress.attempts.size == 1
@@ -26,7 +29,7 @@ const shows = [monday, Show.day(:tuesday), Show.late(1), Show.late(2)]
 data Change { show: u8, cell: u8, color: Color? }
 
 test "each show comes back just as it was left" (changes: List<Change>) {
-  var progress = Progress {}, games = shows.map(show => Game(Puzzle(show.broadcast().scene)))
+  var progress = Progress {}, games = shows.map(show => Game(show.puzzle()))
   for change in changes {
     at = Int(change.show) % shows.size
     cells = games[at].painting.cells()

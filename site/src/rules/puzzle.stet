@@ -2,7 +2,8 @@
 import ./deduction { is_answer, is_stuck, next_step, stays_forced, tallies_raised }
 import ./scene { Cell, Scene, Spot, full_sketch_is_whole }
 
-pub type Puzzle { pub readonly hidden: Scene, pub readonly givens: Scene }
+// Only the rules can read `hidden`, so no picture or sentence can give it away by mistake.
+pub type Puzzle { internal readonly hidden: Scene, pub readonly givens: Scene }
   claim @hidden.is_complete() and @hidden.extends(@givens)
   // Any cell that no shot could reveal is given.
   claim every cell: Cell {

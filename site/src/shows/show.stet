@@ -1,5 +1,6 @@
 // The schedule: a week of shows, and then the late shows.
 import json { Json }
+import ../rules/puzzle { Puzzle }
 import ./broadcast { Broadcast }
 import ./late { LateNumber }
 import ./week { Day }
@@ -20,6 +21,8 @@ pub fn Show.broadcast(self) -> Broadcast {
     :late(number) => late.broadcast(number)
   }
 }
+
+pub fn Show.puzzle(self) -> Puzzle { Puzzle(@broadcast().scene) }
 
 // The last late show is followed by the first.
 pub fn Show.next(self) -> Show {

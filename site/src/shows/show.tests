@@ -1,8 +1,8 @@
 import codec
 import sha256
 import ../rules/deduction { next_step }
+import ../rules/game { Game }
 import ../rules/helpers { cell }
-import ../rules/puzzle { Puzzle }
 import ../rules/scene { Scene }
 import ../rules/sketch
 import ../rules/stack { Color }
@@ -46,35 +46,42 @@ test "each of the week's faces is on yellow cells of the forecaster" {
   expect broadcast.face.all(spot => broadcast.scene.stack(spot).forecaster == Color.yellow)
 }
 
+// A show's puzzle with its answer, which only the rules can read from a Puzzle.
+data Dealt { hidden: Scene, givens: Scene }
+
+fn deal(show: Show) -> Dealt {
+  (hidden, puzzle) = (show.broadcast().scene, show.puzzle())
+  expect Game.resume(puzzle, hidden).is_solved()
+  Dealt { hidden, givens: puzzle.givens }
+}
+
 // How many cells are given though a shot could reveal them.
-fn extra_cells(puzzle: Puzzle) -> Int {
-  puzzle.hidden.cells().count(place => {
-    puzzle.is_given(place) and puzzle.hidden.stack(place.spot).is_revealed(place.layer)
+fn extra_cells(dealt: Dealt) -> Int {
+  dealt.hidden.cells().count(place => {
+    dealt.givens.at(place) is not none and dealt.hidden.stack(place.spot).is_revealed(place.layer)
   })
 }
 
 test "of the week's shows, only Friday and Sunday give extra cells" {
-  expect Day.all.map(day => extra_cells(Puzzle(day.broadcast().scene))) == [0, 0, 0, 0, 1, 0, 5]
+  expect Day.all.map(day => extra_cells(deal(:day(day)))) == [0, 0, 0, 0, 1, 0, 5]
 }
 
 // Paintings and ticks are saved by a show's day or number, so each has to mean the same puzzle in
 // every version. If a fingerprint changes, so has a puzzle that players may have half painted. Put
 // the puzzle back, and don't record the new fingerprint.
-fn fingerprint(puzzles: [Puzzle]) -> Text {
+fn fingerprint(puzzles: [Dealt]) -> Text {
   lines = puzzles.map(puzzle => "{sketch.write(puzzle.hidden)} {sketch.write(puzzle.givens)}")
   codec.hex(sha256.sha256(lines.join("\n"))[..8])
 }
 
 test "the week's puzzles never change" {
-  expect fingerprint(Day.all.map(day => Puzzle(day.broadcast().scene))) == "e982dde266089638"
+  expect fingerprint(Day.all.map(day => deal(:day(day)))) == "e982dde266089638"
 }
 
-fn late_puzzle(number: LateNumber) -> Puzzle { Puzzle(Show.late(number).broadcast().scene) }
-
 // The late shows from 1 to 999, from 1000 to 1999, and so on.
-fn late_puzzles(thousand: Int) -> List<Puzzle> {
-  var puzzles = List<Puzzle>()
-  for number in max(1, 1000 * thousand)..1000 * (thousand + 1) { puzzles.push(late_puzzle(number)) }
+fn late_puzzles(thousand: Int) -> List<Dealt> {
+  var puzzles = List<Dealt>()
+  for number in max(1, 1000 * thousand)..1000 * (thousand + 1) { puzzles.push(deal(:late(number))) }
   puzzles
 }
 
@@ -107,17 +114,17 @@ test "no late show's puzzle ever changes, or gives more than 15 extra cells" {
   ) == late_record[thousand]
 }
 
-test "late show 1324 gives the most extra cells" { expect extra_cells(late_puzzle(1324)) == 15 }
+test "late show 1324 gives the most extra cells" { expect extra_cells(deal(:late(1324))) == 15 }
 
 // Each cell is given because the solver was stuck at the time, and a later one can make it
 // needless.
 test "late show 2 could do without four of its nine extra cells" {
-  puzzle = late_puzzle(2)
+  puzzle = deal(:late(2))
   expect extra_cells(puzzle) == 9
 
   var fewer = copy puzzle.givens
   for (row, column) in [(0, 0), (0, 2), (0, 3), (2, 1)] {
-    expect puzzle.is_given(cell(:forecaster, row, column))
+    expect fewer.at(cell(:forecaster, row, column)) is not none
     fewer.paint(cell(:forecaster, row, column), none)
   }
 
