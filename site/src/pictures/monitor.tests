@@ -1,4 +1,5 @@
-import ../rules/helpers { cell, drawn, scrambled }
+import ../plain
+import ../rules/helpers { cell, drawn, scrambled, under_way }
 import ../rules/puzzle { Puzzle }
 import ../rules/sketch
 
@@ -22,7 +23,7 @@ fn tile_at(shapes: [Shape], x: F64, y: F64) -> Text? {
   var found: Text? = none
   for shape in shapes {
     if shape is :tile(area, _, fill) and fill.size == 7 {
-      if area.x < x < area.x + area.width and area.y < y < area.y + area.height { found = fill }
+      if covers(area, Point { x, y }) { found = fill }
     }
   }
 
@@ -58,21 +59,14 @@ test "a count is lit, goes out when it's met, and is white when it's overrun" {
   expect numbers(draw(game, :green), at => at.x > 64.0 and at.y < 32.0) == [1, 1, 0, 0]
 }
 
-// A shot's 25 pixels, worked out from the scene's letters alone. K is black.
-fn plain_shot(letters: Str, removed: u8) -> List<u8> {
-  List.filled_by(25, i => {
-    [letters[i], letters[25 + i], letters[50 + i]].first_where(letter => letter != removed) else 'K'
-  })
-}
-
 test "every number that's drawn matches a plain count of the hidden layers" (
   seed: Int,
   removed: Color,
 ) {
   hidden = scrambled(5, seed)
   letter = "GBRY"[Int(removed)]
-  shot = plain_shot(sketch.write(hidden), letter)
-  kinds = "GBRYK".bytes.filter(kind => kind != letter)
+  shot = plain.shot(sketch.write(hidden), letter)
+  kinds = plain.kinds(letter)
   shapes = draw(Game(Puzzle(hidden)), removed)
   for line in 0..5 {
     (from, to) = (12.8 * F64(line), 12.8 * F64(line + 1))
@@ -81,5 +75,97 @@ test "every number that's drawn matches a plain count of the hidden layers" (
     expect numbers(shapes, at => from < at.y < to) == kinds.map(kind => row.count(it => it == kind))
     expect numbers(shapes, at => from < at.x < to)
       == kinds.map(kind => column.count(it => it == kind))
+  }
+}
+
+type ShowSize = Int where 3 <= it <= 7
+
+fn covers(area: Area, point: Point) -> Bool {
+  area.x < point.x < area.x + area.width and area.y < point.y < area.y + area.height
+}
+
+// The outline and ink of each symbol at this point.
+fn symbols_at(shapes: [Shape], point: Point) -> List<(Text, Text)> {
+  shapes.filter_map(shape => match shape {
+    :symbol(outline, area, fill) if covers(area, point) => some((outline, fill))
+    else => none
+  })
+}
+
+// The value of each number at this point, and its ink, however faint that is.
+fn numbers_at(shapes: [Shape], point: Point) -> List<(Int, Text)> {
+  shapes.filter_map(shape => match shape {
+    :number(value, area, fill) if covers(area, point) => some((value, Text(fill[..7])))
+    else => none
+  })
+}
+
+test "every count has the symbol and color of what it counts, and shows whether it's met" (
+  seed: Int,
+  size: ShowSize,
+  removed: Color,
+) {
+  hidden = scrambled(size, seed)
+  game = under_way(hidden, seed)
+  shapes = draw(game, removed)
+  letter = "GBRY"[Int(removed)]
+  for lane, kind in plain.kinds(letter) {
+    pixel = plain.pixel_named(kind)
+    across = 70.25 + 8.5 * F64(lane)
+    expect symbols_at(shapes, Point { x: across, y: across })
+      == [(ink.symbol(pixel), ink.legible(pixel))]
+
+    targets = plain.counts(plain.shot(sketch.write(hidden), letter), size, kind)
+    showing = plain.counts(plain.shot(sketch.write(game.painting), letter), size, kind)
+    for line, target in targets {
+      along = (F64(line % size) + 0.5) * 64.0 / F64(size)
+      at = if line < size { Point { x: across, y: along } } else { Point { x: along, y: across } }
+      (digit, tile) = (numbers_at(shapes, at), tile_at(shapes, at.x, at.y))
+      if showing[line] < target {
+        expect digit == [(target, ink.dark)] and tile == ink.legible(pixel)
+      } else if showing[line] == target {
+        expect digit == [(target, ink.legible(pixel))] and tile is none
+      } else {
+        expect digit == [(target, ink.alarm)] and tile == ink.white
+      }
+    }
+  }
+}
+
+test "every pixel of a preview has the color and symbol that the painting gives it" (
+  seed: Int,
+  size: ShowSize,
+  removed: Color,
+) {
+  game = under_way(scrambled(size, seed), seed)
+  shapes = draw(game, removed)
+  pitch = 64.0 / F64(size)
+  for i, letter in plain.shot(sketch.write(game.painting), "GBRY"[Int(removed)]) {
+    at = Point { x: (F64(i % size) + 0.5) * pitch, y: (F64(i / size) + 0.5) * pitch }
+    (symbols, tile) = (symbols_at(shapes, at), tile_at(shapes, at.x, at.y))
+    if letter == '.' {
+      expect tile == ink.blank and symbols.is_empty()
+    } else {
+      pixel = plain.pixel_named(letter)
+      expect tile == ink.of(pixel)
+      expect symbols == [(ink.symbol(pixel), if letter == 'K' { ink.blank } else { ink.shade })]
+    }
+  }
+}
+
+test "a reason's ring is around its own count" (size: ShowSize, removed: Color, number: u8) {
+  line = Int(number) % size
+  along = (F64(line) + 0.5) * 64.0 / F64(size)
+  for lane, kind in plain.kinds("GBRY"[Int(removed)]) {
+    across = 70.25 + 8.5 * F64(lane)
+    reasons = [Line.row(line), :column(line)].map(it => {
+      Reason { color: :red, tally: Tally { removed, line: it, pixel: plain.pixel_named(kind) } }
+    })
+
+    [:frame(by_row, _, _, _), :frame(by_column, _, _, _)] =
+      draw_reasons(size, removed, reasons) else panic("there should be two rings")
+    expect covers(by_row, Point { x: across, y: along })
+    expect covers(by_column, Point { x: along, y: across })
+    expect Color.all.all(other => other == removed or draw_reasons(size, other, reasons).is_empty())
   }
 }

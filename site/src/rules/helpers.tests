@@ -1,4 +1,6 @@
 import random
+import ./game { Game }
+import ./puzzle { Puzzle }
 import ./scene { Cell, Scene, Spot }
 import ./sketch
 import ./stack { Color, Layer }
@@ -16,4 +18,14 @@ pub fn scrambled(size: Size, seed: Int) -> Scene {
   var rng = random.new(seed), scene = Scene.blank(size)
   for place in scene.cells() { scene.paint(place, rng.choice(Color.all)) }
   scene
+}
+
+// A game in which some cells are right, some are blank and some are any color.
+pub fn under_way(hidden: Scene, seed: Int) -> Game {
+  var rng = random.stream(seed, 1), game = Game(Puzzle(hidden))
+  for place in hidden.cells() {
+    game.paint(place, [hidden.at(place), none, rng.choice(Color.all)][rng.below(3)])
+  }
+
+  game
 }
