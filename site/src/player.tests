@@ -1,9 +1,20 @@
 // What a player does and sees, for the page tests.
-import test_tabs { BrowserTab, css, open_tab }
+import test_tabs { BrowserTab, TestColor, css, open_blank_tab, open_tab }
 
 pub fn open_game() -> BrowserTab {
   tab = open_tab("/")
   tab.click("Start painting")
+  tab
+}
+
+// Opens a day's show with this painting, and with no cursor in the way.
+pub fn open_saved(day: Str, drawing: Str) -> BrowserTab {
+  show = `{"day":"` + day + `"}`
+  attempt = `{"show":` + show + `,"painting":"` + drawing + `","has_aired":false}`
+  saved = `{"show":` + show + `,"has_read_help":true,"attempts":[` + attempt + `]}`
+  tab = open_blank_tab()
+  tab.store(:local, "vanishing-forecaster", saved)
+  tab.visit("/")
   tab
 }
 
@@ -43,9 +54,10 @@ pub fn dab(tab: BrowserTab, layer: Str, row: Int, column: Int) {
 pub fn color_in(tab: BrowserTab, panel: Str, x: F64, y: F64) -> Text {
   canvas = css("{panel} canvas")
   scale = tab.bounding_box(canvas).width / 100.0
-  color = tab.color_at(canvas, x * scale, y * scale)
-  "#{color.r.hex(2)}{color.g.hex(2)}{color.b.hex(2)}"
+  hex(tab.color_at(canvas, x * scale, y * scale))
 }
+
+pub fn hex(color: TestColor) -> Text { "#{color.r.hex(2)}{color.g.hex(2)}{color.b.hex(2)}" }
 
 // Paints the cells of a layer that have letters in the drawing, which is written as `cells` gives
 // it.

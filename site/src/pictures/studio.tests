@@ -1,4 +1,6 @@
-import ../rules/helpers { drawn }
+import ../plain
+import ../rules/helpers { drawn, scrambled }
+import ../rules/sketch
 
 fn example() -> Scene { drawn(2, "GR GG  GB GY  BY GR") }
 
@@ -31,4 +33,22 @@ test "the face is on its cell, and vanishes with it" {
   expect draw_face(example(), :green, 0.0, face)
     == [:symbol(smile, Area { x: 50.0, y: 0.0, width: 50.0, height: 50.0 }, ink.dark)]
   expect draw_face(example(), :red, 0.0, face).is_empty()
+}
+
+test "once the layers close, each pixel is the frontmost color that's left" (
+  seed: Int,
+  removed: Color,
+) {
+  scene = scrambled(4, seed)
+  var seen = List.filled(16, Text("#000000"))
+  for shape in draw(scene, removed, 0.0, none) {
+    if shape is :polygon(corners, fill, _) and fill.size == 7 {
+      row = ((corners[0].y + corners[2].y) / 50.0).floor().to_int_clamped(0, 3)
+      column = ((corners[0].x + corners[2].x) / 50.0).floor().to_int_clamped(0, 3)
+      seen[4 * row + column] = fill
+    }
+  }
+
+  shot = plain.shot(sketch.write(scene), "GBRY"[Int(removed)])
+  for i, letter in shot { expect seen[i] == ink.of(plain.pixel_named(letter)) }
 }

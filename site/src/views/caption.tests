@@ -1,6 +1,6 @@
 import test_tabs { css, role, wait }
 import ../pictures/ink
-import ../player { cells, color_in, open_game, paint }
+import ../player { cells, color_in, open_game, open_saved, paint }
 
 with test_tabs
 
@@ -70,4 +70,11 @@ test "a hint names a count that the player has filled" {
   tab.click("Hint")
   expect tab.texts(css(".message li")).last()
     == "Not yellow: in the shot without blue, row 1 already has its 1 yellow."
+}
+
+test "the forecast isn't told until the show is solved" {
+  tab = open_saved("monday", "GYG RRR GRG  GGG GGG YYY  BB. BBB BBB")
+  expect not tab.has_text(css("main"), "Sunshine, showers")
+  paint(tab, "map", "..Y")
+  expect tab.has_text(css("main"), "Sunshine, showers")
 }
