@@ -92,10 +92,22 @@ fn symbols_at(shapes: [Shape], point: Point) -> List<(Text, Text)> {
   })
 }
 
-// The value of each number at this point, and its ink, however faint that is.
+// The color of each tile at this point, however faint it is.
+fn tints_at(shapes: [Shape], point: Point) -> List<Text> {
+  shapes.filter_map(shape => match shape {
+    :tile(area, _, fill) if covers(area, point) => some(Text(fill[..7]))
+    else => none
+  })
+}
+
+// Whether an ink is at least a third opaque.
+fn is_readable(fill: Str) -> Bool { fill.size == 7 or fill[7..] >= "55" }
+
+// The value and color of each number that can be read at this point.
 fn numbers_at(shapes: [Shape], point: Point) -> List<(Int, Text)> {
   shapes.filter_map(shape => match shape {
-    :number(value, area, fill) if covers(area, point) => some((value, Text(fill[..7])))
+    :number(value, area, fill) if covers(area, point) and is_readable(fill) =>
+      some((value, Text(fill[..7])))
     else => none
   })
 }
@@ -114,6 +126,11 @@ test "every count has the symbol and color of what it counts, and shows whether 
     across = 70.25 + 8.5 * F64(lane)
     expect symbols_at(shapes, Point { x: across, y: across })
       == [(ink.symbol(pixel), ink.legible(pixel))]
+
+    // Between its counts, a lane is tinted with its color.
+    for gap in [Point { x: across, y: 65.0 }, Point { x: 65.0, y: across }] {
+      expect tints_at(shapes, gap) == [ink.legible(pixel)]
+    }
 
     targets = plain.counts(plain.shot(sketch.write(hidden), letter), size, kind)
     showing = plain.counts(plain.shot(sketch.write(game.painting), letter), size, kind)

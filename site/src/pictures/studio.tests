@@ -52,3 +52,12 @@ test "once the layers close, each pixel is the frontmost color that's left" (
   shot = plain.shot(sketch.write(scene), "GBRY"[Int(removed)])
   for i, letter in shot { expect seen[i] == ink.of(plain.pixel_named(letter)) }
 }
+
+test "each cell of the map that's left has its own color's symbol" {
+  outlines = draw(example(), :green, 0.0, none).filter_map(shape => match shape {
+    :symbol(outline, _, _) => some(outline)
+    else => none
+  })
+
+  expect outlines == [Color.blue, :yellow, :red].map(color => Text(ink.symbol(:lit(color))))
+}

@@ -78,3 +78,11 @@ test "the forecast isn't told until the show is solved" {
   paint(tab, "map", "..Y")
   expect tab.has_text(css("main"), "Sunshine, showers")
 }
+
+test "a hint names and rings its own cell" {
+  tab = open_saved("monday", "GYG RRR G..  G.G ... ...  .B. BBB BBB")
+  tab.click("Hint")
+  expect tab.texts(css(".advice")) == ["Forecaster, row 3, column 2 has to be red."]
+  expect color_in(tab, ".forecaster", 60.0, 83.33) == ink.hint
+  expect color_in(tab, ".forecaster", 93.33, 50.0) != ink.hint
+}

@@ -63,7 +63,11 @@ test "each shot's lanes have the symbols of the three colors that it keeps, and 
   tab = open_large("monday", "")
   for (shot, kinds) in [("green", "BRYK"), ("blue", "GRYK"), ("red", "GBYK"), ("yellow", "GBRK")] {
     for lane, kind in kinds.bytes {
-      expect symbol_at(tab, ".monitor.{shot}", lane_middle(lane), lane_middle(lane)) == kind
+      (panel, middle) = (".monitor.{shot}", lane_middle(lane))
+      expect symbol_at(tab, panel, middle, middle) == kind
+
+      // This point is inside all five symbols.
+      expect color_in(tab, panel, middle, middle + 0.9) == ink.legible(plain.pixel_named(kind))
     }
   }
 }

@@ -32,6 +32,13 @@ test "each show starts with its own backdrop removed" {
   expect tab.attribute("Remove blue", "aria-pressed") == "true"
 }
 
+test "each button that removes a color has that color's symbol" {
+  tab = open_game()
+  for color in Color.all {
+    expect tab.attribute(css(".side-view .{color.name} path"), "d") == ink.symbol(:lit(color))
+  }
+}
+
 // The side view of a 3 by 3 show, read from its canvas. A cell is the letter of its color, or a dot
 // if it's blank, or a dash if it's see-through.
 fn seen_from_the_side(tab: BrowserTab) -> Text {
