@@ -166,7 +166,6 @@ pub proof fn stays_forced(known: Scene, fuller: Scene, hidden: Scene, cell: Cell
 
   prove every tally: Tally { not overruns(fuller, hidden, cell, color, tally) } by {
     if overruns(fuller, hidden, cell, color, tally) {
-      prove is_answer(hidden, fuller, hidden)
       full_count_rules_out(hidden, fuller, hidden, cell, color, tally)
     }
   }
@@ -195,8 +194,6 @@ proof fn still_overruns(
   require fuller.extends(known) and fuller.has(cell.spot) and fuller.at(cell) is none
   require overruns(known, hidden, cell, color, tally)
   claim overruns(fuller, hidden, cell, color, tally)
-
-  prove fuller.stack(cell.spot).extends(known.stack(cell.spot))
 
   counts_grow(fuller, known, tally, known.size())
 }

@@ -30,7 +30,6 @@ pub fn Game.resume(puzzle: Puzzle, saved: Scene) -> Game {
   var game = Game(puzzle)
   cells = saved.cells()
   for i, cell in cells {
-    invariant identical(game.puzzle, puzzle)
     invariant every done in cells[..i] {
       puzzle.is_given(done) or game.painting.at(done) == saved.at(done)
     }

@@ -92,10 +92,6 @@ pub fn Puzzle.new(hidden: Scene) -> Puzzle {
       proof blanks_shrink(known, before, cells, step.cell)
     } else {
       blanks = cells.filter(cell => known.at(cell) is none)
-      prove every cell: Cell {
-        blanks.has(cell) == (known.has(cell.spot) and known.at(cell) is none)
-      }
-
       cell = blanks.max_by(cell => counts_filled(known, hidden, cell)) else break
       prove steps_run_out(known, unrevealed_cells(hidden), hidden) and is_blank(known, cell)
       givens.paint(cell, hidden.at(cell))
@@ -127,7 +123,6 @@ fn unrevealed_cells(hidden: Scene) -> Scene {
   var givens = Scene.blank(hidden.size())
   cells = hidden.cells()
   for i, cell in cells {
-    invariant givens.size() == hidden.size()
     invariant every other: Cell {
       if hidden.has(other.spot) {
         is_given = cells[..i].has(other) and not hidden.stack(other.spot).is_revealed(other.layer)
