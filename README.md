@@ -27,23 +27,32 @@ Keys 1 to 5 choose a brush, Z and Y undo and redo, and H gives a hint. Tab to a 
 
 ## What's proved
 
-These hold for every scene of every size, whenever the code returns an answer. The claims are in site/src/rules.
+These hold for every scene of every size. Making a puzzle and finding a hint are proved to end without a panic, and the rest holds whenever the code returns. The claims are in site/src/rules and site/src/progress.stet.
 
 - Each pixel shows the frontmost color that hasn't been removed, or black if none is left. Painting a blank cell never changes a pixel that's already showing.
-- Every count is exactly the number of such pixels in that line of the hidden layers.
-- Any cell that no shot could reveal is given, in its true color, and painting can't change a given cell.
+- Every count is exactly the number of such pixels in that line of the hidden layers. It's called met just when the painting shows that many, and overrun just when it shows more, which can't happen while every painted cell is right.
+- Any cell that no shot could reveal is given, in its true color. Neither painting nor a saved game can change a given cell.
+- Any other cell is given only if a player who had no extra cells could get stuck with that one still blank.
 - The hidden layers are the only way to keep the given cells and meet all the counts. The game is solved just when every cell is right.
-- No count is called overrun while every painted cell is right.
-- A hint never paints a wrong color, and never wipes a cell that's right.
+- Nobody has to guess. Whichever cells have been painted, if they're right and some are left, full counts rule out all but one color for one of those.
+- There's a hint until the game is solved. It wipes a wrong cell if there is one, and otherwise paints a blank cell its true color.
+- A hint to paint has one reason against each of the other three colors. Each names a count on the cell's row or column that's exactly met, and that this color would add to.
+- Recording a painting leaves every other show's as it was. It loses no tick, and adds one only to that show, and only if it's solved.
+
+The proofs stop at these values. They don't cover the shows' own scenes, the pictures and sentences that are made from the values, the handlers that pass them on, or the browser's storage.
+
+The compiler also keeps the answer out of sight: no code outside rules/ and shows/ can read the hidden layers' fields. A view could still work them out, by asking for one hint after another.
 
 ## What's only tested
 
-- That making a puzzle finishes, and gives few extra cells. The proofs would allow giving them all.
-- That no puzzle needs a guess, that there's always a hint until it's solved, and that a hint's reasons are true. These are tried on random scenes, and the first also on the week's shows and eight of the late ones.
-- All that's drawn. Pictures are lists of shapes, whose numbers are compared with a plain count of the hidden layers, and page tests read colors back from the canvases. The digits and symbols on the canvas itself were only looked at.
-- Painting by mouse, touch and keyboard, interrupted strokes, undo, saving, two tabs at once, and the phone's layout.
+- That no show's puzzle changes, and how many extra cells it gives. All 9,999 late shows and the week's seven are compared with recorded fingerprints. That's done in native code, and two late shows' given cells are also checked in the browser.
+- That the pictures are right. Each is a list of shapes. On random games, the shots' numbers, colors and symbols are compared with a plain count of the hidden layers and the painting, and the layers' with the painting.
+- That the shapes reach the screen. Page tests read pixels back from the canvases: all 56 digits of one of Sunday's shots, some of Monday's, every lane's symbol, and every cell of Monday's side view, which has to show the painting and not the answer. The digits are in the machine's font, and the tests can read DejaVu Sans and Liberation Sans. The symbols on cells and pixels are checked only as shapes.
+- The wording of hints and of the canvases' descriptions, on examples.
+- That a saved painting reads back the same, including one that the first version saved.
+- Painting by mouse, touch and keyboard, interrupted strokes, undo, two tabs at once, and the phone's layout.
 
-The canvases have descriptions for screen readers, but none has been tried.
+An index or a `require` that isn't proved is checked at run time. The canvases have descriptions for screen readers, but none has been tried.
 
 ## The code
 
@@ -55,5 +64,6 @@ The canvases have descriptions for screen readers, but none has been tried.
 | views/ | The markup, and the one view that paints shapes on a canvas |
 | session.stet, easel.stet, progress.stet | The game in play, the brush and cursor, and what's saved |
 | keys.stet, words.stet | The shortcuts, and the sentences that describe the game |
+| plain.tests, views/reader.tests | The plain model that pictures are checked against, and the reader of a canvas's digits |
 
 It uses Stet's look, dialog, shortcuts, tooltips, icons and extra/undo. It leaves out widgets/tabs, since a phone has to show all three layers at once, with two of them small. It leaves out widgets/toasts, since a hint has to stay in view until it's used.
