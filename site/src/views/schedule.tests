@@ -1,5 +1,5 @@
 import test_tabs { BrowserTab, css, open_blank_tab }
-import ../player { cells, middle, paint, sheet }
+import ../player { cells, dab, middle, move_to, paint, sheet }
 
 with test_tabs
 
@@ -33,4 +33,60 @@ test "a tap on a layer, after typing a number, doesn't paint the show that's bei
   expect tab.has_text(css(".caption h2"), "Number 42")
   go_back(tab)
   expect cells(tab, "forecaster") == "...... ...B.G ..R... ...... ...... ..BR.."
+}
+
+type Gesture = click | right_click | tap | swipe | keys | click_on(Str) | tap_on(Str)
+
+fn make(tab: BrowserTab, gesture: Gesture) {
+  match gesture {
+    :click => dab(tab, "forecaster", 3, 3)
+    :right_click => {
+      move_to(tab, "forecaster", 3, 3)
+      tab.right_click(sheet("forecaster"))
+    }
+    :tap => tab.tap(sheet("forecaster"))
+    :swipe => {
+      touch_red_cell(tab)
+      tab.finger_move(sheet("forecaster"), 10.0, 10.0)
+      tab.finger_up()
+    }
+    :keys => for key in ["tab", "tab", "down", "space"] { tab.press(key) }
+    :click_on(button) => tab.click(button)
+    :tap_on(button) => tab.tap(button)
+  }
+}
+
+fn all_cells(tab: BrowserTab) -> List<Text> {
+  ["forecaster", "desk", "map"].map(layer => cells(tab, layer))
+}
+
+test "whatever is done after typing a number opens that show, and leaves the last one as it was" {
+  set_time_limit(120s)
+  tab = type_another_number()
+  before = all_cells(tab)
+  make(
+    tab,
+    each(
+      Gesture.click,
+      :right_click,
+      :tap,
+      :swipe,
+      :keys,
+      :click_on("Undo"),
+      :click_on("Start over"),
+      :tap_on("Undo"),
+      :tap_on("Start over"),
+    ),
+  )
+  expect tab.has_text(css(".caption h2"), "Number 42")
+  go_back(tab)
+  expect all_cells(tab) == before
+}
+
+test "once a number is entered, the first tap paints" {
+  tab = type_another_number()
+  tab.press("enter")
+  touch_red_cell(tab)
+  tab.finger_up()
+  expect cells(tab, "forecaster") == "...... ...... ..B... ...... ...... ......"
 }
