@@ -6,6 +6,7 @@ import ../rules/stack { Layer }
 import ../session
 import ../words
 import ./canvas { Canvas, point_of }
+import ./schedule
 
 const main_button = 0
 const right_button = 2
@@ -40,6 +41,9 @@ fn spot_under(event: PointerEvent) -> Spot? {
 }
 
 fn press(layer: Layer, event: PointerEvent) {
+  // A finger doesn't leave a field until it's lifted, so it would paint the show that's being left.
+  if schedule.enter_typed_number() { return }
+
   cell = Cell { layer, spot: spot_under(event) else return }
   if event.button == main_button { session.begin_stroke(event.id, cell, easel.brush) }
   if event.button == right_button { session.begin_stroke(event.id, cell, none) }

@@ -1,4 +1,5 @@
 // The row of shows to choose from.
+import browser
 import icons { Icon }
 import ../session
 import ../shows/late { LateNumber }
@@ -28,6 +29,14 @@ view Choice(show: Show, name: Str) {
     {name}
     if @has_aired { <Icon name={icons.check}/> }
   </button>
+}
+
+// Leaves the number's field if it has typing that hasn't been entered, and says whether it did.
+pub fn enter_typed_number() -> Bool {
+  field = document.active_element?.as<HTMLInputElement>() else return false
+  if field.value == "{session.late_number}" { return false }
+  field.blur()
+  true
 }
 
 view LateNumberField(number: LateNumber) {

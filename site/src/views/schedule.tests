@@ -90,3 +90,13 @@ test "once a number is entered, the first tap paints" {
   tab.finger_up()
   expect cells(tab, "forecaster") == "...... ...... ..B... ...... ...... ......"
 }
+
+test "a number that isn't a show's holds up just one tap" {
+  tab = type_another_number()
+  tab.type("Late show number", "0")
+  for color in ["R", "B"] {
+    touch_red_cell(tab)
+    tab.finger_up()
+    expect cells(tab, "forecaster") == "...... ...B.G ..{color}... ...... ...... ..BR.."
+  }
+}
