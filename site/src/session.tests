@@ -175,3 +175,17 @@ test "a hint and a cursor on a large show don't outlast a move to a small one" {
   tab.click("Monday")
   expect tab.texts(css(".cursor")) == [""] and tab.count(css(".advice")) == 0
 }
+
+const saved_key = "vanishing-forecaster"
+
+// What another tab would save, had it painted all of Monday's forecaster.
+const other_tabs_monday = `{"has_read_help":true,"attempts":[{"show":{"day":"monday"},`
+  + `"painting":"GYGRRRGRGG.G.......B.BBBBBB","has_aired":false}]}`
+
+test "a tab that hasn't heard of another's painting doesn't save over it" {
+  tab = open_game()
+  tab.store(:local, saved_key, other_tabs_monday, is_heard: false)
+  dab(tab, "desk", 2, 2)
+  tab.reload()
+  expect cells(tab, "forecaster") == "GYG RRR GRG"
+}
