@@ -1,6 +1,7 @@
 // What the browser remembers between visits.
 import json { Json }
 import ./rules/game { Game }
+import ./rules/puzzle { Puzzle }
 import ./rules/sketch
 import ./shows/late { LateNumber }
 import ./shows/show { Show }
@@ -27,7 +28,11 @@ pub fn Progress.has_aired(self, show: Show) -> Bool {
   @attempts.any(attempt => attempt.show == show and attempt.has_aired)
 }
 
-pub fn Progress.keep(edit self, show: Show, game: Game) {
+// Records a move from `seen` to `game`.
+pub fn Progress.keep(edit self, show: Show, seen: Game, game: Game) {
+  // A painting is replaced only by a player who has seen it. Another tab may have saved since.
+  claim (old self).resume(show, seen.puzzle) == seen or identical(self, old self)
+
   // A tick is never lost, and comes only from solving that show.
   claim every other: Show {
     @has_aired(other) == ((old self).has_aired(other) or (other == show and game.is_solved()))
@@ -44,9 +49,10 @@ pub fn Progress.keep(edit self, show: Show, game: Game) {
   @attempts.push(Attempt { show, painting: sketch.write(game.painting), has_aired })
 }
 
+pub fn Progress.game(self, show: Show) -> Game { @resume(show, show.puzzle()) }
+
 // A show starts afresh if it has no painting that can be read.
-pub fn Progress.game(self, show: Show) -> Game {
-  puzzle = show.puzzle()
+fn Progress.resume(self, show: Show, puzzle: Puzzle) -> Game {
   attempt = @attempts.first_where(attempt => attempt.show == show) else return Game(puzzle)
   painting = sketch.read(puzzle.size(), attempt.painting) else return Game(puzzle)
   Game.resume(puzzle, painting)

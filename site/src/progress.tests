@@ -7,13 +7,11 @@ const monday = Show.day(:monday)
 test "a show that has aired stays so when it's started over" {
   var progress = Progress {}
   fresh = progress.game(monday)
-  progress.keep(monday, fresh)
+  solved = Game.resume(fresh.puzzle, drawn(3, "GYG RRR GRG  GGG GGG YYY  BBY BBB BBB"))
+  progress.keep(monday, fresh, fresh)
   expect not progress.has_aired(monday)
-  progress.keep(
-    monday,
-    Game.resume(fresh.puzzle, drawn(3, "GYG RRR GRG  GGG GGG YYY  BBY BBB BBB")),
-  )
-  progress.keep(monday, fresh)
+  progress.keep(monday, fresh, solved)
+  progress.keep(monday, solved, fresh)
   expect progress.has_aired(monday) and not progress.has_aired(monday.next())
   expect progress.game(monday) == fresh and progress.attempts.size == 1
 }
@@ -32,9 +30,10 @@ test "each show comes back just as it was left" (changes: List<Change>) {
   var progress = Progress {}, games = shows.map(show => Game(show.puzzle()))
   for change in changes {
     at = Int(change.show) % shows.size
-    cells = games[at].painting.cells()
+    seen = copy games[at]
+    cells = seen.painting.cells()
     games[at].paint(cells[Int(change.cell) % cells.size], change.color)
-    progress.keep(shows[at], games[at])
+    progress.keep(shows[at], seen, games[at])
   }
 
   reloaded = json.decode<Progress>(json.encode(progress))

@@ -147,10 +147,10 @@ fn take_step(next: Game) {
 
 // Every change that the player makes to the painting ends here.
 fn set_game(next: Game) {
+  (current, seen) = (@show, @game)
   @game = next
   @advice = none
-  current = @show
-  @saved.change(progress => progress.keep(current, next))
+  @saved.change(progress => progress.keep(current, seen, next))
   if @is_solved {
     @stroke = none
     go_on_air_soon()

@@ -189,3 +189,42 @@ test "a tab that hasn't heard of another's painting doesn't save over it" {
   tab.reload()
   expect cells(tab, "forecaster") == "GYG RRR GRG"
 }
+
+test "whatever is done in a tab that's out of date, it shows and keeps the newer painting" {
+  set_time_limit(120s)
+  tab = open_game()
+  dab(tab, "desk", 2, 1)
+  dab(tab, "desk", 2, 2)
+  tab.press("z")
+  tab.click("Hint")
+  tab.store(:local, saved_key, other_tabs_monday, is_heard: false)
+  match each("drag", "space", "Undo", "Redo", "Start over", "Paint it") {
+    "drag" => {
+      move_to(tab, "desk", 3, 1)
+      tab.pointer_down()
+      move_to(tab, "desk", 3, 3)
+      tab.pointer_up()
+    }
+    "space" => tab.press_in(sheet("forecaster"), "space")
+    button => tab.click(button)
+  }
+
+  expect cells(tab, "forecaster") == "GYG RRR GRG" and cells(tab, "desk") == "G.G ... ..."
+  expect tab.is_disabled("Undo") and tab.is_disabled("Redo")
+  expect tab.stored(:local, saved_key)?.contains("GYGRRRGRGG.G.......B.BBBBBB") == true
+
+  // It has caught up, so the next move counts.
+  dab(tab, "desk", 1, 2)
+  tab.reload()
+  expect cells(tab, "forecaster") == "GYG RRR GRG" and cells(tab, "desk") == "GGG ... ..."
+}
+
+test "a move isn't held up by another tab's painting of a different show" {
+  tab = open_game()
+  tab.click("Tuesday")
+  tab.store(:local, saved_key, other_tabs_monday, is_heard: false)
+  dab(tab, "forecaster", 1, 1)
+  expect cells(tab, "forecaster") == "G... .... .... ...." and tab.is_enabled("Undo")
+  tab.click("Monday")
+  expect cells(tab, "forecaster") == "GYG RRR GRG"
+}
