@@ -28,25 +28,33 @@ pub fn Progress.has_aired(self, show: Show) -> Bool {
   @attempts.any(attempt => attempt.show == show and attempt.has_aired)
 }
 
-// Records a move from `seen` to `game`.
-pub fn Progress.keep(edit self, show: Show, seen: Game, game: Game) {
-  // A painting is replaced only by a player who has seen it. Another tab may have saved since.
-  claim (old self).resume(show, seen.puzzle) == seen or identical(self, old self)
+// Records a move from `seen` to `game`. Returns false if another tab has changed the painting
+// since.
+pub fn Progress.keep(edit self, show: Show, seen: Game, game: Game) -> Bool {
+  // A painting is replaced only by a player who has seen it, and then always.
+  claim result == ((old self).resume(show, seen.puzzle) == seen)
+  claim result or identical(self, old self)
 
   // A tick is never lost, and comes only from solving that show.
   claim every other: Show {
-    @has_aired(other) == ((old self).has_aired(other) or (other == show and game.is_solved()))
+    @has_aired(other)
+      == ((old self).has_aired(other) or (result and other == show and game.is_solved()))
   }
 
   // This show's painting is replaced, and every other show's is left as it was.
-  claim @attempts.filter(attempt => attempt.show == show).map(attempt => attempt.painting)
-    == [sketch.write(game.painting)]
+  claim if result {
+    @attempts.filter(attempt => attempt.show == show).map(attempt => attempt.painting)
+      == [sketch.write(game.painting)]
+  }
+
   claim @attempts.filter(attempt => attempt.show != show)
     == (old @attempts).filter(attempt => attempt.show != show)
 
+  if @resume(show, seen.puzzle) != seen { return false }
   has_aired = @has_aired(show) or game.is_solved()
   @attempts.retain(attempt => attempt.show != show)
   @attempts.push(Attempt { show, painting: sketch.write(game.painting), has_aired })
+  true
 }
 
 pub fn Progress.game(self, show: Show) -> Game { @resume(show, show.puzzle()) }

@@ -8,10 +8,10 @@ test "a show that has aired stays so when it's started over" {
   var progress = Progress {}
   fresh = progress.game(monday)
   solved = Game.resume(fresh.puzzle, drawn(3, "GYG RRR GRG  GGG GGG YYY  BBY BBB BBB"))
-  progress.keep(monday, fresh, fresh)
+  expect progress.keep(monday, fresh, fresh)
   expect not progress.has_aired(monday)
-  progress.keep(monday, fresh, solved)
-  progress.keep(monday, solved, fresh)
+  expect progress.keep(monday, fresh, solved)
+  expect progress.keep(monday, solved, fresh)
   expect progress.has_aired(monday) and not progress.has_aired(monday.next())
   expect progress.game(monday) == fresh and progress.attempts.size == 1
 }
@@ -19,6 +19,13 @@ test "a show that has aired stays so when it's started over" {
 test "a painting that can't be read is dropped" {
   damaged = Progress { attempts: [Attempt { show: monday, painting: "GGG", has_aired: false }] }
   expect not damaged.game(monday).is_started()
+}
+
+test "a painting that can't be read doesn't stop a new one from being saved" {
+  var progress = Progress { attempts: [Attempt { show: monday, painting: "GGG", has_aired: true }] }
+  fresh = progress.game(monday)
+  painted = Game.resume(fresh.puzzle, drawn(3, "R.. ... ...  ... ... ...  ... ... ..."))
+  expect progress.keep(monday, fresh, painted) and progress.game(monday) == painted
 }
 
 // Few shows, so that the changes often come back to one.
@@ -33,7 +40,7 @@ test "each show comes back just as it was left" (changes: List<Change>) {
     seen = copy games[at]
     cells = seen.painting.cells()
     games[at].paint(cells[Int(change.cell) % cells.size], change.color)
-    progress.keep(shows[at], seen, games[at])
+    expect progress.keep(shows[at], seen, games[at])
   }
 
   reloaded = json.decode<Progress>(json.encode(progress))

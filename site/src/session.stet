@@ -148,9 +148,13 @@ fn take_step(next: Game) {
 // Every change that the player makes to the painting ends here.
 fn set_game(next: Game) {
   (current, seen) = (@show, @game)
+  if not @saved.change(progress => progress.keep(current, seen, next)) {
+    follow_other_tab()
+    return
+  }
+
   @game = next
   @advice = none
-  @saved.change(progress => progress.keep(current, seen, next))
   if @is_solved {
     @stroke = none
     go_on_air_soon()
