@@ -19,8 +19,18 @@ data Stroke {
   has_painted: Bool = false,
 }
 
-live saved =
-  storage.slot("vanishing-forecaster", Progress {}, on.outside_change: follow_other_tab())
+const saved_key = "vanishing-forecaster"
+
+// Earlier versions saved here. It stands in until this version has saved something.
+live saved_earlier = storage.slot(saved_key, Progress {})
+
+// Only this area outlasts a browser that's killed.
+live saved = storage.slot(
+  saved_key,
+  @saved_earlier.value,
+  area: :unsent,
+  on.outside_change: follow_other_tab(),
+)
 
 pub live progress = @saved.value
 

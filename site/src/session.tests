@@ -1,4 +1,4 @@
-import test_tabs { css, open_tab }
+import test_tabs { css, open_blank_tab, open_tab, role }
 import ./player { cells, dab, move_to, open_game, sheet }
 
 with test_tabs
@@ -129,7 +129,7 @@ test "two tabs share a painting, and neither can undo the other's work" {
 
 test "the game goes on when nothing can be saved, or what was saved is damaged" {
   tab = open_game()
-  tab.store(:local, "vanishing-forecaster", "\{\"show\":7")
+  tab.store(:unsent, saved_key, "\{\"show\":7")
   tab.reload()
   tab.set_storage_full(true)
   tab.click("Start painting")
@@ -176,15 +176,13 @@ test "a hint and a cursor on a large show don't outlast a move to a small one" {
   expect tab.texts(css(".cursor")) == [""] and tab.count(css(".advice")) == 0
 }
 
-const saved_key = "vanishing-forecaster"
-
 // What another tab would save, had it painted all of Monday's forecaster.
 const other_tabs_monday = `{"has_read_help":true,"attempts":[{"show":{"day":"monday"},`
   + `"painting":"GYGRRRGRGG.G.......B.BBBBBB","has_aired":false}]}`
 
 test "a tab that hasn't heard of another's painting doesn't save over it" {
   tab = open_game()
-  tab.store(:local, saved_key, other_tabs_monday, is_heard: false)
+  tab.store(:unsent, saved_key, other_tabs_monday, is_heard: false)
   dab(tab, "desk", 2, 2)
   tab.reload()
   expect cells(tab, "forecaster") == "GYG RRR GRG"
@@ -197,7 +195,7 @@ test "whatever is done in a tab that's out of date, it shows and keeps the newer
   dab(tab, "desk", 2, 2)
   tab.press("z")
   tab.click("Hint")
-  tab.store(:local, saved_key, other_tabs_monday, is_heard: false)
+  tab.store(:unsent, saved_key, other_tabs_monday, is_heard: false)
   match each("drag", "space", "Undo", "Redo", "Start over", "Paint it") {
     "drag" => {
       move_to(tab, "desk", 3, 1)
@@ -211,7 +209,7 @@ test "whatever is done in a tab that's out of date, it shows and keeps the newer
 
   expect cells(tab, "forecaster") == "GYG RRR GRG" and cells(tab, "desk") == "G.G ... ..."
   expect tab.is_disabled("Undo") and tab.is_disabled("Redo")
-  expect tab.stored(:local, saved_key)?.contains("GYGRRRGRGG.G.......B.BBBBBB") == true
+  expect tab.stored(:unsent, saved_key)?.contains("GYGRRRGRGG.G.......B.BBBBBB") == true
 
   // It has caught up, so the next move counts.
   dab(tab, "desk", 1, 2)
@@ -222,9 +220,30 @@ test "whatever is done in a tab that's out of date, it shows and keeps the newer
 test "a move isn't held up by another tab's painting of a different show" {
   tab = open_game()
   tab.click("Tuesday")
-  tab.store(:local, saved_key, other_tabs_monday, is_heard: false)
+  tab.store(:unsent, saved_key, other_tabs_monday, is_heard: false)
   dab(tab, "forecaster", 1, 1)
   expect cells(tab, "forecaster") == "G... .... .... ...." and tab.is_enabled("Undo")
   tab.click("Monday")
   expect cells(tab, "forecaster") == "GYG RRR GRG"
+}
+
+test "what an earlier version saved is carried over once, ticks and all" {
+  earlier = `{"show":{"day":"tuesday"},"late_number":7,"has_read_help":true,"attempts":[`
+    + `{"show":{"day":"monday"},"painting":"GY..R....G.G.....YBB.BBBBBB","has_aired":true}]}`
+  tab = open_blank_tab()
+  tab.store(:local, "vanishing-forecaster", earlier)
+  tab.visit("/")
+  expect tab.count(role(:dialog)) == 0
+  dab(tab, "forecaster", 1, 1)
+  tab.reload()
+  expect cells(tab, "forecaster") == "G... .... .... ...."
+  tab.click("Late show")
+  expect tab.value("Late show number") == "7"
+  tab.click("Monday, solved")
+  expect cells(tab, "forecaster") == "GY. .R. ..."
+
+  tab.click("Start over")
+  tab.reload()
+  expect cells(tab, "forecaster") == "... ... ..." and tab.browser_messages().is_empty()
+  expect tab.stored(:local, "vanishing-forecaster") == earlier
 }
