@@ -1,11 +1,11 @@
 #!/usr/bin/env -S python3 -B
-"""A button's label stands out from what's behind it, by WCAG's ratio of 4.5 for text."""
+"""Every button's label stands out from what's behind it, by WCAG's ratio of 4.5 for text."""
 import json
 
 import chromium
 
 # A canvas blends the colors, however the styles spell them. Gradients are left out.
-faint_buttons = """(selector => {
+faint_buttons = """(() => {
   const pen = new OffscreenCanvas(1, 1).getContext("2d");
   const light = colors => {
     for (const color of ["white", ...colors]) { pen.fillStyle = color; pen.fillRect(0, 0, 1, 1); }
@@ -15,24 +15,39 @@ faint_buttons = """(selector => {
   };
   const behind = element =>
     element ? [...behind(element.parentElement), getComputedStyle(element).backgroundColor] : [];
-  return [...document.querySelectorAll(selector)]
+  return [...document.querySelectorAll("button")]
     .filter(button => button.checkVisibility() && !button.disabled && /[a-z]/.test(button.textContent))
     .map(button => {
       const [back, front] = [behind(button), [...behind(button), getComputedStyle(button).color]].map(light);
       return [button.textContent, Math.max(back, front) / Math.min(back, front)];
     })
     .filter(([_, ratio]) => ratio < 4.5);
-})"""
+})()"""
 
 
 def check(tab, selector):
+    """Looks at the whole page, once it has this element."""
     tab.wait_for(f"document.querySelector({json.dumps(selector)})")
     tab.wait_for("document.getAnimations().length == 0")
-    faint = tab.ask(f"{faint_buttons}({json.dumps(selector)})")
+    faint = tab.ask(faint_buttons)
     assert faint == [], f"These are too faint to read: {faint}"
 
 
-with chromium.new_profile() as profile, chromium.open_tab(chromium.serve_site(), profile) as tab:
+def play(tab):
+    check(tab, ".help")
     tab.ask("Storage.prototype.setItem = () => { throw new Error('The storage is full.') }")
     tab.click(".help .primary")
     check(tab, "#notices button")
+    tab.click(".ask")
+    check(tab, ".advice")
+    for _ in range(18):
+        tab.take_hint()
+    check(tab, ".on-air")
+
+
+address = chromium.serve_site()
+for scheme in ["light", "dark"]:
+    with chromium.new_profile() as profile, chromium.open_tab(address, profile) as tab:
+        tab.call("Emulation.setEmulatedMedia",
+                 features=[{"name": "prefers-color-scheme", "value": scheme}])
+        play(tab)
