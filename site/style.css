@@ -34,8 +34,9 @@ main {
   background: none;
 }
 
-button:not(.plain, .primary, .ghost) { background: #343d66 }
-button:not(.plain, .primary, .ghost, :disabled):hover { background: #444f80 }
+/* Stet's notices have colors of their own. */
+button:where(:not(#notices *)):not(.plain, .primary, .ghost) { background: #343d66 }
+button:where(:not(#notices *)):not(.plain, .primary, .ghost, :disabled):hover { background: #444f80 }
 
 canvas { display: block; width: 100%; height: auto; aspect-ratio: 1 }
 
