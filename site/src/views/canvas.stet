@@ -6,12 +6,19 @@ pub view Canvas(shapes: List<Shape>, ...canvas) {
   var surface: HTMLCanvasElement? = none
   var device_pixels = 0
 
+  fn measure(element: HTMLCanvasElement) {
+    @device_pixels = (F64(element.client_width) * window.device_pixel_ratio).to_int_clamped(0, 4096)
+  }
+
   fn follow_size(element: HTMLCanvasElement) {
     @surface = element
-    ResizeObserver(_ => {
-      @device_pixels =
-        (F64(element.client_width) * window.device_pixel_ratio).to_int_clamped(0, 4096)
-    }).observe(element)
+    ResizeObserver(_ => measure(element)).observe(element)
+
+    // Another screen, or a zoom, can change the pixels and leave the size as it was.
+    loop {
+      _ = await window.match_media("(resolution: {window.device_pixel_ratio}dppx)").next_change()
+      measure(element)
+    }
   }
 
   task repaint {
@@ -20,7 +27,7 @@ pub view Canvas(shapes: List<Shape>, ...canvas) {
     if @surface is some(surface) { paint(surface, @device_pixels, shapes) }
   }
 
-  <canvas ... on.mount={follow_size(element)}></canvas>
+  <canvas ... on.mount={await follow_size(element)}></canvas>
 }
 
 // Where the pointer is in the picture. The handler's element has to be just the canvas's size.
