@@ -7,19 +7,25 @@ import ./shows/late { LateNumber }
 import ./shows/show { Show }
 
 // `has_aired` stays true even if the player starts the show over.
-pub data Attempt { show: Show, painting: Text, has_aired: Bool }
+data Attempt { show: Show, painting: Text, has_aired: Bool }
 Attempt is Json
 
-pub data Progress {
-  show: Show = :day(:monday),
-  late_number: LateNumber = 1,
+// Only `keep` changes `attempts`, which other files can't edit.
+pub type Progress {
+  pub readonly show: Show = :day(:monday),
+  pub readonly late_number: LateNumber = 1,
   attempts: List<Attempt> = [],
-  has_read_help: Bool = false,
+  pub has_read_help: Bool = false,
 }
 
-Progress is Json
+pub Progress is Json
+
+pub fn Progress.new() -> Progress { Progress {} }
 
 pub fn Progress.visit(edit self, show: Show) {
+  // Opening a show changes no painting and no tick.
+  claim identical(@attempts, old @attempts)
+
   @show = show
   if show is :late(number) { @late_number = number }
 }

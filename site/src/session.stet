@@ -22,7 +22,7 @@ data Stroke {
 const saved_key = "vanishing-forecaster"
 
 // Earlier versions saved here. It stands in until this version has saved something.
-live saved_earlier = storage.slot(saved_key, Progress {})
+live saved_earlier = storage.slot(saved_key, Progress())
 
 // Only this area outlasts a browser that's killed.
 live saved = storage.slot(
