@@ -44,8 +44,9 @@ pub view Help(on.close) {
         <li><span class="count over">"2"</span>"It has too many. Something is wrong."</li>
       </ul>
       <p>
-        "Cells with a padlock are given. You never have to guess: there's always a cell for which "
-        "the counts leave just one color, and Hint will show you why."
+        "Cells with a padlock are given. You never have to guess: while your painting has no "
+        "mistake, there's always a cell for which the counts leave just one color. Hint shows you "
+        "the cell or the mistake."
       </p>
       <Controls/>
       <footer>
