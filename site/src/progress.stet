@@ -2,6 +2,7 @@
 import json { Json }
 import ./rules/game { Game }
 import ./rules/puzzle { Puzzle }
+import ./rules/scene { Scene, is_same }
 import ./rules/sketch
 import ./shows/late { LateNumber }
 import ./shows/show { Show }
@@ -56,10 +57,17 @@ pub fn Progress.keep(edit self, show: Show, seen: Game, game: Game) -> Bool {
   claim @attempts.filter(attempt => attempt.show != show)
     == (old @attempts).filter(attempt => attempt.show != show)
 
+  // The painting comes back with every cell as it was left.
+  claim if @resume(show, game.puzzle) returns resumed {
+    if result { is_same(resumed.painting, game.painting) }
+  }
+
   if @resume(show, seen.puzzle) != seen { return false }
   has_aired = @has_aired(show) or game.is_solved()
   @attempts.retain(attempt => attempt.show != show)
   @attempts.push(Attempt { show, painting: sketch.write(game.painting), has_aired })
+  prove @attempts.first_where(attempt => attempt.show == show)?.painting
+    == sketch.write(game.painting)
   true
 }
 
@@ -67,6 +75,22 @@ pub fn Progress.game(self, show: Show) -> Game { @resume(show, show.puzzle()) }
 
 // A show starts afresh if it has no painting that can be read.
 fn Progress.resume(self, show: Show, puzzle: Puzzle) -> Game {
+  claim result.puzzle == puzzle
+  claim every left: Scene {
+    if left.extends(puzzle.givens)
+        and @attempts.first_where(attempt => attempt.show == show)?.painting == sketch.write(left) {
+      is_same(result.painting, left)
+    }
+  }
+
+  prove every left: Scene {
+    if left.size() == puzzle.size() {
+      sketch.read(puzzle.size(), sketch.write(left)) is some(found) and is_same(found, left)
+    }
+  } by {
+    sketch.reads_back(left)
+  }
+
   attempt = @attempts.first_where(attempt => attempt.show == show) else return Game(puzzle)
   painting = sketch.read(puzzle.size(), attempt.painting) else return Game(puzzle)
   Game.resume(puzzle, painting)

@@ -76,6 +76,11 @@ pub spec fn Scene.extends(self, sketch: Scene) -> Bool {
     and every spot: Spot { not @has(spot) or @stack(spot).extends(sketch.stack(spot)) }
 }
 
+// Whether two scenes have the same colors and the same blanks.
+pub spec fn is_same(a: Scene, b: Scene) -> Bool {
+  a.size() == b.size() and every cell: Cell { not a.has(cell.spot) or a.at(cell) == b.at(cell) }
+}
+
 // A sketch with no blanks is the scene that extends it.
 pub proof fn full_sketch_is_whole(sketch: Scene, whole: Scene) {
   require whole.extends(sketch)
@@ -91,15 +96,24 @@ pub proof fn full_sketch_is_whole(sketch: Scene, whole: Scene) {
   }
 }
 
+// These depend only on the size, so a saved painting is read in the order that it was written.
+pub fn Scene.spots(self) -> List<Spot> { spots_of(@size()) }
+pub fn Scene.cells(self) -> List<Cell> { cells_of(@size()) }
+
 // Every spot, in reading order.
-pub fn Scene.spots(self) -> List<Spot> {
-  claim every spot: Spot { result.has(spot) == @has(spot) }
+fn spots_of(size: Size) -> List<Spot> {
+  claim every spot: Spot {
+    result.has(spot) == (0 <= spot.row < size and 0 <= spot.column < size)
+  }
 
   var spots = List<Spot>()
-  for row in 0..@size() {
-    for column in 0..@size() {
+  for row in 0..size {
+    for column in 0..size {
       invariant every spot: Spot {
-        spots.has(spot) == (@has(spot) and (spot.row, spot.column) < (row, column))
+        spots.has(spot)
+          == (0 <= spot.row < size
+            and 0 <= spot.column < size
+            and (spot.row, spot.column) < (row, column))
       }
 
       spots.push(Spot { row, column })
@@ -110,10 +124,12 @@ pub fn Scene.spots(self) -> List<Spot> {
 }
 
 // Every cell, from the front layer to the back.
-pub fn Scene.cells(self) -> List<Cell> {
-  claim every cell: Cell { result.has(cell) == @has(cell.spot) }
+fn cells_of(size: Size) -> List<Cell> {
+  claim every cell: Cell {
+    result.has(cell) == (0 <= cell.spot.row < size and 0 <= cell.spot.column < size)
+  }
 
-  spots = @spots()
+  spots = spots_of(size)
   Layer.all.flat_map(layer => spots.map(spot => Cell { layer, spot }))
 }
 
