@@ -41,7 +41,6 @@ pub fn read(size: Size, text: Str) -> Scene? {
   if letters.size != cells.size { return none }
 
   for i, cell in cells {
-    invariant scene.size() == size
     invariant every written: Scene {
       if written.size() == size and spells(letters, written) {
         every done in cells[..i] { scene.at(done) == written.at(done) }
@@ -59,5 +58,4 @@ pub fn read(size: Size, text: Str) -> Scene? {
 
 pub proof fn reads_back(scene: Scene) {
   claim read(scene.size(), write(scene)) is some(found) and is_same(found, scene)
-  prove write(scene).replace(" ", "") == write(scene)
 }
