@@ -7,9 +7,18 @@ There's a week of hand-drawn shows, from 3 by 3 to 7 by 7, and then 9,999 number
     stet run --watch    # serves it at http://127.0.0.1:8080
     stet prove          # proves the claims
     stet test           # needs Node 22.15 or later, and Chromium
+    stet test --scripts # also runs test/, which needs Python 3.10 or later
     stet release        # writes the site to site/dist
 
 It's written in Stet, whose pages are experimental. It has been tried only in Chromium.
+
+## Questions for the owner
+
+- **Are extra given cells all right?** The brief gives only the cells that no shot could reveal. Most late shows give more, and not the fewest that would do (see below). Giving none would leave some puzzles needing a guess, and giving fewer would change puzzles that people have half painted.
+- **Should Start over ask first?** It takes one click. Undo brings the painting back, but not after a reload or a look at another show.
+- **Should a damaged save be partly rescued?** If one entry can't be read, the page starts without any of them and doesn't say so. The text is kept under another key. No version of the game writes such an entry.
+- **Should a failed save stay on the screen?** A notice says so once. If another tab saves before this one manages to, this tab saves nothing more, and its moves go when it's closed.
+- **Should each tab remember its own show?** A reload opens the one that was last chosen in any tab.
 
 ## Playing
 
@@ -24,6 +33,9 @@ Keys 1 to 5 choose a brush, Z and Y undo and redo, and H gives a hint. Tab to a 
 - **A show's puzzle never changes,** since paintings and ticks are saved by its day or number. It's the same for everyone, and from one version to the next.
 - **A pixel that depends on a blank cell** is drawn as static, and isn't counted.
 - **A solved show is locked** until it's undone or started over. Starting over keeps its tick in the schedule.
+- **A move on an out-of-date painting is dropped.** If another tab has painted the show unnoticed, this tab shows that painting instead.
+- **A touch on a layer enters a late show's number** that has just been typed, and paints nothing.
+- **Saves outlast a browser that's killed.** What earlier versions saved is carried over, and left as it was, so going back to one of those would show the paintings from before the upgrade.
 
 ## What's proved
 
@@ -32,25 +44,26 @@ These hold for every scene of every size. Making a puzzle and finding a hint are
 - Each pixel shows the frontmost color that hasn't been removed, or black if none is left. Painting a blank cell never changes a pixel that's already showing.
 - Every count is exactly the number of such pixels in that line of the hidden layers. It's called met just when the painting shows that many, and overrun just when it shows more, which can't happen while every painted cell is right.
 - Any cell that no shot could reveal is given, in its true color. Neither painting nor a saved game can change a given cell.
-- Any other cell is given only if a player who had no extra cells could get stuck with that one still blank.
+- Any other cell is given only if a player who had no extra cells could get stuck with that one still blank. That doesn't limit how many are given, which is only tested.
 - The hidden layers are the only way to keep the given cells and meet all the counts. The game is solved just when every cell is right.
 - Nobody has to guess. Whichever cells have been painted, if they're right and some are left, full counts rule out all but one color for one of those.
 - There's a hint until the game is solved. It wipes a wrong cell if there is one, and otherwise paints a blank cell its true color.
 - A hint to paint has one reason against each of the other three colors. Each names a count on the cell's row or column that's exactly met, and that this color would add to.
-- Recording a painting leaves every other show's as it was. It loses no tick, and adds one only to that show, and only if it's solved.
+- A move is recorded just when it was made on the painting that's on record, and otherwise nothing changes. A recorded painting comes back with every cell as it was left.
+- Recording a painting leaves every other show's as it was. It loses no tick, and adds one only to that show, and only if it's solved. Recording which show is open changes no painting or tick.
 
-The proofs stop at these values. They don't cover the shows' own scenes, the pictures and sentences that are made from the values, the handlers that pass them on, or the browser's storage.
+The proofs stop at these values. They don't cover the shows' own scenes, the pictures and sentences that are made from the values, the handlers that pass them on, or the JSON and the browser's storage that keep them.
 
 The compiler also keeps the answer out of sight: no code outside rules/ and shows/ can read the hidden layers' fields. A view could still work them out, by asking for one hint after another.
 
 ## What's only tested
 
-- That no show's puzzle changes, and how many extra cells it gives. All 9,999 late shows and the week's seven are compared with recorded fingerprints. That's done in native code, and two late shows' given cells are also checked in the browser.
+- That no show's puzzle changes, and how many extra cells it gives. All 9,999 late shows and the week's seven are compared with recorded fingerprints. That's done in native code and in JavaScript, and two late shows' given cells are also checked in the browser.
 - That the pictures are right. Each is a list of shapes. On random games, the shots' numbers, colors and symbols are compared with a plain count of the hidden layers and the painting, and the layers' with the painting.
-- That the shapes reach the screen. Page tests read pixels back from the canvases: all 56 digits of one of Sunday's shots, some of Monday's, every lane's symbol, and every cell of Monday's side view, which has to show the painting and not the answer. The digits are in the machine's font, and the tests can read DejaVu Sans and Liberation Sans. The symbols on cells and pixels are checked only as shapes.
+- That the shapes reach the screen. Page tests read pixels back from the canvases: all 56 digits of one of Sunday's shots, some of Monday's, every lane's symbol, and every cell of Monday's side view, which has to show the painting and not the answer. The digits are in the machine's font, and the tests can read DejaVu Sans and Liberation Sans, but misread the serif and monospaced fonts that were tried. The symbols on cells and pixels are checked only as shapes.
 - The wording of hints and of the canvases' descriptions, on examples.
-- That a saved painting reads back the same, including one that the first version saved.
-- Painting by mouse, touch and keyboard, interrupted strokes, undo, two tabs at once, and the phone's layout.
+- That paintings and ticks come back from the browser's storage: after a reload, after the browser is killed, and as earlier versions saved them.
+- Painting by mouse, touch and keyboard, interrupted strokes, undo, two tabs at once, the phone's layout, the canvases' sharpness and the buttons' contrast.
 
 An index or a `require` that isn't proved is checked at run time. The canvases have descriptions for screen readers, but none has been tried.
 
@@ -65,5 +78,7 @@ An index or a `require` that isn't proved is checked at run time. The canvases h
 | session.stet, easel.stet, progress.stet | The game in play, the brush and cursor, and what's saved |
 | keys.stet, words.stet | The shortcuts, and the sentences that describe the game |
 | plain.tests, views/reader.tests | The plain model that pictures are checked against, and the reader of a canvas's digits |
+
+The scripts in test/ do what a page test can't, such as killing a real Chromium.
 
 It uses Stet's look, dialog, shortcuts, tooltips, icons and extra/undo. It leaves out widgets/tabs, since a phone has to show all three layers at once, with two of them small. It leaves out widgets/toasts, since a hint has to stay in view until it's used.
