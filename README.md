@@ -12,14 +12,6 @@ There's a week of hand-drawn shows, from 3 by 3 to 7 by 7, and then 9,999 number
 
 It's written in Stet, whose pages are experimental. It has been tried only in Chromium.
 
-## Questions for the owner
-
-- **Are extra given cells all right?** The brief gives only the cells that no shot could reveal. Most late shows give more, and not the fewest that would do (see below). Giving none would leave some puzzles needing a guess, and giving fewer would change puzzles that people have half painted.
-- **Should Start over ask first?** It takes one click. Undo brings the painting back, but not after a reload or a look at another show.
-- **Should a damaged save be partly rescued?** If one entry can't be read, the page starts without any of them and doesn't say so. The text is kept under another key. No version of the game writes such an entry.
-- **Should a failed save stay on the screen?** A notice says so once. If another tab saves before this one manages to, this tab saves nothing more, and its moves go when it's closed.
-- **Should each tab remember its own show?** A reload opens the one that was last chosen in any tab.
-
 ## Playing
 
 Pick a brush and click or drag on a layer. The right button wipes. A count is lit while its line needs more of that color, goes out when it's met, and turns white when it's overrun. If lines that are already full rule out three colors for a cell, it has the fourth. Hint finds such a cell, and gives the three reasons.
@@ -28,14 +20,18 @@ Keys 1 to 5 choose a brush, Z and Y undo and redo, and H gives a hint. Tab to a 
 
 ## Where the brief left room
 
-- **A shot reveals a cell** if giving that cell any other color would change the shot. So the map is given wherever the forecaster and the desk differ. The desk is given where no shot can tell a see-through desk from one that matches the map. A black pixel reveals all three of its cells, so those are left to the player.
-- **A puzzle may give extra cells,** so that it needs no guess. It's made by solving it as Hint would, and giving a cell each time that gets stuck. A later cell can make an earlier one needless, so these aren't the fewest that would do: late show 2 gives nine, and can be finished without four of them. Friday gives one and Sunday five. The late shows give 2.4 on average, about a fifth of them give none, and number 1324 gives the most, 15.
+- **A shot reveals a cell** if any other color there would change it. So the map is given wherever the forecaster and the desk differ. The desk is given where no shot can tell a see-through desk from one that matches the map. A black pixel reveals all three of its cells, so those are left to the player.
+- **A puzzle may give extra cells,** so that it needs no guess. It's made by solving it as Hint would, and giving a cell each time that gets stuck. A later cell can make an earlier one needless, so these aren't the fewest that would do, and needn't be: late show 2 gives nine, and can be finished without four of them. Friday gives one and Sunday five. The late shows give 2.4 on average, about a fifth of them give none, and number 1324 gives the most, 15.
 - **A show's puzzle never changes,** since paintings and ticks are saved by its day or number. It's the same for everyone, and from one version to the next.
 - **A pixel that depends on a blank cell** is drawn as static, and isn't counted.
 - **A solved show is locked** until it's undone or started over. Starting over keeps its tick in the schedule.
+- **Start over takes one click,** and Undo is the way back, until a reload or a look at another show.
+- **A reload opens the show that was last chosen** in any tab.
 - **A move on an out-of-date painting is dropped.** If another tab has painted the show unnoticed, this tab shows that painting instead.
 - **A touch on a layer enters a late show's number** that has just been typed, and paints nothing.
 - **Saves outlast a browser that's killed.** What earlier versions saved is carried over, and left as it was, so going back to one of those would show the paintings from before the upgrade.
+- **A save that can't be read isn't rescued,** even if only one entry is at fault. Its text is kept.
+- **The page ships no font,** so the digits are in the machine's.
 
 ## What's proved
 
