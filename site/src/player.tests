@@ -1,9 +1,18 @@
 // What a player does and sees, for the page tests.
-import test_tabs { BrowserTab, TestColor, css, open_blank_tab, open_tab }
+import test_tabs { BoundingBox, BrowserTab, TestColor, css, open_blank_tab, open_tab }
 
 pub fn open_game() -> BrowserTab {
   tab = open_tab("/")
   tab.click("Start painting")
+  tab
+}
+
+pub fn open_touch_screen(width: Int, height: Int) -> BrowserTab {
+  tab = open_blank_tab()
+  tab.add_touch_screen()
+  tab.resize(width, height)
+  tab.visit("/")
+  tab.tap("Start painting")
   tab
 }
 
@@ -37,6 +46,21 @@ pub fn cells(tab: BrowserTab, layer: Str) -> Text {
 pub fn middle(tab: BrowserTab, layer: Str, row: Int, column: Int) -> (F64, F64) {
   pitch = tab.bounding_box(sheet(layer)).width / F64(cells(tab, layer).words().list().size)
   ((F64(column) - 0.5) * pitch, (F64(row) - 0.5) * pitch)
+}
+
+pub fn cell_box(tab: BrowserTab, layer: Str, row: Int, column: Int) -> BoundingBox {
+  whole = tab.bounding_box(sheet(layer))
+  pitch = whole.width / F64(cells(tab, layer).words().list().size)
+  BoundingBox {
+    x: whole.x + F64(column - 1) * pitch,
+    y: whole.y + F64(row - 1) * pitch,
+    width: pitch,
+    height: pitch,
+  }
+}
+
+pub fn is_in_window(box: BoundingBox, width: Int, height: Int) -> Bool {
+  0.0 <= box.x <= F64(width) - box.width and 0.0 <= box.y <= F64(height) - box.height
 }
 
 pub fn move_to(tab: BrowserTab, layer: Str, row: Int, column: Int) {

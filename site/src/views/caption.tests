@@ -1,6 +1,8 @@
-import test_tabs { css, role, wait }
+import test_tabs { BrowserTab, css, role, wait }
 import ../pictures/ink
-import ../player { cells, color_in, open_game, open_saved, paint }
+import ../player {
+  cell_box, cells, color_in, dab, is_in_window, open_game, open_saved, open_touch_screen, paint,
+}
 
 with test_tabs
 
@@ -85,4 +87,54 @@ test "a hint names and rings its own cell" {
   expect tab.texts(css(".advice")) == ["Forecaster, row 3, column 2 has to be red."]
   expect color_in(tab, ".forecaster", 60.0, 83.33) == ink.hint
   expect color_in(tab, ".forecaster", 93.33, 50.0) != ink.hint
+}
+
+// The hint's words, its button and the cell that it names are all in the window, and uncovered.
+fn expect_hint_in_view(tab: BrowserTab, width: Int, height: Int) {
+  said = tab.texts(css(".advice"))[0].replace(",", "").lower_ascii()
+  [layer, "row", row, "column", column, ..] = said.words().list() else panic("it names a cell")
+  cell =
+    cell_box(tab, layer, row.to_int() else panic("a row"), column.to_int() else panic("a column"))
+  parts = tab.bounding_boxes(css(".message :is(p, li, button)")) + [cell]
+  expect parts.size == if said.ends_with("wrong color.") { 3 } else { 6 }
+  for i, part in parts {
+    expect is_in_window(part, width, height)
+    expect not parts[..i].any(other => other.overlaps(part))
+  }
+
+  expect not tab.bounding_boxes(css(".caption, .controls")).any(box => box.overlaps(cell))
+}
+
+test "a tap on Hint brings its words, its button and its cell into view" {
+  set_time_limit(120s)
+  (width, height) = each((390, 664), (360, 640), (640, 360), (844, 390), (768, 1024))
+  tab = open_touch_screen(width, height)
+  tab.tap("Sunday")
+  tab.tap("Hint")
+  expect tab.texts(css(".advice")) == ["Forecaster, row 1, column 1 has to be blue."]
+  expect tab.is_visible("Paint it")
+  expect_hint_in_view(tab, width, height)
+}
+
+test "H brings the hint into view, and the keys then paint its cell" {
+  (width, height) = each((800, 700), (1366, 650))
+  tab = open_game()
+  tab.resize(width, height)
+  tab.click("Sunday")
+  tab.press("h")
+  expect tab.texts(css(".advice")) == ["Forecaster, row 1, column 1 has to be blue."]
+  expect_hint_in_view(tab, width, height)
+  tab.press("2")
+  tab.press("space")
+  expect cells(tab, "forecaster").starts_with("B...... ")
+}
+
+test "a hint to wipe the last row is in view on a phone that's on its side" {
+  tab = open_touch_screen(844, 390)
+  tab.tap("Sunday")
+  dab(tab, "forecaster", 7, 7)
+  tab.tap("Hint")
+  expect tab.texts(css(".advice")) == ["Forecaster, row 7, column 7 is the wrong color."]
+  expect tab.is_visible("Wipe it")
+  expect_hint_in_view(tab, 844, 390)
 }
