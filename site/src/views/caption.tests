@@ -1,8 +1,10 @@
+import random { Rng }
 import test_tabs { BrowserTab, css, role, wait }
 import ../pictures/ink
 import ../player {
   cell_box, cells, color_in, dab, is_in_window, open_game, open_saved, open_touch_screen, paint,
 }
+import ../shows/week { Day }
 
 with test_tabs
 
@@ -137,4 +139,57 @@ test "a hint to wipe the last row is in view on a phone that's on its side" {
   expect tab.texts(css(".advice")) == ["Forecaster, row 7, column 7 is the wrong color."]
   expect tab.is_visible("Wipe it")
   expect_hint_in_view(tab, 844, 390)
+}
+
+// The tightest windows of each layout, and a roomy one.
+const windows = [(360, 640), (560, 640), (640, 360), (959, 480), (960, 360), (1920, 1080)]
+
+// Asks from anywhere on the page, in any of the three ways.
+fn ask_somehow(tab: BrowserTab, edit rng: Rng) {
+  tab.scroll_by(css(".caption"), 0.0, F64(rng.below(2400) - 1600))
+  match rng.below(3) {
+    0 => tab.click("Hint")
+    1 => tab.tap("Hint")
+    else => tab.press("h")
+  }
+}
+
+// Monday has the largest cells, and its hints go through all three layers.
+test "each hint that solves Monday is in view, however it's asked for" {
+  set_time_limit(120s)
+  (width, height) = windows[each(0..windows.size)]
+  tab = open_touch_screen(width, height)
+  var rng = random.new(width)
+  for _ in 0..18 {
+    ask_somehow(tab, edit rng)
+    expect_hint_in_view(tab, width, height)
+    tab.click("Paint it")
+  }
+}
+
+test "both kinds of hint are in view on every show, in windows of any size" {
+  set_time_limit(120s)
+  var rng = random.new(each(1, 2))
+  tab = open_touch_screen(800, 600)
+  for show in Day.all.map(day => Text(day.label)) + ["Late show"] {
+    (width, height) = if rng.below(2) == 0 {
+      (360 + rng.below(600), 640 + rng.below(500))
+    } else {
+      (640 + rng.below(900), 360 + rng.below(400))
+    }
+
+    tab.resize(width, height)
+    tab.click(show)
+    ask_somehow(tab, edit rng)
+    expect_hint_in_view(tab, width, height)
+
+    // The keys give the marked cell a wrong color, and its hint is asked for twice.
+    wrong = if tab.texts(css(".advice b")) == ["green"] { "2" } else { "1" }
+    for key in ["h", wrong, "space"] { tab.press(key) }
+    for _ in 0..2 {
+      ask_somehow(tab, edit rng)
+      expect tab.is_visible("Wipe it")
+      expect_hint_in_view(tab, width, height)
+    }
+  }
 }
