@@ -24,6 +24,7 @@ Keys 1 to 5 choose a brush, Z and Y undo and redo, and H gives a hint. Tab to a 
 - **A puzzle may give extra cells,** so that it needs no guess. It's made by solving it as Hint would, and giving a cell each time that gets stuck. A later cell can make an earlier one needless, so these aren't the fewest that would do, and needn't be: late show 2 gives nine, and can be finished without four of them. Friday gives one and Sunday five. The late shows give 2.4 on average, about a fifth of them give none, and number 1324 gives the most, 15.
 - **A show's puzzle never changes,** since paintings and ticks are saved by its day or number. It's the same for everyone, and from one version to the next.
 - **A pixel that depends on a blank cell** is drawn as static, and isn't counted.
+- **A hint comes into view when it's asked for.** The page scrolls until its words, its button and its cell all show, with none covering another, in any window of at least 360 by 640 or 640 by 360. The words then stay at the window's foot while the player scrolls up to the counts. The second half of a double click on Hint paints nothing.
 - **A solved show is locked** until it's undone or started over. Starting over keeps its tick in the schedule.
 - **Start over takes one click,** and Undo is the way back, until a reload or a look at another show.
 - **A reload opens the show that was last chosen** in any tab.
@@ -57,6 +58,7 @@ The compiler also keeps the answer out of sight: no code outside rules/ and show
 - That no show's puzzle changes, and how many extra cells it gives. All 9,999 late shows and the week's seven are compared with recorded fingerprints. That's done in native code and in JavaScript, and two late shows' given cells are also checked in the browser.
 - That the pictures are right. Each is a list of shapes. On random games, the shots' numbers, colors and symbols are compared with a plain count of the hidden layers and the painting, and the layers' with the painting.
 - That the shapes reach the screen. Page tests read pixels back from the canvases: all 56 digits of one of Sunday's shots, some of Monday's, every lane's symbol, and every cell of Monday's side view, which has to show the painting and not the answer. The digits are in the machine's font, and the tests can read DejaVu Sans and Liberation Sans, but misread the serif and monospaced fonts that were tried. The symbols on cells and pixels are checked only as shapes.
+- That a hint is in view: all of Monday's in the tightest windows, and both kinds on each day and one late show in windows of drawn sizes.
 - The wording of hints and of the canvases' descriptions, on examples.
 - That paintings and ticks come back from the browser's storage: after a reload, after the browser is killed, and as earlier versions saved them.
 - Painting by mouse, touch and keyboard, interrupted strokes, undo, two tabs at once, the phone's layout, the canvases' sharpness and the buttons' contrast.

@@ -25,11 +25,14 @@ body {
   background: radial-gradient(120% 70% at 50% 0, #1d2447, transparent) no-repeat var(--night);
 }
 
+/* This isn't a grid, since a hint couldn't then stick to the window outside its own row. */
 main {
-  display: grid;
-  grid-template-columns: repeat(4, calc(var(--picture) + 2 * var(--padding) + 2px));
+  display: flex;
+  flex-wrap: wrap;
+  align-content: start;
   gap: var(--gap);
-  justify-content: center;
+  width: calc(4 * (var(--picture) + 2 * var(--padding) + 2px) + 3 * var(--gap));
+  margin-inline: auto;
   padding-block: var(--gap);
   background: none;
 }
@@ -42,7 +45,7 @@ canvas { display: block; width: 100%; height: auto; aspect-ratio: 1 }
 
 /* The masthead */
 
-.masthead { grid-column: 1 / -1; display: flex; flex-wrap: wrap; align-items: center; gap: 8px 16px }
+.masthead { width: 100%; display: flex; flex-wrap: wrap; align-items: center; gap: 8px 16px }
 .masthead h1 { margin: 0 auto 0 0; font-size: 1.35rem; font-weight: 800; letter-spacing: -0.02em }
 
 .masthead h1 span {
@@ -77,6 +80,7 @@ canvas { display: block; width: 100%; height: auto; aspect-ratio: 1 }
 
 .panel {
   position: relative;
+  flex: 1 20%;
   min-width: 0;
   padding: 0 var(--padding) var(--padding);
   border: 1px solid var(--edge);
@@ -102,7 +106,8 @@ canvas { display: block; width: 100%; height: auto; aspect-ratio: 1 }
 .layer h2 small { color: var(--quiet); font-size: inherit; font-weight: 400 }
 .blanks { margin-left: auto; color: var(--quiet); font-weight: 400; font-variant-numeric: tabular-nums }
 .enlarge { display: none }
-.sheet { border-radius: 4px; cursor: crosshair; touch-action: none; user-select: none }
+.sheet { position: relative; border-radius: 4px; cursor: crosshair; touch-action: none; user-select: none }
+#marked-cell { position: absolute; aspect-ratio: 1; scroll-margin: 4px; pointer-events: none }
 
 .side-view { container-type: inline-size; background: none }
 .side-view header { display: flex; align-items: center; justify-content: space-between }
@@ -128,7 +133,12 @@ canvas { display: block; width: 100%; height: auto; aspect-ratio: 1 }
 
 /* The console along the bottom */
 
-.console { grid-column: 1 / -1; display: grid; grid-template-columns: subgrid; align-items: start }
+.console { display: grid; grid-template-columns: repeat(4, minmax(0, 1fr)); gap: var(--gap); align-items: start; width: 100% }
+
+/* A hint stays at the foot of the window for as long as its own place is further down. */
+:is(.console, .caption):has(.advice) { position: sticky; bottom: 0; box-shadow: 0 0 0 4px var(--night) }
+.console:has(.advice) { background: var(--night) }
+#console-end { width: 100%; margin-top: calc(-1 * var(--gap)); scroll-margin: var(--gap) }
 
 .brushes { display: grid; grid-template-columns: repeat(5, 1fr); gap: 8px }
 
@@ -247,7 +257,7 @@ dialog .removals { gap: 8px; font-size: inherit }
 @media (width < 960px) {
   :root { --gap: 6px; --padding: 4px }
 
-  main { grid-template-columns: 1fr 1fr; max-width: 560px; margin-inline: auto; padding-inline: var(--gap) }
+  main { width: auto; max-width: 560px; padding-inline: var(--gap) }
 
   .masthead { gap: 2px 8px }
   .masthead h1 { font-size: 1.1rem }
@@ -258,22 +268,23 @@ dialog .removals { gap: 8px; font-size: inherit }
 
   .panel { border-radius: 8px }
   .panel h2 { height: 22px; font-size: 0.8rem }
+  .monitor { flex-basis: 40% }
 
-  .layers { grid-column: 1 / -1; display: grid; grid-template-columns: 1fr 0.415fr; gap: var(--gap) }
+  .layers { display: grid; grid-template-columns: 1fr 0.415fr; gap: var(--gap); width: 100% }
   .layer { grid-column: 2 }
   .layer.active { grid-area: 1 / 1 / 3 }
   .layer:not(.active) :is(small, .blanks) { display: none }
   .layer:not(.active) .enlarge { display: block; position: absolute; inset: 0; width: 100% }
 
-  .console { grid-template-columns: 1fr; gap: 10px; padding-top: 4px }
-  .controls { gap: 8px }
+  .console { display: contents }
+  .controls { gap: 8px; width: 100%; padding-block: 4px }
   .brush { height: 40px }
-  .caption { grid-column: auto }
+  .caption { width: 100% }
   .caption h2 { background: #f4f6ff }
   .message { flex-wrap: wrap; padding-block: 10px }
   .message :is(p, ul) { flex-basis: 100% }
 
-  .side-view { grid-column: 1 / -1; order: 1; padding: 8px 12px; --removal: 30px }
+  .side-view { flex-basis: 100%; order: 1; padding: 8px 12px; --removal: 30px }
 
   .help { grid-template-columns: 1fr; gap: 20px; width: 30rem; padding-bottom: 0 }
   .lesson footer { position: sticky; bottom: 0; padding-block: 12px 16px; background: var(--panel) }
@@ -282,4 +293,12 @@ dialog .removals { gap: 8px; font-size: inherit }
   .demonstration figure { flex-direction: column; gap: 4px; font-size: 0.75rem; text-align: center }
   .demonstration .television { width: 100px }
   .demonstration .removals { grid-column: 1 / -1 }
+}
+
+/* A phone on its side has just room for one of Monday's cells above the longest hint. */
+
+@media (width < 960px) and (height < 480px) {
+  .caption:has(.advice) h2 { display: none }
+  .message:has(.advice) { display: grid; grid-template-columns: 1fr auto; gap: 2px 12px; padding-block: 6px }
+  .advice ~ ul { grid-area: 2 / 1 / 3 / 3 }
 }

@@ -7,11 +7,16 @@ import ./views/layers { Layers }
 import ./views/monitors { Monitors }
 import ./views/on_air { OnAir }
 import ./views/schedule { Schedule }
+import ./views/scrolling
 import ./views/side_view { SideView }
 import ./views/tools { Palette, Tools }
 
 view Page() {
-  <main class="dark" on.keydown={keys.press(event)}>
+  <main
+    class="dark"
+    style.min-height="{scrolling.least_page_height}px"
+    on.keydown={keys.press(event)}
+  >
     <header class="masthead">
       <h1>"The " <span>"Vanishing"</span> " Forecaster"</h1>
       <Schedule/>
@@ -24,6 +29,7 @@ view Page() {
       <div class="controls"><Palette/><Tools/></div>
       <Caption/>
     </footer>
+    <div id="console-end"></div>
     if session.is_on_air { <OnAir/> }
     if session.is_help_open { <Help on.close={session.close_help()}/> }
     <tooltips.Tooltips/>

@@ -4,6 +4,7 @@ import ./easel
 import ./rules/stack { Color }
 import ./session
 import ./views/layers
+import ./views/scrolling
 
 pub type Action = brush(Color?) | undo | redo | hint
 
@@ -36,6 +37,7 @@ pub fn press(event: KeyEvent) {
     :hint => {
       session.ask_for_hint()
       layers.focus_sheet(easel.layer)
+      scrolling.reveal_hint()
     }
   }
 }

@@ -48,6 +48,7 @@ pub var is_help_open = not @progress.has_read_help
 var stroke: Stroke? = none
 var history = History<Game>.new()
 
+pub live is_in_stroke = @stroke is not none
 pub live can_undo = @history.can_undo()
 pub live can_redo = @history.can_redo()
 

@@ -2,7 +2,8 @@ import random { Rng }
 import test_tabs { BrowserTab, css, role, wait }
 import ../pictures/ink
 import ../player {
-  cell_box, cells, color_in, dab, is_in_window, open_game, open_saved, open_touch_screen, paint,
+  cell_box, cells, color_in, dab, is_in_window, move_to, open_game, open_saved, open_touch_screen,
+  paint, sheet,
 }
 import ../shows/week { Day }
 
@@ -192,4 +193,33 @@ test "both kinds of hint are in view on every show, in windows of any size" {
       expect_hint_in_view(tab, width, height)
     }
   }
+}
+
+// The page is scrolled to its end, and is shorter without the hint.
+test "a stroke stays under the pointer when it makes the hint go" {
+  tab = open_game()
+  tab.resize(960, 500)
+  tab.click("Sunday")
+  tab.press("h")
+  before = tab.bounding_box(sheet("forecaster"))
+  move_to(tab, "forecaster", 4, 1)
+  tab.pointer_down()
+  expect tab.count(css(".advice")) == 0 and tab.bounding_box(sheet("forecaster")) == before
+}
+
+test "a double click on Hint doesn't paint the cell that scrolls under it, but a later click does" {
+  tab = open_game()
+  tab.resize(640, 360)
+  tab.press("h")
+  tab.click("Paint it")
+  tab.scroll_by(sheet("forecaster"), 0.0, 400.0)
+  tab.point_at("Hint", 10.0, 10.0)
+  for pause in [100ms, 1s, 0s] {
+    expect tab.texts(css(".forecaster .blanks")) == ["8 to paint"]
+    tab.pointer_down()
+    tab.pointer_up()
+    wait(pause)
+  }
+
+  expect tab.texts(css(".forecaster .blanks")) == ["7 to paint"]
 }

@@ -7,6 +7,7 @@ import ../session
 import ../words
 import ./canvas { Canvas, point_of }
 import ./schedule
+import ./scrolling
 
 const main_button = 0
 const right_button = 2
@@ -43,8 +44,10 @@ fn spot_under(event: PointerEvent) -> Spot? {
 fn press(layer: Layer, event: PointerEvent) {
   // A finger doesn't leave a field until it's lifted, so it would paint the show that's being left.
   if schedule.enter_typed_number() { return }
+  if scrolling.repeats_hint_click(event) { return }
 
   cell = Cell { layer, spot: spot_under(event) else return }
+  scrolling.hold_page_height()
   if event.button == main_button { session.begin_stroke(event.id, cell, easel.brush) }
   if event.button == right_button { session.begin_stroke(event.id, cell, none) }
 }
@@ -98,6 +101,15 @@ view Sheet(layer: Layer) {
         role="img"
         aria-label={words.of_layer(session.game, layer)}
       />
+      if session.advice is some(hint) and hint.cell.layer == layer {
+        area = sheet.grid(session.size).area(hint.cell.spot)
+        <div
+          id="marked-cell"
+          style.left="{area.x}%"
+          style.top="{area.y}%"
+          style.width="{area.width}%"
+        ></div>
+      }
     </div>
     // A narrow screen has room for one layer at full size, and this covers each of the others.
     <button

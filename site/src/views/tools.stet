@@ -4,6 +4,7 @@ import ../easel
 import ../pictures/ink
 import ../rules/stack { Color }
 import ../session
+import ./scrolling
 
 pub view Palette() {
   <div class="brushes" role="group" aria-label="Brush">
@@ -28,6 +29,11 @@ pub view Palette() {
       <small aria-hidden="true">"5"</small>
     </button>
   </div>
+}
+
+fn ask_for_hint(click: PointerEvent) {
+  session.ask_for_hint()
+  scrolling.reveal_hint(click: click)
 }
 
 pub view Tools() {
@@ -61,7 +67,7 @@ pub view Tools() {
     >
       <Icon name={icons.trash_2}/>
     </button>
-    <button class="ask" disabled={session.is_solved} on.click={session.ask_for_hint()}>
+    <button class="ask" disabled={session.is_solved} on.click={ask_for_hint(event)}>
       <Icon name={icons.lightbulb}/>"Hint"
     </button>
   </div>
