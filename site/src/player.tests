@@ -1,5 +1,5 @@
 // What a player does and sees, for the page tests.
-import test_tabs { BoundingBox, BrowserTab, TestColor, css, open_blank_tab, open_tab }
+import test_tabs { BoundingBox, BrowserTab, TestColor, css, open_blank_tab, open_tab, role }
 
 pub fn open_game() -> BrowserTab {
   tab = open_tab("/")
@@ -100,4 +100,8 @@ pub fn nearly_solve_monday(tab: BrowserTab) {
   paint(tab, "forecaster", "GYG RRR GRG")
   paint(tab, "desk", ".G. GGG YYY")
   paint(tab, "map", "B.. ... ...")
+}
+
+pub fn warns(tab: BrowserTab) -> Bool {
+  tab.texts(role(:alert)).any(text => text.starts_with("Not saved"))
 }

@@ -1,5 +1,5 @@
 import test_tabs { css, open_blank_tab, open_tab, role }
-import ./player { cells, dab, move_to, open_game, sheet }
+import ./player { cells, dab, move_to, open_game, sheet, warns }
 
 with test_tabs
 
@@ -246,4 +246,40 @@ test "what an earlier version saved is carried over once, ticks and all" {
   tab.reload()
   expect cells(tab, "forecaster") == "... ... ..." and tab.browser_messages().is_empty()
   expect tab.stored(:local, "vanishing-forecaster") == earlier
+}
+
+test "a warning stays for as long as a move isn't saved" {
+  tab = open_game()
+  expect not warns(tab)
+  tab.set_storage_full(true)
+  dab(tab, "forecaster", 1, 1)
+  expect tab.texts(role(:alert))
+    == ["Not saved. Moves made since the last save will go when this tab is closed or reloaded."]
+  expect tab.count(role(:button, "Dismiss")) == 0
+  for show in ["Tuesday", "Monday"] {
+    tab.click(show)
+    expect warns(tab)
+  }
+
+  tab.set_storage_full(false)
+  dab(tab, "forecaster", 3, 1)
+  expect not warns(tab)
+  tab.reload()
+  expect cells(tab, "forecaster") == "G.. ... G.."
+}
+
+test "a tab that another's save has left unable to save goes on warning" {
+  first = open_game()
+  first.set_storage_full(true)
+  dab(first, "forecaster", 1, 1)
+  first.set_storage_full(false)
+  second = open_tab("/")
+  second.click("Tuesday")
+  dab(second, "forecaster", 1, 1)
+  dab(first, "forecaster", 3, 1)
+  dab(first, "forecaster", 3, 3)
+  expect cells(first, "forecaster") == "G.. ... G.G"
+  expect warns(first) and not warns(second)
+  first.reload()
+  expect cells(first, "forecaster") == "G... .... .... ...." and not warns(first)
 }
