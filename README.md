@@ -31,6 +31,8 @@ Keys 1 to 5 choose a brush, Z and Y undo and redo, and H gives a hint. Tab to a 
 - **A move on an out-of-date painting is dropped.** If another tab has painted the show unnoticed, this tab shows that painting instead.
 - **A touch on a layer enters a late show's number** that has just been typed, and paints nothing.
 - **Saves outlast a browser that's killed.** What earlier versions saved is carried over, and left as it was, so going back to one of those would show the paintings from before the upgrade.
+- **A tab warns for as long as its last save has failed,** in a strip along the window's foot that starts "Not saved". It can't be dismissed, shows over the dialogs too, and has room left for it at the page's end. Play goes on, and the next save that works keeps every move and ends the warning. Choosing a show is a save too, so it can start or end the warning.
+- **No tab saves over a painting that it hasn't seen.** So if another tab saves while this one is warning, this one saves nothing more, and goes on warning until it's reloaded.
 - **A save that can't be read isn't rescued,** even if only one entry is at fault. Its text is kept.
 - **The page ships no font,** so the digits are in the machine's.
 
@@ -61,6 +63,7 @@ The compiler also keeps the answer out of sight: no code outside rules/ and show
 - That a hint is in view: all of Monday's in the tightest windows, and both kinds on each day and one late show in windows of drawn sizes.
 - The wording of hints and of the canvases' descriptions, on examples.
 - That paintings and ticks come back from the browser's storage: after a reload, after the browser is killed, and as earlier versions saved them.
+- That every move on the screen is saved or warned of, in drawn sessions of two tabs whose storage fills and empties, and that the warning stays in view.
 - Painting by mouse, touch and keyboard, interrupted strokes, undo, two tabs at once, the phone's layout, the canvases' sharpness and the buttons' contrast.
 
 An index or a `require` that isn't proved is checked at run time. The canvases have descriptions for screen readers, but none has been tried.
@@ -79,4 +82,4 @@ An index or a `require` that isn't proved is checked at run time. The canvases h
 
 The scripts in test/ do what a page test can't, such as killing a real Chromium.
 
-It uses Stet's look, dialog, shortcuts, tooltips, icons and extra/undo. It leaves out widgets/tabs, since a phone has to show all three layers at once, with two of them small. It leaves out widgets/toasts, since a hint has to stay in view until it's used.
+It uses Stet's look, dialog, shortcuts, tooltips, icons and extra/undo. It leaves out widgets/tabs, since a phone has to show all three layers at once, with two of them small. It leaves out widgets/toasts, since a hint has to stay in view until it's used, and the warning can't have a Dismiss button.

@@ -9,6 +9,7 @@
   --quiet: #aab2cc;
   --gap: 12px;
   --padding: 10px;
+  --warning-height: 0px;
 
   /* Two rows of four pictures, and the bars above and below them, fit in the window. */
   --picture: min((100vw - 160px) / 4, max(210px, (100dvh - 290px) / 2), 400px);
@@ -33,7 +34,7 @@ main {
   gap: var(--gap);
   width: calc(4 * (var(--picture) + 2 * var(--padding) + 2px) + 3 * var(--gap));
   margin-inline: auto;
-  padding-block: var(--gap);
+  padding-block: var(--gap) calc(var(--gap) + var(--warning-height));
   background: none;
 }
 
@@ -136,7 +137,7 @@ canvas { display: block; width: 100%; height: auto; aspect-ratio: 1 }
 .console { display: grid; grid-template-columns: repeat(4, minmax(0, 1fr)); gap: var(--gap); align-items: start; width: 100% }
 
 /* A hint stays at the foot of the window for as long as its own place is further down. */
-:is(.console, .caption):has(.advice) { position: sticky; bottom: 0; box-shadow: 0 0 0 4px var(--night) }
+:is(.console, .caption):has(.advice) { position: sticky; bottom: var(--warning-height); box-shadow: 0 0 0 4px var(--night) }
 .console:has(.advice) { background: var(--night) }
 #console-end { width: 100%; margin-top: calc(-1 * var(--gap)); scroll-margin: var(--gap) }
 
@@ -202,6 +203,31 @@ canvas { display: block; width: 100%; height: auto; aspect-ratio: 1 }
 .advice b { color: var(--ink) }
 .alarm { color: #ff7ac2 }
 .solved { color: #5fe39a }
+
+/* The warning has a strip along the window's foot, which the page and the dialogs leave room for. */
+
+:root:has(.not-saved) { --warning-height: 2.25rem; scroll-padding-bottom: var(--warning-height) }
+:root:has(.not-saved) dialog { bottom: var(--warning-height); max-height: calc(100dvh - 2rem - var(--warning-height)) }
+.warning-holder { display: contents }
+
+.not-saved {
+  position: fixed;
+  inset: auto 0 0;
+  display: grid;
+  place-items: center;
+  width: auto;
+  max-width: none;
+  min-height: var(--warning-height);
+  margin: 0;
+  padding: 0 8px;
+  border: 0;
+  border-radius: 0;
+  background: #ffd23f;
+  color: var(--night);
+  font-size: 0.8rem;
+  line-height: 1rem;
+  text-align: center;
+}
 
 /* The dialogs */
 

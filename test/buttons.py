@@ -35,9 +35,13 @@ def check(tab, selector):
 
 def play(tab):
     check(tab, ".help")
-    tab.ask("Storage.prototype.setItem = () => { throw new Error('The storage is full.') }")
     tab.click(".help .primary")
+
+    # Stet shows a notice of its own when a handler or a task panics.
+    tab.ask("CanvasRenderingContext2D.prototype.clearRect = () => { throw new Error('Planted.') }")
+    tab.click("[aria-label='Remove red']")
     check(tab, "#notices button")
+    tab.ask("CanvasRenderingContext2D.prototype.clearRect = () => {}")
     tab.click(".ask")
     check(tab, ".advice")
     for _ in range(18):

@@ -10,6 +10,7 @@ import ./views/schedule { Schedule }
 import ./views/scrolling
 import ./views/side_view { SideView }
 import ./views/tools { Palette, Tools }
+import ./views/warnings { NotSaved }
 
 view Page() {
   <main
@@ -32,6 +33,7 @@ view Page() {
     <div id="console-end"></div>
     if session.is_on_air { <OnAir/> }
     if session.is_help_open { <Help on.close={session.close_help()}/> }
+    if session.is_unsaved { <NotSaved/> }
     <tooltips.Tooltips/>
   </main>
 }

@@ -29,10 +29,14 @@ live saved = storage.slot(
   saved_key,
   @saved_earlier.value,
   area: :unsent,
+  shows_notice: false,
   on.outside_change: follow_other_tab(),
 )
 
 pub live progress = @saved.value
+
+// A save that works includes every change that failed before it.
+pub live is_unsaved = @saved.has_failed
 
 pub var show = @progress.show
 pub live late_number = if @show is :late(number) { number } else { @progress.late_number }

@@ -3,7 +3,7 @@ import test_tabs { BrowserTab, css, role, wait }
 import ../pictures/ink
 import ../player {
   cell_box, cells, color_in, dab, is_in_window, move_to, open_game, open_saved, open_touch_screen,
-  paint, sheet,
+  paint, sheet, warns,
 }
 import ../shows/week { Day }
 
@@ -106,6 +106,10 @@ fn expect_hint_in_view(tab: BrowserTab, width: Int, height: Int) {
   }
 
   expect not tab.bounding_boxes(css(".caption, .controls")).any(box => box.overlaps(cell))
+  if warns(tab) {
+    warning = tab.bounding_box(css(".not-saved"))
+    expect not parts.any(part => part.overlaps(warning))
+  }
 }
 
 test "a tap on Hint brings its words, its button and its cell into view" {
@@ -155,11 +159,13 @@ fn ask_somehow(tab: BrowserTab, edit rng: Rng) {
   }
 }
 
-// Monday has the largest cells, and its hints go through all three layers.
+// Monday has the largest cells, and its hints go through all three layers. All but the first have
+// to share the window with the warning.
 test "each hint that solves Monday is in view, however it's asked for" {
   set_time_limit(120s)
   (width, height) = windows[each(0..windows.size)]
   tab = open_touch_screen(width, height)
+  tab.set_storage_full(true)
   var rng = random.new(width)
   for _ in 0..18 {
     ask_somehow(tab, edit rng)
