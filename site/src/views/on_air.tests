@@ -1,6 +1,8 @@
-import test_tabs { css, role, wait }
+import test_tabs { BrowserTab, css, role, wait }
 import ../pictures/ink
-import ../player { cells, color_in, move_to, nearly_solve_monday, open_game, paint }
+import ../player {
+  cells, color_in, move_to, nearly_solve_monday, open_game, open_saved, paint, sheet,
+}
 
 with test_tabs
 
@@ -62,4 +64,31 @@ test "nothing goes on air if the player undoes or leaves during the pause" {
   tab.click("Friday")
   wait(1s)
   expect tab.count(role(:dialog)) == 0
+}
+
+// The brush is yellow, and the cursor is on the one cell that's left.
+fn open_at_last_cell() -> BrowserTab {
+  tab = open_saved("monday", "GYG RRR GRG  GGG GGG YYY  BB. BBB BBB")
+  tab.focus(sheet("map"))
+  for key in ["4", "right", "right", "right"] { tab.press(key) }
+  tab
+}
+
+fn repeat_for_two_seconds(tab: BrowserTab, key: Str) {
+  for _ in 0..8 {
+    wait(250ms)
+    tab.key_repeat(key)
+  }
+}
+
+test "the key that paints the last cell can be held, and a fresh press opens the next show" {
+  set_time_limit(120s)
+  key = each("space", "enter")
+  tab = open_at_last_cell()
+  tab.key_down(key)
+  repeat_for_two_seconds(tab, key)
+  tab.key_up(key)
+  expect tab.is_visible(role(:dialog, "On air")) and tab.is_visible("Monday: Sound check")
+  tab.press(key)
+  expect tab.count(role(:dialog)) == 0 and tab.texts(css("[aria-current=true]")) == ["Tue"]
 }
