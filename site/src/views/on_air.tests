@@ -1,4 +1,4 @@
-import test_tabs { BrowserTab, css, role, wait }
+import test_tabs { BrowserTab, becomes_true, css, role, wait }
 import ../pictures/ink
 import ../player {
   cells, color_in, move_to, nearly_solve_monday, open_game, open_saved, paint, sheet,
@@ -91,4 +91,41 @@ test "the key that paints the last cell can be held, and a fresh press opens the
   expect tab.is_visible(role(:dialog, "On air")) and tab.is_visible("Monday: Sound check")
   tab.press(key)
   expect tab.count(role(:dialog)) == 0 and tab.texts(css("[aria-current=true]")) == ["Tue"]
+}
+
+test "no key that's down as On air opens does anything there, until it's pressed afresh" {
+  set_time_limit(120s)
+  key = each("space", "enter", "escape", "tab", "up")
+  tab = open_at_last_cell()
+  tab.set_reduced_motion(true)
+
+  // The dialog scrolls in a window this short.
+  tab.resize(1280, 360)
+  tab.press("space")
+  tab.key_down(key)
+  wait(1s)
+  picture = tab.bounding_box(css(".television"))
+  if each(true, false) { repeat_for_two_seconds(tab, key) }
+  tab.key_up(key)
+  wait(500ms)
+  expect tab.is_visible("Monday: Sound check") and tab.is_focused("Next show")
+  expect tab.bounding_box(css(".television")) == picture
+
+  tab.press(key)
+  match key {
+    "space" | "enter" => expect tab.texts(css("[aria-current=true]")) == ["Tue"]
+    "escape" => expect tab.count(role(:dialog)) == 0
+    "tab" => expect not tab.is_focused("Next show")
+    else => expect becomes_true(2s, () => tab.bounding_box(css(".television")) != picture)
+  }
+}
+
+test "a key that's pressed in On air repeats as usual" {
+  tab = open_at_last_cell()
+  tab.press("space")
+  wait(1s)
+  tab.focus(css(".on-air .removals .green"))
+  tab.key_down("tab")
+  tab.key_repeat("tab")
+  expect tab.is_focused(css(".on-air .removals .red"))
 }
