@@ -26,6 +26,7 @@ Keys 1 to 5 choose a brush, Z and Y undo and redo, and H gives a hint. Tab to a 
 - **A pixel that depends on a blank cell** is drawn as static, and isn't counted.
 - **A hint comes into view when it's asked for.** The page scrolls until its words, its button and its cell all show, with none covering another, in any window of at least 360 by 640 or 640 by 360. The words then stay at the window's foot while the player scrolls up to the counts. The second half of a double click on Hint paints nothing.
 - **A solved show is locked** until it's undone or started over. Starting over keeps its tick in the schedule.
+- **A key that went down before On air opened does nothing there,** whether it repeats or is let go.
 - **Start over takes one click,** and Undo is the way back, until a reload or a look at another show.
 - **A reload opens the show that was last chosen** in any tab.
 - **A move on an out-of-date painting is dropped.** If another tab has painted the show unnoticed, this tab shows that painting instead.
@@ -64,7 +65,7 @@ The compiler also keeps the answer out of sight: no code outside rules/ and show
 - The wording of hints and of the canvases' descriptions, on examples.
 - That paintings and ticks come back from the browser's storage: after a reload, after the browser is killed, and as earlier versions saved them.
 - That every move on the screen is saved or warned of, in drawn sessions of two tabs whose storage fills and empties, and that the warning stays in view.
-- Painting by mouse, touch and keyboard, interrupted strokes, undo, two tabs at once, the phone's layout, the canvases' sharpness and the buttons' contrast.
+- Painting by mouse, touch and keyboard, interrupted strokes, keys that are held as On air opens, undo, two tabs at once, the phone's layout, the canvases' sharpness and the buttons' contrast.
 
 An index or a `require` that isn't proved is checked at run time. The canvases have descriptions for screen readers, but none has been tried.
 

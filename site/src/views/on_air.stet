@@ -18,6 +18,18 @@ pub view OnAir() {
   var removed = session.broadcast.backdrop
   var spread = 1.0
 
+  // Any other key has been down since before this opened, as the one that won the game may be.
+  var keys_pressed_here = Set<Text>()
+
+  fn ignore_if_held_over(event: KeyEvent) {
+    if not @keys_pressed_here.has(event.code) { event.prevent_default() }
+  }
+
+  fn press_key(event: KeyEvent) {
+    if not event.repeat { @keys_pressed_here.add(event.code) }
+    ignore_if_held_over(event)
+  }
+
   task close_up {
     if Window.matches_media("(prefers-reduced-motion: reduce)") { @spread = 0.0 }
     start = await Window.next_frame()
@@ -28,7 +40,13 @@ pub view OnAir() {
     }
   }
 
-  <dialog.Dialog class="on-air" aria-label="On air" on.close={session.go_off_air()}>
+  <dialog.Dialog
+    class="on-air"
+    aria-label="On air"
+    on.close={session.go_off_air()}
+    on.keydown={press_key(event)}
+    on.keyup={ignore_if_held_over(event)}
+  >
     <p class="lamp">"On air"</p>
     <div class="television">
       <Canvas
