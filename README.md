@@ -34,7 +34,7 @@ Keys 1 to 5 choose a brush, Z and Y undo and redo, and H gives a hint. Tab to a 
 - **Saves outlast a browser that's killed.** What earlier versions saved is carried over, and left as it was, so going back to one of those would show the paintings from before the upgrade.
 - **A tab warns for as long as its last save has failed,** in a strip along the window's foot that starts "Not saved". It can't be dismissed, shows over the dialogs too, and has room left for it at the page's end. Play goes on, and the next save that works keeps every move and ends the warning. Choosing a show is a save too, so it can start or end the warning.
 - **No tab saves over a painting that it hasn't seen.** So if another tab saves while this one is warning, this one saves nothing more, and goes on warning until it's reloaded.
-- **A save that can't be read isn't rescued,** even if only one entry is at fault. Its text is kept.
+- **A save that can't be read isn't rescued,** even if only one entry is at fault. Its text is kept, and the page says that the earlier paintings couldn't be read, in a message that stays until it's dismissed.
 - **The page ships no font,** so the digits are in the machine's.
 
 ## What's proved
@@ -63,7 +63,7 @@ The compiler also keeps the answer out of sight: no code outside rules/ and show
 - That the shapes reach the screen. Page tests read pixels back from the canvases: all 56 digits of one of Sunday's shots, some of Monday's, every lane's symbol, and every cell of Monday's side view, which has to show the painting and not the answer. The digits are in the machine's font, and the tests can read DejaVu Sans and Liberation Sans, but misread the serif and monospaced fonts that were tried. The symbols on cells and pixels are checked only as shapes.
 - That a hint is in view: all of Monday's in the tightest windows, and both kinds on each day and one late show in windows of drawn sizes.
 - The wording of hints and of the canvases' descriptions, on examples.
-- That paintings and ticks come back from the browser's storage: after a reload, after the browser is killed, and as earlier versions saved them.
+- That paintings and ticks come back from the browser's storage: after a reload, after the browser is killed, and as earlier versions saved them. That the page says so when they can't be read.
 - That every move on the screen is saved or warned of, in drawn sessions of two tabs whose storage fills and empties, and that the warning stays in view.
 - Painting by mouse, touch and keyboard, interrupted strokes, keys that are held as On air opens, undo, two tabs at once, the phone's layout, the canvases' sharpness and the buttons' contrast.
 

@@ -229,6 +229,19 @@ canvas { display: block; width: 100%; height: auto; aspect-ratio: 1 }
   text-align: center;
 }
 
+#unread-save {
+  grid-column: 1 / -1;
+  display: flex;
+  align-items: center;
+  gap: 12px;
+  width: 100%;
+  padding: 6px 6px 6px 14px;
+  border: 1px solid #ffd23f;
+  border-radius: 12px;
+}
+
+#unread-save p { flex: 1; margin: 0 }
+
 /* The dialogs */
 
 dialog { border: 1px solid var(--edge); border-radius: 18px; background: var(--panel); --removal: 32px }

@@ -10,7 +10,7 @@ import ./views/schedule { Schedule }
 import ./views/scrolling
 import ./views/side_view { SideView }
 import ./views/tools { Palette, Tools }
-import ./views/warnings { NotSaved }
+import ./views/warnings { NotSaved, UnreadSave }
 
 view Page() {
   <main
@@ -18,6 +18,7 @@ view Page() {
     style.min-height="{scrolling.least_page_height}px"
     on.keydown={keys.press(event)}
   >
+    if session.has_unread_save and not session.is_help_open { <UnreadSave/> }
     <header class="masthead">
       <h1>"The " <span>"Vanishing"</span> " Forecaster"</h1>
       <Schedule/>

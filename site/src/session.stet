@@ -38,6 +38,9 @@ pub live progress = @saved.value
 // A save that works includes every change that failed before it.
 pub live is_unsaved = @saved.has_failed
 
+// This lasts until it's dismissed, though the next save makes the slot readable again.
+pub var has_unread_save = @saved.is_unreadable or (@saved.found is none and @saved_earlier.is_unreadable)
+
 pub var show = @progress.show
 pub live late_number = if @show is :late(number) { number } else { @progress.late_number }
 pub live broadcast = @show.broadcast()
@@ -77,6 +80,8 @@ fn load(loaded: Game) {
   @history.clear()
   go_off_air()
 }
+
+pub fn dismiss_unread_save() { @has_unread_save = false }
 
 pub fn open_help() { @is_help_open = true }
 

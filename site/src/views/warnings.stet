@@ -1,4 +1,5 @@
 // What the page says when saving has gone wrong.
+import ../session
 
 // This stays above any dialog, where a screen reader can still hear it.
 pub view NotSaved() {
@@ -9,5 +10,12 @@ pub view NotSaved() {
         " Moves made since the last save will go when this tab is closed or reloaded."
       </span>
     </p>
+  </div>
+}
+
+pub view UnreadSave() {
+  <div id="unread-save" on.mount={Window.scroll_into_view("unread-save")}>
+    <p role="alert">"Your earlier paintings couldn't be read."</p>
+    <button on.click={session.dismiss_unread_save()}>"Dismiss"</button>
   </div>
 }

@@ -1,5 +1,7 @@
-import test_tabs { BrowserTab, css, role, wait }
-import ../player { dab, is_in_window, move_to, open_saved, open_touch_screen, paint, sheet, warns }
+import test_tabs { BrowserTab, TabStorageArea, css, open_tab, role, wait }
+import ../player {
+  cells, dab, is_in_window, move_to, open_game, open_saved, open_touch_screen, paint, sheet, warns,
+}
 
 with test_tabs
 
@@ -56,4 +58,50 @@ test "a stroke stays under the pointer as the warning comes and goes" {
     expect warns(tab) == is_full and tab.bounding_box(sheet("forecaster")) == before
     tab.pointer_up()
   }
+}
+
+const saved_key = "vanishing-forecaster"
+const unread = "Your earlier paintings couldn't be read."
+
+// Monday's painting is good, but there's no late show 0.
+const damaged = `{"has_read_help":true,"attempts":[`
+  + `{"show":{"day":"monday"},"painting":"GY..R....G.G.......B.BBBBBB","has_aired":false},`
+  + `{"show":{"late":0},"painting":"","has_aired":false}]}`
+
+test "a save that can't be read is told of and kept, and the game starts afresh" {
+  area = each(TabStorageArea.unsent, :local)
+  tab = open_tab("/")
+  tab.resize(360, 640)
+  tab.store(area, saved_key, damaged)
+  tab.reload()
+  expect tab.texts(role(:alert)) == [unread]
+  expect is_in_window(tab.bounding_box(css(".help #unread-save")), 360, 640)
+  tab.click("Start painting")
+  expect is_in_window(tab.bounding_box(css("#unread-save")), 360, 640)
+  expect cells(tab, "forecaster") == "... ... ..."
+  dab(tab, "forecaster", 3, 1)
+  expect tab.texts(role(:alert)) == [unread]
+  tab.click("Dismiss")
+  expect tab.count(role(:alert)) == 0
+
+  tab.reload()
+  expect cells(tab, "forecaster") == "... ... G.." and tab.count(role(:alert)) == 0
+  expect tab.stored(area, if area == :local { saved_key } else { "{saved_key}.unread" }) == damaged
+}
+
+test "a first visit has no message" {
+  tab = open_tab("/")
+  expect tab.count(role(:alert)) == 0
+  tab.click("Start painting")
+  expect tab.count(role(:alert)) == 0
+}
+
+test "a save that's damaged while the page is open is replaced by the tab's own paintings" {
+  tab = open_game()
+  dab(tab, "forecaster", 3, 1)
+  tab.store(:unsent, saved_key, damaged)
+  dab(tab, "forecaster", 3, 3)
+  tab.reload()
+  expect cells(tab, "forecaster") == "... ... G.G"
+  expect tab.stored(:unsent, "{saved_key}.unread") == damaged
 }
