@@ -139,7 +139,9 @@ canvas { display: block; width: 100%; height: auto; aspect-ratio: 1 }
 /* A hint stays at the foot of the window for as long as its own place is further down. */
 :is(.console, .caption):has(.advice) { position: sticky; bottom: var(--warning-height); box-shadow: 0 0 0 4px var(--night) }
 .console:has(.advice) { background: var(--night) }
-#console-end { width: 100%; margin-top: calc(-1 * var(--gap)); scroll-margin: var(--gap) }
+
+/* This marks the foot of that place, and takes no room. */
+#console-end { align-self: end; margin-left: calc(-1 * var(--gap)); scroll-margin-block: var(--gap) }
 
 .brushes { display: grid; grid-template-columns: repeat(5, 1fr); gap: 8px }
 

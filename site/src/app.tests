@@ -19,6 +19,7 @@ test "the whole game fits a laptop's window" {
   tab.click("Sunday")
   bottom = tab.bounding_box(css(".console"))
   expect bottom.y + bottom.height <= 720.0 and not tab.overflows_horizontally(css("html"))
+  expect tab.bounding_box(css("main")).height <= 720.0
 }
 
 test "on a phone, a tap on a small layer enlarges it and paints nothing" {
