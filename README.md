@@ -34,7 +34,7 @@ Keys 1 to 5 choose a brush, Z and Y undo and redo, and H gives a hint. Tab to a 
 - **Saves outlast a browser that's killed.** What earlier versions saved is carried over, and left as it was, so going back to one of those would show the paintings from before the upgrade.
 - **A tab warns for as long as its last save has failed,** in a strip along the window's foot that starts "Not saved". It can't be dismissed, shows over the dialogs too, and has room left for it at the page's end. Play goes on, and the next save that works keeps every move and ends the warning. Choosing a show is a save too, so it can start or end the warning.
 - **No tab saves over a painting that it hasn't seen.** So if another tab saves while this one is warning, this one saves nothing more, and goes on warning until it's reloaded.
-- **A save that can't be read isn't rescued,** even if only one entry is at fault. Its text is kept, and the page says that the earlier paintings couldn't be read, in a message that stays until it's dismissed.
+- **A save that can't be read isn't rescued,** even if only one entry is at fault. Its text is kept, and the page says that the earlier paintings couldn't be read, in a message that stays until it's dismissed. If a save can be read but one of its paintings isn't a grid of the right size, just that show starts afresh, with no message.
 - **The page ships no font,** so the digits are in the machine's.
 
 ## What's proved
@@ -79,6 +79,7 @@ An index or a `require` that isn't proved is checked at run time. The canvases h
 | views/ | The markup, and the one view that paints shapes on a canvas |
 | session.stet, easel.stet, progress.stet | The game in play, the brush and cursor, and what's saved |
 | keys.stet, words.stet | The shortcuts, and the sentences that describe the game |
+| saving.tests | Drawn sessions of two tabs, checked against what the browser has stored |
 | plain.tests, views/reader.tests | The plain model that pictures are checked against, and the reader of a canvas's digits |
 
 The scripts in test/ do what a page test can't, such as killing a real Chromium.
