@@ -209,7 +209,7 @@ canvas { display: block; width: 100%; height: auto; aspect-ratio: 1 }
 /* The warning has a strip along the window's foot, which the page and the dialogs leave room for. */
 
 :root:has(.not-saved) { --warning-height: 2.25rem; scroll-padding-bottom: var(--warning-height) }
-:root:has(.not-saved) dialog { bottom: var(--warning-height); max-height: calc(100dvh - 2rem - var(--warning-height)) }
+.has-warning dialog { bottom: var(--warning-height); max-height: calc(100dvh - 2rem - var(--warning-height)) }
 .warning-holder { display: contents }
 
 .not-saved {

@@ -15,6 +15,7 @@ import ./views/warnings { NotSaved, UnreadSave }
 view Page() {
   <main
     class="dark"
+    class.has-warning={session.is_unsaved}
     style.min-height="{scrolling.least_page_height}px"
     on.keydown={keys.press(event)}
   >
