@@ -39,7 +39,8 @@ pub live progress = @saved.value
 pub live is_unsaved = @saved.has_failed
 
 // This lasts until it's dismissed, though the next save makes the slot readable again.
-pub var has_unread_save = @saved.is_unreadable or (@saved.found is none and @saved_earlier.is_unreadable)
+pub var has_unread_save =
+  @saved.is_unreadable or (@saved.found is none and @saved_earlier.is_unreadable)
 
 pub var show = @progress.show
 pub live late_number = if @show is :late(number) { number } else { @progress.late_number }

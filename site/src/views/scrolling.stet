@@ -11,7 +11,9 @@ var height_at_press = 0.0
 // A stroke can make a message go. If the page shrank then, the layer could slide under the brush.
 pub live least_page_height = if session.is_in_stroke { @height_at_press } else { 0.0 }
 
-pub fn hold_page_height() { @height_at_press = document.body.get_bounding_client_rect().height }
+pub fn hold_page_height() {
+  @height_at_press = document.body.get_bounding_client_rect().height
+}
 
 // The words come first. If the cell is then above the window, they stay at its foot as the page
 // goes back for it. This waits as `layers.focus_sheet` does, since a change of focus scrolls too.
