@@ -16,7 +16,19 @@ It's written in Stet, whose pages are experimental. It has been tried only in Ch
 
 Pick a brush and click or drag on a layer. The right button wipes. A count is lit while its line needs more of that color, goes out when it's met, and turns white when it's overrun. If lines that are already full rule out three colors for a cell, it has the fourth. Hint finds such a cell, and gives the three reasons.
 
-Keys 1 to 5 choose a brush, Z and Y undo and redo, and H gives a hint. Tab to a layer to move with the arrows, paint with Space and wipe with Delete. Each color also has a symbol.
+Keys 1 to 5 choose a brush, P switches the pencil, F fills in, Z and Y undo and redo, and H gives a hint. Tab to a layer to move with the arrows, paint with Space and wipe with Delete. Each color also has a symbol.
+
+## The pencil
+
+- **While the pencil is on, a color's brush crosses that color out,** and paints nothing. It starts off, stays as it is from show to show, and isn't saved.
+- **Only blank cells take crosses,** up to all four. A crossed-out color can still be painted. Paint hides a cell's crosses, and wiping it brings them back.
+- **The first blank cell that a stroke meets decides it.** If the color is crossed out there, the stroke removes that cross from every blank cell that it passes, and otherwise adds it. A held key counts once, and that goes for switching the pencil too. Switching it in the middle of a stroke ends the stroke.
+- **The eraser, the right button and Delete** clear a blank cell's crosses while the pencil is on, and wipe only paint while it's off.
+- **A cross is its color's symbol, struck through,** in its own corner: green and blue above, red and yellow below. Only the layers show crosses, and a screen reader is told those of the cursor's cell.
+- **Fill in paints every blank cell that has exactly three crosses** the fourth color, on all three layers. It goes by the crosses alone, right or wrong, and leaves them under the paint. It's disabled when there's no such cell.
+- **A hint points out wrong paint first, and then a blank cell whose true color is crossed out,** from the front layer to the back and in reading order. "Clear it" removes all of that cell's crosses. Any other hint is what it would be with no crosses. A hint goes when a cross changes, and its button does the same with the pencil on or off.
+- **Crosses are undone, started over and saved with the painting,** hidden ones included. A pencil stroke or a Fill in is one step, and the rules below on unsaved moves and on two tabs cover crosses as they do paint.
+- **Saved crosses that don't fit their show are dropped,** with no message, and the painting is kept. If they aren't a grid of the right size, all of that show's go, and a cross on a given cell goes alone. Earlier saves have no crosses, and an earlier version of the page drops them all when it saves.
 
 ## Where the brief left room
 
@@ -26,6 +38,7 @@ Keys 1 to 5 choose a brush, Z and Y undo and redo, and H gives a hint. Tab to a 
 - **A pixel that depends on a blank cell** is drawn as static, and isn't counted.
 - **A hint comes into view when it's asked for.** The page scrolls until its words, its button and its cell all show, with none covering another, in any window of at least 360 by 640 or 640 by 360. The words then stay at the window's foot while the player scrolls up to the counts. The second half of a double click on Hint paints nothing.
 - **A solved show is locked** until it's undone or started over. Starting over keeps its tick in the schedule.
+- **On air opens with its whole picture in view,** in any window of at least 360 by 640 or 640 by 360.
 - **A key that went down before On air opened does nothing there,** whether it repeats or is let go.
 - **Start over takes one click,** and Undo is the way back, until a reload or a look at another show.
 - **A reload opens the show that was last chosen** in any tab.
