@@ -343,3 +343,19 @@ dialog .removals { gap: 8px; font-size: inherit }
   .message:has(.advice) { display: grid; grid-template-columns: 1fr auto; gap: 2px 12px; padding-block: 6px }
   .advice ~ ul { grid-area: 2 / 1 / 3 / 3 }
 }
+
+/* On air would open scrolled to its buttons if it didn't fit, so a short window has them beside the picture. */
+
+@media (width >= 560px) and (height < 640px) {
+  .on-air {
+    --television: min(100dvh - 5rem - var(--warning-height), 40vw, 20rem);
+    grid-template-columns: var(--television) 1fr;
+    gap: 8px 20px;
+    align-items: center;
+    width: calc(var(--television) + 24rem);
+    max-width: calc(100vw - 32px);
+    padding: 16px;
+  }
+
+  .on-air .television { grid-row: 1 / 6; width: 100% }
+}

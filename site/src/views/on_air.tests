@@ -1,8 +1,15 @@
+import random
 import test_tabs { BrowserTab, becomes_true, css, role, wait }
 import ../pictures/ink
 import ../player {
-  cells, color_in, move_to, nearly_solve_monday, open_game, open_saved, paint, sheet,
+  cells, color_in, is_in_window, move_to, nearly_solve_monday, open_game, open_saved, paint, sheet,
+  warns,
 }
+import ../rules/game { Game }
+import ../rules/hint
+import ../rules/sketch
+import ../shows/show { Show }
+import ../shows/week { Day }
 
 with test_tabs
 
@@ -100,7 +107,7 @@ test "no key that's down as On air opens does anything there, until it's pressed
   tab.set_reduced_motion(true)
 
   // The dialog scrolls in a window this short.
-  tab.resize(1280, 360)
+  tab.resize(1280, 200)
   tab.press("space")
   tab.key_down(key)
   wait(1s)
@@ -128,4 +135,46 @@ test "a key that's pressed in On air repeats as usual" {
   tab.key_down("tab")
   tab.key_repeat("tab")
   expect tab.is_focused(css(".on-air .removals .red"))
+}
+
+// A dialog that scrolls can cut off a picture that's inside the window.
+fn expect_picture_in_view(tab: BrowserTab, width: Int, height: Int) {
+  dialog = tab.bounding_box(css(".on-air"))
+  expect is_in_window(dialog, width, height)
+  for part in tab.bounding_boxes(css(".on-air :is(.television, footer)")) {
+    expect dialog.y <= part.y and part.y + part.height <= dialog.y + dialog.height
+    expect dialog.x <= part.x and part.x + part.width <= dialog.x + dialog.width
+  }
+}
+
+fn solution(day: Day) -> Text {
+  var game = Game(Show.day(day).puzzle())
+  while hint.find(game) is some(next) { game.paint(next.cell, next.color) }
+  sketch.write(game.painting)
+}
+
+// Saturday has the longest forecast, and Sunday the longest title.
+test "On air opens with its whole picture in view, with or without the warning" {
+  set_time_limit(120s)
+  day = each(Day.saturday, :sunday)
+  tab = open_saved(day.name, solution(day))
+  tab.set_reduced_motion(true)
+  if each(false, true) {
+    tab.set_storage_full(true)
+    for button in ["Start over", "Undo"] { tab.click(button) }
+    wait(1s)
+    tab.click("Close")
+    expect warns(tab)
+  }
+
+  var rng = random.new(Int(day))
+  tightest = [(360, 640), (640, 360), (844, 390), (640, 639), (640, 640), (1366, 360)]
+  drawn = List.filled_by(4, _ => (640 + rng.below(900), 360 + rng.below(400)))
+  for (width, height) in drawn + tightest {
+    tab.resize(width, height)
+    tab.click("Watch")
+    wait(500ms)
+    expect_picture_in_view(tab, width, height)
+    tab.click("Close")
+  }
 }
