@@ -1,4 +1,4 @@
-// A puzzle, and what the player has painted of it so far.
+// A puzzle, and what the player has painted and crossed out so far.
 import ./puzzle { Puzzle }
 import ./scene { Cell, Scene, Tally, counts_grow }
 import ./stack { Color, Layer }
@@ -6,14 +6,28 @@ import ./stack { Color, Layer }
 // How the pixels in a preview compare with one of its counts.
 pub type Standing = short | met | over
 
-pub type Game { pub readonly puzzle: Puzzle, pub readonly painting: Scene }
-  // A given cell always has the color that it was given.
+// The player's note that a cell isn't this color, which may be wrong.
+pub data Cross { cell: Cell, color: Color }
+
+// `crosses` includes those that paint is hiding.
+pub type Game {
+  pub readonly puzzle: Puzzle,
+  pub readonly painting: Scene,
+  pub readonly crosses: Set<Cross>,
+}
+  // A given cell always has the color that it was given, and never has a cross.
   claim @painting.extends(@puzzle.givens)
+  claim every cross: Cross {
+    if @crosses.has(cross) {
+      @painting.has(cross.cell.spot) and not @puzzle.is_given(cross.cell)
+    }
+  }
 
 pub fn Game.new(puzzle: Puzzle) -> Game {
   claim result.puzzle == puzzle and result.painting == puzzle.givens
+  claim result.crosses.is_empty()
 
-  Game { puzzle, painting: puzzle.givens }
+  Game { puzzle, painting: puzzle.givens, crosses: Set() }
 }
 
 // Carries on from a saved painting, which can't be trusted to have kept the given cells.
@@ -43,7 +57,7 @@ pub fn Game.resume(puzzle: Puzzle, saved: Scene) -> Game {
 // Gives a cell a color, or wipes it. A given cell is left as it is.
 pub fn Game.paint(edit self, cell: Cell, color: Color?) {
   require @painting.has(cell.spot)
-  claim identical(@puzzle, old @puzzle)
+  claim identical(@puzzle, old @puzzle) and identical(@crosses, old @crosses)
   claim every other: Cell {
     if @painting.has(other.spot) {
       is_changed = other == cell and not @puzzle.is_given(cell)
@@ -54,7 +68,48 @@ pub fn Game.paint(edit self, cell: Cell, color: Color?) {
   if not @puzzle.is_given(cell) { @painting.paint(cell, color) }
 }
 
-pub fn Game.is_started(self) -> Bool { @painting != @puzzle.givens }
+pub fn Game.is_blank(self, cell: Cell) -> Bool {
+  require @painting.has(cell.spot)
+
+  @painting.at(cell) is none
+}
+
+// Adds a cross, or removes it. A cell that isn't blank is left as it is.
+pub fn Game.set_cross(edit self, cross: Cross, is_on: Bool) {
+  require @painting.has(cross.cell.spot)
+  claim identical(@puzzle, old @puzzle) and identical(@painting, old @painting)
+  claim every other: Cross {
+    is_changed = other == cross and @is_blank(cross.cell)
+    @crosses.has(other) == if is_changed { is_on } else { (old @crosses).has(other) }
+  }
+
+  if not @is_blank(cross.cell) { return }
+  if is_on { @crosses.add(cross) } else { @crosses.swap_remove(cross) }
+}
+
+pub fn Game.clear_crosses(edit self, cell: Cell) {
+  require @painting.has(cell.spot)
+  claim identical(@puzzle, old @puzzle) and identical(@painting, old @painting)
+  claim every cross: Cross {
+    is_cleared = cross.cell == cell and @is_blank(cell)
+    @crosses.has(cross) == (not is_cleared and (old @crosses).has(cross))
+  }
+
+  for color in Color.all { @set_cross(Cross { cell, color }, false) }
+}
+
+// The colors whose crosses the player can see in a cell.
+pub fn Game.crossed_out(self, cell: Cell) -> List<Color> {
+  require @painting.has(cell.spot)
+  claim every color: Color {
+    result.has(color) == (@is_blank(cell) and @crosses.has(Cross { cell, color }))
+  }
+
+  if not @is_blank(cell) { return [] }
+  Color.all.filter(color => @crosses.has(Cross { cell, color }))
+}
+
+pub fn Game.is_started(self) -> Bool { @painting != @puzzle.givens or not @crosses.is_empty() }
 
 pub fn Game.blanks(self, layer: Layer) -> Int {
   @painting.spots().count(spot => @painting.at(Cell { layer, spot }) is none)
