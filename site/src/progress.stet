@@ -1,6 +1,7 @@
 // What the browser remembers between visits.
 import json { Json }
 import ./rules/game { Game }
+import ./rules/notes
 import ./rules/puzzle { Puzzle }
 import ./rules/scene { Scene, is_same }
 import ./rules/sketch
@@ -8,7 +9,7 @@ import ./shows/late { LateNumber }
 import ./shows/show { Show }
 
 // `has_aired` stays true even if the player starts the show over.
-data Attempt { show: Show, painting: Text, has_aired: Bool }
+data Attempt { show: Show, painting: Text, has_aired: Bool, crosses: Text = "" }
 Attempt is Json
 
 // Only `keep` changes `attempts`, which other files can't edit.
@@ -35,8 +36,8 @@ pub fn Progress.has_aired(self, show: Show) -> Bool {
   @attempts.any(attempt => attempt.show == show and attempt.has_aired)
 }
 
-// Records a move from `seen` to `game`. Returns false if another tab has changed the painting
-// since.
+// Records a move from `seen` to `game`. Returns false if another tab has changed the painting or
+// its crosses since.
 pub fn Progress.keep(edit self, show: Show, seen: Game, game: Game) -> Bool {
   // A painting is replaced only by a player who has seen it, and then always.
   claim result == ((old self).resume(show, seen.puzzle) == seen)
@@ -65,7 +66,8 @@ pub fn Progress.keep(edit self, show: Show, seen: Game, game: Game) -> Bool {
   if @resume(show, seen.puzzle) != seen { return false }
   has_aired = @has_aired(show) or game.is_solved()
   @attempts.retain(attempt => attempt.show != show)
-  @attempts.push(Attempt { show, painting: sketch.write(game.painting), has_aired })
+  (painting, crosses) = (sketch.write(game.painting), notes.write(game))
+  @attempts.push(Attempt { show, painting, has_aired, crosses })
   prove @attempts.first_where(attempt => attempt.show == show)?.painting
     == sketch.write(game.painting)
   true
@@ -93,5 +95,5 @@ fn Progress.resume(self, show: Show, puzzle: Puzzle) -> Game {
 
   attempt = @attempts.first_where(attempt => attempt.show == show) else return Game(puzzle)
   painting = sketch.read(puzzle.size(), attempt.painting) else return Game(puzzle)
-  Game.resume(puzzle, painting)
+  Game.resume(puzzle, painting, crosses: notes.read(painting, attempt.crosses))
 }

@@ -1,6 +1,8 @@
 import json
-import ./rules/helpers { drawn }
+import ./rules/game { Cross }
+import ./rules/helpers { cell, drawn }
 import ./rules/stack { Color }
+import ./rules/tool
 
 const monday = Show.day(:monday)
 
@@ -31,7 +33,7 @@ test "a painting that can't be read doesn't stop a new one from being saved" {
 // Few shows, so that the changes often come back to one.
 const shows = [monday, Show.day(:tuesday), Show.late(1), Show.late(2)]
 
-data Change { show: u8, cell: u8, color: Color? }
+data Change { show: u8, cell: u8, color: Color?, is_pencil_on: Bool }
 
 test "each show comes back just as it was left" (changes: List<Change>) {
   var progress = Progress {}, games = shows.map(show => Game(show.puzzle()))
@@ -39,7 +41,8 @@ test "each show comes back just as it was left" (changes: List<Change>) {
     at = Int(change.show) % shows.size
     seen = copy games[at]
     cells = seen.painting.cells()
-    games[at].paint(cells[Int(change.cell) % cells.size], change.color)
+    var held = tool.of(change.color, change.is_pencil_on)
+    held.apply(edit games[at], [cells[Int(change.cell) % cells.size]])
     expect progress.keep(shows[at], seen, games[at])
   }
 
@@ -53,4 +56,41 @@ test "what the first version saved is still read" {
   progress = json.decode<Progress>(saved)
   expect progress.show == Show.late(2) and progress.has_aired(monday)
   expect progress.game(monday).painting == drawn(3, "GY. .R. ...  G.G ... ..Y  BB. BBB BBB")
+  expect progress.game(monday).crosses.is_empty()
+}
+
+// The forecaster's first cell is green, and the desk's first is given.
+fn saved_with(crosses: Str) -> Game {
+  attempt = `{"show":{"day":"monday"},"painting":"G........G.G.......B.BBBBBB","has_aired":true,`
+    + `"crosses":"`
+    + crosses
+    + `"}`
+  progress = json.decode<Progress>(`{"attempts":[` + attempt + `]}`)
+  expect progress.has_aired(monday)
+  expect progress.game(monday).painting == drawn(3, "G.. ... ...  G.G ... ...  .B. BBB BBB")
+  progress.game(monday)
+}
+
+test "saved crosses are read back, under paint too, but not on a given cell" {
+  expect saved_with("600000000f00000100008000000").crosses == Set.of([
+    Cross { cell: cell(:forecaster, 0, 0), color: :blue },
+    Cross { cell: cell(:forecaster, 0, 0), color: :red },
+    Cross { cell: cell(:desk, 2, 0), color: :green },
+    Cross { cell: cell(:map, 0, 2), color: :yellow },
+  ])
+}
+
+test "crosses that don't fit their show are dropped, and its painting is kept" {
+  ones = "1".repeat(25)
+  expect saved_with(each("1", ones + "1", ones + "111", ones + "1x", ones + "é")).crosses.is_empty()
+}
+
+test "a move isn't recorded over crosses that haven't been seen" {
+  var progress = Progress {}
+  fresh = progress.game(monday)
+  var crossed = copy fresh, painted = copy fresh
+  crossed.set_cross(Cross { cell: cell(:forecaster, 0, 0), color: :blue }, true)
+  painted.paint(cell(:forecaster, 2, 0), :green)
+  expect progress.keep(monday, fresh, crossed) and not progress.keep(monday, fresh, painted)
+  expect progress.game(monday) == crossed
 }

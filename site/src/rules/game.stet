@@ -30,10 +30,15 @@ pub fn Game.new(puzzle: Puzzle) -> Game {
   Game { puzzle, painting: puzzle.givens, crosses: Set() }
 }
 
-// Carries on from a saved painting, which can't be trusted to have kept the given cells.
-pub fn Game.resume(puzzle: Puzzle, saved: Scene) -> Game {
+// Carries on from a save, which can't be trusted to have left the given cells alone.
+pub fn Game.resume(puzzle: Puzzle, saved: Scene, crosses: Set<Cross> = Set()) -> Game {
   require saved.size() == puzzle.size()
   claim result.puzzle == puzzle
+  claim every cross: Cross {
+    result.crosses.has(cross)
+      == (crosses.has(cross) and saved.has(cross.cell.spot) and not puzzle.is_given(cross.cell))
+  }
+
   claim every cell: Cell {
     if saved.has(cell.spot) {
       result.painting.at(cell)
@@ -41,7 +46,8 @@ pub fn Game.resume(puzzle: Puzzle, saved: Scene) -> Game {
     }
   }
 
-  var game = Game(puzzle)
+  fitting = crosses.filter(cross => saved.has(cross.cell.spot) and not puzzle.is_given(cross.cell))
+  var game = Game { puzzle, painting: puzzle.givens, crosses: fitting }
   cells = saved.cells()
   for i, cell in cells {
     invariant every done in cells[..i] {
