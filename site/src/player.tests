@@ -1,5 +1,7 @@
 // What a player does and sees, for the page tests.
 import test_tabs { BoundingBox, BrowserTab, TestColor, css, open_blank_tab, open_tab, role }
+import ./pictures/ink
+import ./rules/stack { Color }
 
 pub fn open_game() -> BrowserTab {
   tab = open_tab("/")
@@ -16,10 +18,11 @@ pub fn open_touch_screen(width: Int, height: Int) -> BrowserTab {
   tab
 }
 
-// Opens a day's show with this painting, and with no cursor in the way.
-pub fn open_saved(day: Str, drawing: Str) -> BrowserTab {
+// Opens a day's show with this painting and any crosses, and with no cursor in the way.
+pub fn open_saved(day: Str, drawing: Str, crosses: Str = "") -> BrowserTab {
   show = `{"day":"` + day + `"}`
-  attempt = `{"show":` + show + `,"painting":"` + drawing + `","has_aired":false}`
+  notes = if crosses.is_empty() { "" } else { `,"crosses":"` + crosses + `"` }
+  attempt = `{"show":` + show + `,"painting":"` + drawing + `","has_aired":false` + notes + `}`
   saved = `{"show":` + show + `,"has_read_help":true,"attempts":[` + attempt + `]}`
   tab = open_blank_tab()
   tab.store(:local, "vanishing-forecaster", saved)
@@ -82,6 +85,22 @@ pub fn color_in(tab: BrowserTab, panel: Str, x: F64, y: F64) -> Text {
 }
 
 pub fn hex(color: TestColor) -> Text { "#{color.r.hex(2)}{color.g.hex(2)}{color.b.hex(2)}" }
+
+// The first letters of the colors that are crossed out in one of Monday's cells, as they're read
+// from the canvas. A cross has a white stroke through its middle, and its own color beside that.
+pub fn crosses(tab: BrowserTab, layer: Str, row: Int, column: Int) -> Text {
+  var letters = ""
+  for i, color in Color.all {
+    x = (F64(column) - 0.5) * 33.33 + if i % 2 == 0 { -7.6 } else { 7.6 }
+    y = (F64(row) - 0.5) * 33.33 + if i < 2 { -7.6 } else { 7.6 }
+    if color_in(tab, ".layer.{layer}", x, y) == ink.white {
+      expect color_in(tab, ".layer.{layer}", x - 2.2, y + 0.3) == ink.of(:lit(color))
+      letters.push("GBRY"[i])
+    }
+  }
+
+  letters
+}
 
 // Paints the cells of a layer that have letters in the drawing, which is written as `cells` gives
 // it.

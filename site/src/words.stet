@@ -60,7 +60,8 @@ pub fn of_cell(cell: Cell) -> Text {
 
 pub fn of_contents(game: Game, cell: Cell) -> Text {
   given = if game.puzzle.is_given(cell) { ", given" } else { "" }
-  "{of_cell(cell)}: {of_paint(game.painting.at(cell))}{given}"
+  crosses = game.crossed_out(cell).map(color => ", not {color.name}").join("")
+  "{of_cell(cell)}: {of_paint(game.painting.at(cell))}{given}{crosses}"
 }
 
 pub fn of_sight(stack: Stack, removed: Color) -> Text {

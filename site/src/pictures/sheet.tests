@@ -1,5 +1,6 @@
 import ../plain
-import ../rules/helpers { drawn, scrambled, under_way }
+import ../rules/game { Cross }
+import ../rules/helpers { crossed_at_random, drawn, scrambled, under_way }
 import ../rules/puzzle { Puzzle }
 import ../rules/sketch
 
@@ -41,4 +42,32 @@ test "each cell has the color and symbol that it's painted, and a blank has neit
     pixel = plain.pixel_named(letter)
     expect found == if letter == '.' { [ink.blank] } else { [ink.of(pixel), ink.symbol(pixel)] }
   }
+}
+
+test "each cross on a blank cell is its color's symbol, struck through, inside its own corner" (
+  seed: Int,
+  layer: Layer,
+) {
+  game = crossed_at_random(under_way(scrambled(4, seed), seed), seed)
+  var found = Set<Cross>()
+  for shapes in draw_crosses(game, layer).chunks(3) {
+    [:symbol(outline, area, fill), _, last] = shapes else panic("a cross starts with a symbol")
+    expect last == Shape.symbol(strike, area, ink.white)
+
+    // A grid that's twice as fine has a spot for each corner.
+    quarter = grid(8).spot_at(Point { x: area.x, y: area.y }) else panic("it's off the sheet")
+    expect grid(8).spot_at(Point { x: area.x + area.width, y: area.y + area.height }) == quarter
+    color = Color.all[2 * (quarter.row % 2) + quarter.column % 2]
+    expect outline == ink.symbol(:lit(color)) and fill == ink.of(:lit(color))
+    spot = Spot { row: quarter.row / 2, column: quarter.column / 2 }
+    expect found.add(Cross { cell: Cell { layer, spot }, color })
+  }
+
+  expect found
+    == game.crosses.filter(it => it.cell.layer == layer and game.painting.at(it.cell) is none)
+}
+
+test "a cross is at least 13 pixels across on Sunday's enlarged layer, which is 230" {
+  area = grid(7).area(Spot { row: 0, column: 0 }).inset(0.5)
+  expect draw_cross(area, :red)[0] is :symbol(_, place, _) and place.width * 2.3 >= 13.0
 }

@@ -1,5 +1,5 @@
 import random
-import ./game { Game }
+import ./game { Cross, Game }
 import ./puzzle { Puzzle }
 import ./scene { Cell, Scene, Spot }
 import ./sketch
@@ -28,4 +28,16 @@ pub fn under_way(hidden: Scene, seed: Int) -> Game {
   }
 
   game
+}
+
+// The same painting, with half of the colors crossed out, right or wrong, and under paint too.
+pub fn crossed_at_random(game: Game, seed: Int) -> Game {
+  var rng = random.stream(seed, 2), crosses = Set<Cross>()
+  for place in game.painting.cells() {
+    for color in Color.all {
+      if rng.chance(0.5) { crosses.add(Cross { cell: place, color }) }
+    }
+  }
+
+  Game.resume(game.puzzle, game.painting, crosses: crosses)
 }

@@ -71,6 +71,7 @@ view Sheet(layer: Layer) {
   live is_active = easel.layer == layer
   live picture =
     sheet.draw(session.game, layer) + sheet.draw_hint(session.size, layer, session.advice)
+  live crosses = sheet.draw_crosses(session.game, layer)
   live blanks = session.game.blanks(layer)
 
   <div class="panel layer {layer.name}" class.active={@is_active}>
@@ -97,7 +98,7 @@ view Sheet(layer: Layer) {
       on.contextmenu={event.prevent_default()}
     >
       <Canvas
-        shapes={@picture + sheet.draw_cursor(session.size, easel.cursor, @is_active)}
+        shapes={@picture + sheet.draw_cursor(session.size, easel.cursor, @is_active) + @crosses}
         role="img"
         aria-label={words.of_layer(session.game, layer)}
       />

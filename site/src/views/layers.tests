@@ -1,6 +1,6 @@
 import test_tabs { css, open_blank_tab }
 import ../pictures/ink
-import ../player { cells, color_in, dab, middle, move_to, open_game, sheet }
+import ../player { cells, color_in, crosses, dab, middle, move_to, open_game, open_saved, sheet }
 
 with test_tabs
 
@@ -99,4 +99,18 @@ test "the cursor is drawn on every layer and every shot" {
   expect color_in(tab, ".forecaster", 83.0, 34.2) == ink.white
   expect color_in(tab, ".monitor.red", 53.0, 21.75) == ink.white
   expect color_in(tab, ".monitor.red", 32.0, 43.1) != ink.white
+}
+
+test "crosses show on their own layer, and a screen reader is told the cursor's" {
+  tab = open_saved(
+    "monday",
+    "..B ... ...  ... ... ...  ... ... ...",
+    crosses: "6f6" + "0".repeat(24),
+  )
+  move_to(tab, "forecaster", 1, 1)
+  expect tab.texts(css(".cursor")) == ["Forecaster, row 1, column 1: blank, not blue, not red"]
+  expect [1, 2, 3].map(column => crosses(tab, "forecaster", 1, column)) == ["BR", "GBRY", ""]
+  expect crosses(tab, "desk", 1, 2) == "" and crosses(tab, "map", 1, 1) == ""
+  move_to(tab, "forecaster", 1, 3)
+  expect tab.texts(css(".cursor")) == ["Forecaster, row 1, column 3: blue"]
 }
