@@ -143,7 +143,7 @@ canvas { display: block; width: 100%; height: auto; aspect-ratio: 1 }
 /* This marks the foot of that place, and takes no room. */
 #console-end { align-self: end; margin-left: calc(-1 * var(--gap)); scroll-margin-block: var(--gap) }
 
-.brushes { display: grid; grid-template-columns: repeat(5, 1fr); gap: 8px }
+.brushes { display: grid; grid-template-columns: repeat(6, 1fr); gap: 6px }
 
 .brush {
   position: relative;
@@ -156,15 +156,18 @@ canvas { display: block; width: 100%; height: auto; aspect-ratio: 1 }
 }
 
 .brush svg { width: 22px; height: 22px }
-.brush:not(.eraser) svg { fill: currentColor }
-.brush.eraser { --ink: #3a4368; color: white }
+.brush:not(.eraser, .pencil) svg { fill: currentColor }
+.brush:is(.eraser, .pencil) { --ink: #3a4368; color: white }
 .brush:hover { filter: brightness(1.12) }
 .brush[aria-pressed="true"] { box-shadow: 0 0 0 2px var(--night), 0 0 0 4px white }
 .brush small { position: absolute; top: 1px; left: 5px; color: inherit; font-size: 0.65rem; font-weight: 700 }
 
+/* The pencil is a switch, so it lights up in place of taking the chosen brush's ring. */
+.brush.pencil[aria-pressed="true"] { --ink: #f4f6ff; box-shadow: none; color: var(--night) }
+
 .controls { display: grid; gap: 10px }
-.tools { display: grid; grid-template-columns: repeat(5, 1fr); gap: 8px }
-.tools .ask { grid-column: span 2 }
+.tools { display: grid; grid-template-columns: repeat(3, 1fr) 2fr 1.6fr; gap: 6px }
+.tools .ask { gap: 3px }
 .tools button { width: auto; min-width: 0; padding-inline: 0 }
 
 .caption {

@@ -4,6 +4,7 @@ import ./rules/stack { Color, Layer }
 
 // The eraser is none.
 pub var brush: Color? = :green
+pub var is_pencil_on = false
 pub var layer = Layer.forecaster
 pub var cursor: Spot? = none
 
@@ -11,6 +12,8 @@ pub var cursor: Spot? = none
 pub var removed: Color? = none
 
 pub fn choose_brush(color: Color?) { @brush = color }
+
+pub fn switch_pencil() { @is_pencil_on = not @is_pencil_on }
 
 pub fn choose_layer(chosen: Layer) { @layer = chosen }
 
@@ -37,7 +40,7 @@ pub fn move_cursor(down: Int, right: Int, size: Int) {
   }
 }
 
-// A new show keeps only the brush.
+// A new show keeps only the brush and the pencil.
 pub fn clear() {
   @layer = :forecaster
   @cursor = none

@@ -6,7 +6,7 @@ import ./session
 import ./views/layers
 import ./views/scrolling
 
-pub type Action = brush(Color?) | undo | redo | hint
+pub type Action = brush(Color?) | pencil | fill_in | undo | redo | hint
 
 pub const commands: List<Command<Action>> = [
   Command { id: :brush(:green), label: "Green brush", keys: "1" },
@@ -14,6 +14,8 @@ pub const commands: List<Command<Action>> = [
   Command { id: :brush(:red), label: "Red brush", keys: "3" },
   Command { id: :brush(:yellow), label: "Yellow brush", keys: "4" },
   Command { id: :brush(none), label: "Eraser", keys: "5" },
+  Command { id: :pencil, label: "Pencil", keys: "p" },
+  Command { id: :fill_in, label: "Fill in", keys: "f" },
   Command { id: :undo, label: "Undo", keys: "z" },
   Command { id: :redo, label: "Redo", keys: "y" },
   Command { id: :hint, label: "Hint", keys: "h" },
@@ -32,6 +34,8 @@ pub fn press(event: KeyEvent) {
   chosen = @listener.press(event, commands + habits) else return
   match chosen {
     :brush(color) => easel.choose_brush(color)
+    :pencil => if not event.repeat { session.switch_pencil() }
+    :fill_in => if not event.repeat { session.fill_in() }
     :undo => session.undo()
     :redo => session.redo()
     :hint => {

@@ -66,6 +66,16 @@ pub fn is_in_window(box: BoundingBox, width: Int, height: Int) -> Bool {
   0.0 <= box.x <= F64(width) - box.width and 0.0 <= box.y <= F64(height) - box.height
 }
 
+// On air's picture and buttons are inside the window, and the dialog's own edges don't cut them off.
+pub fn expect_picture_in_view(tab: BrowserTab, width: Int, height: Int) {
+  dialog = tab.bounding_box(css(".on-air"))
+  expect is_in_window(dialog, width, height)
+  for part in tab.bounding_boxes(css(".on-air :is(.television, footer)")) {
+    expect dialog.y <= part.y and part.y + part.height <= dialog.y + dialog.height
+    expect dialog.x <= part.x and part.x + part.width <= dialog.x + dialog.width
+  }
+}
+
 pub fn move_to(tab: BrowserTab, layer: Str, row: Int, column: Int) {
   (x, y) = middle(tab, layer, row, column)
   tab.point_at(sheet(layer), x, y)
@@ -111,6 +121,14 @@ pub fn paint(tab: BrowserTab, layer: Str, drawing: Str) {
       tab.press("{brush + 1}")
       dab(tab, layer, row + 1, column + 1)
     }
+  }
+}
+
+// Gives each of these colors' brushes one dab on a cell. The pencil has to be on.
+pub fn cross_out(tab: BrowserTab, layer: Str, row: Int, column: Int, letters: Str) {
+  for letter in letters.bytes {
+    tab.press("{("GBRY".bytes.find(letter) else panic("it isn't a color")) + 1}")
+    dab(tab, layer, row, column)
   }
 }
 

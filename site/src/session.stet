@@ -8,15 +8,16 @@ import ./rules/game { Game }
 import ./rules/hint { Hint }
 import ./rules/scene { Cell, Spot }
 import ./rules/stack { Color, Layer }
+import ./rules/tool { Tool }
 import ./shows/show { Show }
 
 // A drag of the brush. `last` is none while the pointer is outside the layer.
 data Stroke {
   pointer: Int,
   layer: Layer,
-  color: Color?,
+  tool: Tool,
   last: Spot? = none,
-  has_painted: Bool = false,
+  has_changed: Bool = false,
 }
 
 const saved_key = "vanishing-forecaster"
@@ -57,6 +58,7 @@ var stroke: Stroke? = none
 var history = History<Game>.new()
 
 pub live is_in_stroke = @stroke is not none
+pub live can_fill_in = @game.can_fill_in()
 pub live can_undo = @history.can_undo()
 pub live can_redo = @history.can_redo()
 
@@ -91,8 +93,15 @@ pub fn close_help() {
   @saved.change(progress => progress.has_read_help = true)
 }
 
-pub fn begin_stroke(pointer: Int, cell: Cell, color: Color?) {
-  if not @is_solved { @stroke = Stroke { pointer, layer: cell.layer, color } }
+// A stroke that went on would paint with the pencil on, or cross out with it off.
+pub fn switch_pencil() {
+  @stroke = none
+  easel.switch_pencil()
+}
+
+pub fn begin_stroke(pointer: Int, cell: Cell, brush: Color?) {
+  held = tool.of(brush, easel.is_pencil_on)
+  if not @is_solved { @stroke = Stroke { pointer, layer: cell.layer, tool: held } }
   easel.go_to(cell)
   move_pointer(pointer, cell.layer, cell.spot)
 }
@@ -102,19 +111,17 @@ pub fn move_pointer(pointer: Int, over: Layer, spot: Spot?) {
   drag = @stroke else return
   if drag.pointer != pointer or drag.layer != over { return }
 
-  var painted = copy @game
-  for crossed in spots_crossed(drag.last, spot) {
-    painted.paint(Cell { layer: over, spot: crossed }, drag.color)
-  }
+  var next = copy @game, held = drag.tool
+  held.apply(edit next, spots_passed(drag.last, spot).map(it => Cell { layer: over, spot: it }))
 
   // A whole stroke is one step to undo.
-  is_changed = painted != @game
-  if is_changed and not drag.has_painted { @history.record(@game) }
-  @stroke = Stroke { ..drag, last: spot, has_painted: drag.has_painted or is_changed }
-  if is_changed { set_game(painted) }
+  is_changed = next != @game
+  if is_changed and not drag.has_changed { @history.record(@game) }
+  @stroke = Stroke { ..drag, tool: held, last: spot, has_changed: drag.has_changed or is_changed }
+  if is_changed { set_game(next) }
 }
 
-fn spots_crossed(from: Spot?, to: Spot?) -> List<Spot> {
+fn spots_passed(from: Spot?, to: Spot?) -> List<Spot> {
   end = to else return []
   grid.path(from else return [end], end)
 }
@@ -123,8 +130,9 @@ pub fn end_stroke(pointer: Int) {
   if @stroke?.pointer == pointer { @stroke = none }
 }
 
-pub fn paint_at_cursor(color: Color?) {
-  paint_cell(Cell { layer: easel.layer, spot: easel.cursor else return }, color)
+pub fn brush_at_cursor(brush: Color?) {
+  cell = Cell { layer: easel.layer, spot: easel.cursor else return }
+  use_on(cell, tool.of(brush, easel.is_pencil_on))
 }
 
 pub fn ask_for_hint() {
@@ -135,14 +143,21 @@ pub fn ask_for_hint() {
 
 pub fn take_hint() {
   taken = @advice else return
-  paint_cell(taken.cell, taken.color)
+  use_on(taken.cell, :paint(taken.color))
 }
 
-fn paint_cell(cell: Cell, color: Color?) {
+fn use_on(cell: Cell, chosen: Tool) {
   if @is_solved { return }
-  var painted = copy @game
-  painted.paint(cell, color)
-  take_step(painted)
+  var next = copy @game, held = chosen
+  held.apply(edit next, [cell])
+  take_step(next)
+}
+
+pub fn fill_in() {
+  if not @can_fill_in { return }
+  var filled = copy @game
+  filled.fill_in()
+  take_step(filled)
 }
 
 pub fn start_over() { take_step(Game(@game.puzzle)) }
@@ -166,7 +181,7 @@ fn take_step(next: Game) {
   set_game(next)
 }
 
-// Every change that the player makes to the painting ends here.
+// Every change that the player makes to the painting or its crosses ends here.
 fn set_game(next: Game) {
   (current, seen) = (@show, @game)
   if not @saved.change(progress => progress.keep(current, seen, next)) {

@@ -115,6 +115,71 @@ pub fn Game.crossed_out(self, cell: Cell) -> List<Color> {
   Color.all.filter(color => @crosses.has(Cross { cell, color }))
 }
 
+// The one color that a blank cell's crosses leave, if it has exactly three.
+fn Game.color_left(self, cell: Cell) -> Color? {
+  require @painting.has(cell.spot)
+  claim every color: Color {
+    (result == color) == (@is_blank(cell) and @leaves(cell, color))
+  }
+
+  crossed = @crossed_out(cell)
+  if crossed.size != 3 { return none }
+  Color.all.first_where(color => not crossed.has(color))
+}
+
+// Whether the other three colors are crossed out of the cell, and this one isn't.
+pub spec fn Game.leaves(self, cell: Cell, color: Color) -> Bool {
+  every other: Color {
+    @crosses.has(Cross { cell, color: other }) == (other != color)
+  }
+}
+
+// Whether the cell is blank, and has its true color crossed out.
+pub spec fn Game.is_miscrossed(self, cell: Cell) -> Bool {
+  @painting.has(cell.spot)
+    and @is_blank(cell)
+    and @puzzle.hidden.at(cell) is some(color)
+    and @crosses.has(Cross { cell, color })
+}
+
+pub fn Game.can_fill_in(self) -> Bool {
+  claim result == any cell: Cell {
+    @painting.has(cell.spot) and @is_blank(cell) and any color: Color { @leaves(cell, color) }
+  }
+
+  @painting.cells().any(cell => @color_left(cell) is not none)
+}
+
+pub fn Game.fill_in(edit self) {
+  claim identical(@puzzle, old @puzzle) and identical(@crosses, old @crosses)
+
+  // A blank cell is painted just when its crosses leave one color, and then it has that one.
+  claim every cell: Cell {
+    if @painting.has(cell.spot) and (old self).is_blank(cell) {
+      every color: Color { (@painting.at(cell) == color) == @leaves(cell, color) }
+    }
+  }
+
+  // Paint is never changed, and right crosses never lead to a wrong color.
+  claim every cell: Cell {
+    if @painting.has(cell.spot) and not (old self).is_blank(cell) {
+      @painting.at(cell) == (old @painting).at(cell)
+    }
+  }
+
+  claim every cell: Cell {
+    if @painting.has(cell.spot)
+        and (old self).is_blank(cell)
+        and not (old self).is_miscrossed(cell) {
+      @is_blank(cell) or @painting.at(cell) == @puzzle.hidden.at(cell)
+    }
+  }
+
+  for cell in @painting.cells() {
+    if @color_left(cell) is some(color) { @paint(cell, color) }
+  }
+}
+
 pub fn Game.is_started(self) -> Bool { @painting != @puzzle.givens or not @crosses.is_empty() }
 
 pub fn Game.blanks(self, layer: Layer) -> Int {

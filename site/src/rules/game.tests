@@ -1,4 +1,4 @@
-import ./helpers { cell, drawn }
+import ./helpers { cell, crossed_at_random, drawn, scrambled, under_way }
 
 fn example() -> Game { Game(Puzzle(drawn(2, "GR GG  GB GY  BY GR"))) }
 
@@ -35,4 +35,20 @@ test "the game is solved by its last right cell" {
 test "a saved painting can't change a given cell" {
   game = Game.resume(example().puzzle, drawn(2, "Y. ..  R. ..  .. .B"))
   expect game.painting == drawn(2, "Y. ..  G. ..  .Y .R")
+}
+
+test "Fill in paints the blank cells that have three crosses, and changes nothing else" (
+  seed: Int,
+) {
+  before = crossed_at_random(under_way(scrambled(3, seed), seed), seed)
+  var game = copy before
+  game.fill_in()
+  for place in game.painting.cells() {
+    left = Color.all.filter(color => not before.crosses.has(Cross { cell: place, color }))
+    paint = before.painting.at(place)
+    expect game.painting.at(place) == if paint is none and left.size == 1 { left[0] } else { paint }
+  }
+
+  expect game.crosses == before.crosses
+  expect before.can_fill_in() == (game != before) and not game.can_fill_in()
 }

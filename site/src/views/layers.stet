@@ -2,7 +2,7 @@
 import ../easel
 import ../pictures/sheet
 import ../rules/scene { Cell, Spot }
-import ../rules/stack { Layer }
+import ../rules/stack { Color, Layer }
 import ../session
 import ../words
 import ./canvas { Canvas, point_of }
@@ -59,12 +59,17 @@ fn press_key(event: KeyEvent) {
     "ArrowDown" => easel.move_cursor(1, 0, session.size)
     "ArrowLeft" => easel.move_cursor(0, -1, session.size)
     "ArrowRight" => easel.move_cursor(0, 1, session.size)
-    " " | "Enter" => session.paint_at_cursor(easel.brush)
-    "Backspace" | "Delete" => session.paint_at_cursor(none)
+    " " | "Enter" => use_brush(event, easel.brush)
+    "Backspace" | "Delete" => use_brush(event, none)
     else => return
   }
 
   event.prevent_default()
+}
+
+// A held key would otherwise make a cross come and go.
+fn use_brush(event: KeyEvent, brush: Color?) {
+  if not (event.repeat and easel.is_pencil_on) { session.brush_at_cursor(brush) }
 }
 
 view Sheet(layer: Layer) {

@@ -2,8 +2,8 @@ import random
 import test_tabs { BrowserTab, becomes_true, css, role, wait }
 import ../pictures/ink
 import ../player {
-  cells, color_in, is_in_window, move_to, nearly_solve_monday, open_game, open_saved, paint, sheet,
-  warns,
+  cells, color_in, expect_picture_in_view, move_to, nearly_solve_monday, open_game, open_saved,
+  paint, sheet, warns,
 }
 import ../rules/game { Game }
 import ../rules/hint
@@ -135,16 +135,6 @@ test "a key that's pressed in On air repeats as usual" {
   tab.key_down("tab")
   tab.key_repeat("tab")
   expect tab.is_focused(css(".on-air .removals .red"))
-}
-
-// A dialog that scrolls can cut off a picture that's inside the window.
-fn expect_picture_in_view(tab: BrowserTab, width: Int, height: Int) {
-  dialog = tab.bounding_box(css(".on-air"))
-  expect is_in_window(dialog, width, height)
-  for part in tab.bounding_boxes(css(".on-air :is(.television, footer)")) {
-    expect dialog.y <= part.y and part.y + part.height <= dialog.y + dialog.height
-    expect dialog.x <= part.x and part.x + part.width <= dialog.x + dialog.width
-  }
 }
 
 fn solution(day: Day) -> Text {

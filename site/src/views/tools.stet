@@ -1,4 +1,4 @@
-// The brushes, and the buttons that change the painting as a whole.
+// The brushes and the pencil, and the buttons that change the painting as a whole.
 import icons { Icon }
 import ../easel
 import ../pictures/ink
@@ -27,6 +27,19 @@ pub view Palette() {
     >
       <Icon name={icons.eraser}/>
       <small aria-hidden="true">"5"</small>
+    </button>
+    // A held Enter would press it again and again.
+    <button
+      class="plain brush pencil"
+      aria-label="Pencil"
+      aria-pressed={easel.is_pencil_on}
+      data-tip="Pencil"
+      data-tip-keys="P"
+      on.keydown.enter={if event.repeat { event.prevent_default() }}
+      on.click={session.switch_pencil()}
+    >
+      <Icon name={icons.pencil}/>
+      <small aria-hidden="true">"P"</small>
     </button>
   </div>
 }
@@ -69,6 +82,14 @@ pub view Tools() {
     </button>
     <button class="ask" disabled={session.is_solved} on.click={ask_for_hint(event)}>
       <Icon name={icons.lightbulb}/>"Hint"
+    </button>
+    <button
+      data-tip="Paint the cells that have three crosses"
+      data-tip-keys="F"
+      disabled={not session.can_fill_in}
+      on.click={session.fill_in()}
+    >
+      "Fill in"
     </button>
   </div>
 }

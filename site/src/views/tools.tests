@@ -13,3 +13,13 @@ test "each brush has its own color's symbol, and paints that color" {
 
   expect cells(tab, "forecaster") == "GBR Y.. ..."
 }
+
+test "the brushes and the tools each fit on one row, in the narrowest windows of both layouts" {
+  tab = open_game()
+  tab.resize(each(360, 960), 640)
+  for row in [".brushes", ".tools"] {
+    boxes = tab.bounding_boxes(css("{row} button"))
+    expect boxes.all(box => box.y == boxes[0].y and box.width >= 24.0)
+    expect not tab.overflows_horizontally(css("{row}, {row} button"))
+  }
+}

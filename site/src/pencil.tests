@@ -1,0 +1,221 @@
+// Crossing colors out, as a player does it.
+import test_tabs { BrowserTab, css, open_tab, role, wait }
+import ./player {
+  cells, cross_out, crosses, dab, expect_picture_in_view, middle, move_to, open_game, open_saved,
+  open_touch_screen, paint, sheet, warns,
+}
+
+with test_tabs
+
+fn is_pencil_on(tab: BrowserTab) -> Bool { tab.attribute("Pencil", "aria-pressed") == "true" }
+
+// The stops are rows and columns.
+fn drag(tab: BrowserTab, layer: Str, stops: [(Int, Int)]) {
+  for i, (row, column) in stops {
+    move_to(tab, layer, row, column)
+    if i == 0 { tab.pointer_down() }
+  }
+
+  tab.pointer_up()
+}
+
+// The crosses on the forecaster's first row, and then on the first cell of its second.
+fn corner(tab: BrowserTab) -> List<Text> {
+  [(1, 1), (1, 2), (1, 3), (2, 1)].map(((row, column)) => crosses(tab, "forecaster", row, column))
+}
+
+fn shots(tab: BrowserTab) -> List<Text?> {
+  ["green", "blue", "red", "yellow"].map(
+    it => tab.attribute(css(".monitor.{it} canvas"), "aria-label")
+  )
+}
+
+test "a stroke adds or removes a cross, and is undone, saved and started over as paint is" {
+  set_time_limit(120s)
+  tab = open_game()
+  before = shots(tab)
+  expect not is_pencil_on(tab)
+  for key in ["p", "2"] { tab.press(key) }
+  drag(tab, "forecaster", [(1, 1), (1, 3)])
+  expect corner(tab) == ["B", "B", "B", ""]
+  expect tab.texts(css(".forecaster .blanks")) == ["9 to paint"] and shots(tab) == before
+
+  drag(tab, "forecaster", [(2, 1), (1, 1)])
+  expect corner(tab) == ["B", "B", "B", "B"]
+  drag(tab, "forecaster", [(1, 2), (1, 3), (1, 2)])
+  expect corner(tab) == ["B", "", "", "B"]
+  tab.click("Undo")
+  expect corner(tab) == ["B", "B", "B", "B"]
+
+  tab.click("Tuesday")
+  expect is_pencil_on(tab)
+  tab.click("Monday")
+  tab.reload()
+  expect corner(tab) == ["B", "B", "B", "B"] and not is_pencil_on(tab)
+  tab.click("Start over")
+  expect corner(tab) == ["", "", "", ""] and tab.is_disabled("Start over")
+  tab.click("Undo")
+  expect corner(tab) == ["B", "B", "B", "B"]
+}
+
+test "a stroke passes over paint to the first blank cell, and a held key counts once" {
+  set_time_limit(120s)
+  tab = open_game()
+  paint(tab, "desk", "... G..")
+  for key in ["p", "3"] { tab.press(key) }
+  drag(tab, "desk", [(1, 1), (2, 1), (3, 1)])
+  expect [1, 2, 3].map(row => crosses(tab, "desk", row, 1)) == ["", "", "R"]
+  drag(tab, "desk", [(1, 1), (2, 1), (3, 1)])
+  expect crosses(tab, "desk", 3, 1) == "" and cells(tab, "desk") == "G.G G.. ..."
+
+  key = each("space", "enter")
+  tab.key_down(key)
+  for _ in 0..5 {
+    wait(400ms)
+    tab.key_repeat(key)
+  }
+
+  tab.key_up(key)
+  expect crosses(tab, "desk", 3, 1) == "R"
+  for left in ["", "R", ""] {
+    tab.press("z")
+    expect crosses(tab, "desk", 3, 1) == left and cells(tab, "desk") == "G.G G.. ..."
+  }
+
+  tab.press("z")
+  expect cells(tab, "desk") == "G.G ... ..." and crosses(tab, "desk", 2, 1) == ""
+}
+
+fn erase_corner(tab: BrowserTab, way: Str) {
+  move_to(tab, "forecaster", 1, 1)
+  match way {
+    "right button" => tab.right_click(sheet("forecaster"))
+    "delete" => tab.press_in(sheet("forecaster"), "delete")
+    else => {
+      tab.click("Erase")
+      dab(tab, "forecaster", 1, 1)
+    }
+  }
+}
+
+test "paint hides crosses, and the pencil decides which of the two is erased" {
+  set_time_limit(120s)
+  way = each("right button", "delete", "eraser")
+  tab = open_game()
+  tab.click("Pencil")
+  cross_out(tab, "forecaster", 1, 1, "RB")
+  expect tab.texts(css(".cursor")) == ["Forecaster, row 1, column 1: blank, not blue, not red"]
+  tab.click("Pencil")
+  paint(tab, "forecaster", "B..")
+  tab.reload()
+  expect cells(tab, "forecaster") == "B.. ... ..." and crosses(tab, "forecaster", 1, 1) == ""
+
+  tab.click("Pencil")
+  erase_corner(tab, way)
+  expect cells(tab, "forecaster") == "B.. ... ..." and tab.is_disabled("Undo")
+  tab.click("Pencil")
+  for _ in 0..2 {
+    erase_corner(tab, way)
+    expect cells(tab, "forecaster") == "... ... ..." and crosses(tab, "forecaster", 1, 1) == "BR"
+  }
+
+  tab.click("Pencil")
+  erase_corner(tab, way)
+  expect crosses(tab, "forecaster", 1, 1) == ""
+}
+
+test "a held key switches the pencil once" {
+  key = each("p", "enter", "space")
+  tab = open_game()
+  tab.focus("Pencil")
+  tab.key_down(key)
+  tab.key_repeat(key)
+  tab.key_up(key)
+  expect is_pencil_on(tab)
+}
+
+test "switching the pencil ends a stroke" {
+  tab = open_game()
+  move_to(tab, "forecaster", 1, 1)
+  tab.pointer_down()
+  tab.press("p")
+  move_to(tab, "forecaster", 1, 3)
+  tab.pointer_up()
+  expect cells(tab, "forecaster") == "G.. ... ..." and corner(tab) == ["", "", "", ""]
+}
+
+test "a finger crosses out, and its stroke keeps to its decision after leaving the layer" {
+  tab = open_touch_screen(390, 844)
+  tab.tap("Pencil")
+  (left, top) = middle(tab, "forecaster", 1, 1)
+  (right, _) = middle(tab, "forecaster", 1, 3)
+  tab.finger_down(sheet("forecaster"), left, top)
+  for (x, y) in [(right, top), (right, -20.0), (right, top)] {
+    tab.finger_move(sheet("forecaster"), x, y)
+  }
+
+  tab.finger_up()
+  expect corner(tab) == ["G", "G", "G", ""] and cells(tab, "forecaster") == "... ... ..."
+}
+
+test "one tab's cross outlasts another's paint, and one that can't be saved is warned of" {
+  set_time_limit(120s)
+  first = open_game()
+  second = open_tab("/")
+  first.press("p")
+  cross_out(first, "forecaster", 1, 1, "B")
+  paint(second, "forecaster", "... ... G..")
+  for tab in [first, second] {
+    tab.reload()
+    expect crosses(tab, "forecaster", 1, 1) == "B" and cells(tab, "forecaster") == "... ... G.."
+  }
+
+  first.set_storage_full(true)
+  first.press("p")
+  expect not warns(first)
+  cross_out(first, "forecaster", 1, 1, "R")
+  expect warns(first) and crosses(first, "forecaster", 1, 1) == "BR"
+}
+
+// The desk's three crosses are wrong, and so are the map's four.
+fn open_crossed() -> BrowserTab {
+  tab = open_game()
+  tab.press("p")
+  cross_out(tab, "forecaster", 1, 1, "BRY")
+  cross_out(tab, "forecaster", 1, 3, "BR")
+  cross_out(tab, "desk", 3, 1, "GBY")
+  cross_out(tab, "map", 1, 1, "GBRY")
+  tab
+}
+
+fn layers(tab: BrowserTab) -> Text {
+  ["forecaster", "desk", "map"].map(layer => cells(tab, layer)).join("  ")
+}
+
+test "Fill in goes by the crosses alone, with the pencil on or off, as one step" {
+  set_time_limit(120s)
+  tab = open_crossed()
+  if each(true, false) { tab.press("p") }
+  tab.click("Fill in")
+  expect layers(tab) == "G.. ... ...  G.G ... R..  .B. BBB BBB" and tab.is_disabled("Fill in")
+  for key in ["f", "z"] { tab.press(key) }
+  expect layers(tab) == "... ... ...  G.G ... ...  .B. BBB BBB" and tab.is_enabled("Fill in")
+  expect corner(tab) == ["BRY", "", "BR", ""] and crosses(tab, "desk", 3, 1) == "GBY"
+}
+
+test "crosses don't solve a show, but filling in its last cell does" {
+  set_time_limit(120s)
+  tab = open_saved("monday", "GYG RRR GRG  GGG GGG YYY  BB. BBB BBB")
+  expect tab.is_disabled("Fill in")
+  tab.press("p")
+  cross_out(tab, "map", 1, 3, "GBR")
+  wait(1s)
+  expect tab.count(role(:dialog)) == 0 and tab.count(css(".aired")) == 0
+
+  (width, height) = each((640, 360), (844, 390))
+  tab.resize(width, height)
+  tab.press("f")
+  expect cells(tab, "map") == "BBY BBB BBB" and tab.is_visible("Monday, solved")
+  wait(1s)
+  expect_picture_in_view(tab, width, height)
+}
