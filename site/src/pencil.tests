@@ -219,3 +219,24 @@ test "crosses don't solve a show, but filling in its last cell does" {
   wait(1s)
   expect_picture_in_view(tab, width, height)
 }
+
+test "hints mend the paint, then the crosses, and then go on, with the pencil on or off" {
+  set_time_limit(120s)
+  tab = open_crossed()
+  for key in ["f", "z", "y"] { tab.press(key) }
+  if each(true, false) { tab.press("p") }
+  for (words, button) in [
+    ("Desk, row 3, column 1 is the wrong color.", "Wipe it"),
+    ("Desk, row 3, column 1 has its own color crossed out.", "Clear it"),
+    ("Map, row 1, column 1 has its own color crossed out.", "Clear it"),
+    ("Forecaster, row 1, column 2 has to be yellow.", "Paint it"),
+  ] {
+    tab.click("Hint")
+    expect tab.texts(css(".advice")) == [words]
+    tab.click(button)
+  }
+
+  expect layers(tab) == "GY. ... ...  G.G ... ...  .B. BBB BBB"
+    and corner(tab) == ["", "", "BR", ""]
+  expect crosses(tab, "desk", 3, 1) == "" and crosses(tab, "map", 1, 1) == ""
+}

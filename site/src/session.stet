@@ -132,7 +132,10 @@ pub fn end_stroke(pointer: Int) {
 
 pub fn brush_at_cursor(brush: Color?) {
   cell = Cell { layer: easel.layer, spot: easel.cursor else return }
-  use_on(cell, tool.of(brush, easel.is_pencil_on))
+  if @is_solved { return }
+  var next = copy @game, held = tool.of(brush, easel.is_pencil_on)
+  held.apply(edit next, [cell])
+  take_step(next)
 }
 
 pub fn ask_for_hint() {
@@ -143,14 +146,7 @@ pub fn ask_for_hint() {
 
 pub fn take_hint() {
   taken = @advice else return
-  use_on(taken.cell, :paint(taken.color))
-}
-
-fn use_on(cell: Cell, chosen: Tool) {
-  if @is_solved { return }
-  var next = copy @game, held = chosen
-  held.apply(edit next, [cell])
-  take_step(next)
+  take_step(taken.applied_to(@game))
 }
 
 pub fn fill_in() {

@@ -1,14 +1,30 @@
 // Help for a player who's stuck.
 import ./deduction { is_answer, next_step, objection, overruns }
-import ./game { Game }
+import ./game { Cross, Game }
 import ./scene { Cell, Line, Tally, counts_grow }
 import ./stack { Color }
 
 // Painting the cell `color` would overrun `tally`.
 pub data Reason { color: Color, tally: Tally }
 
-// A hint to wipe a cell has no color and no reasons.
-pub data Hint { cell: Cell, color: Color?, reasons: List<Reason> }
+// `wipe` is for wrong paint, and `clear` for a wrong cross.
+pub type Remedy = wipe | clear | paint(Color)
+
+// Only a hint to paint has reasons.
+pub data Hint { cell: Cell, remedy: Remedy, reasons: List<Reason> }
+
+pub fn Hint.applied_to(self, game: Game) -> Game {
+  require game.painting.has(@cell.spot)
+
+  var next = copy game
+  match @remedy {
+    :wipe => next.paint(@cell, none)
+    :clear => next.clear_crosses(@cell)
+    :paint(color) => next.paint(@cell, color)
+  }
+
+  next
+}
 
 // What the page says of a reason: its line already shows just as many pixels of that kind as its
 // count allows, and painting the cell that color would make it show one more, where there was
@@ -30,15 +46,21 @@ pub fn find(game: Game) -> Hint? {
   claim terminates
   claim never panics
 
-  // It's to wipe a cell just when there's a mistake, and otherwise to paint one.
+  // It's to wipe a cell just when there's wrong paint.
   claim if result is some(hint) {
-    (hint.color is none) == not game.puzzle.hidden.extends(game.painting)
+    (hint.remedy == :wipe) == not game.puzzle.hidden.extends(game.painting)
+  }
+
+  // Otherwise it's to clear the first blank cell whose true color is crossed out, if there is one.
+  claim if result is some(hint) and hint.remedy != :wipe {
+    game.painting.cells().first_where(cell => game.is_miscrossed(cell))
+      == if hint.remedy == :clear { some(hint.cell) } else { none }
   }
 
   // A hint to paint has one reason against each of the other three colors, and they're all true.
   claim if result is some(hint) {
     hint.reasons.map(reason => reason.color)
-      == if hint.color is none { [] } else { Color.all.filter(color => color != hint.color) }
+      == if hint.remedy is :paint(own) { Color.all.filter(color => color != own) } else { [] }
   }
 
   claim if result is some(hint) {
@@ -50,8 +72,8 @@ pub fn find(game: Game) -> Hint? {
     game.painting.has(hint.cell.spot)
       and not game.puzzle.is_given(hint.cell)
       and game.painting.at(hint.cell) != game.puzzle.hidden.at(hint.cell)
-      and hint.color != game.painting.at(hint.cell)
-      and (hint.color is none or hint.color == game.puzzle.hidden.at(hint.cell))
+      and (hint.remedy == :wipe) != game.is_blank(hint.cell)
+      and if hint.remedy is :paint(color) { color == game.puzzle.hidden.at(hint.cell) }
   }
 
   (painting, hidden) = (game.painting, game.puzzle.hidden)
@@ -59,11 +81,19 @@ pub fn find(game: Game) -> Hint? {
     painting.at(cell) is not none and painting.at(cell) != hidden.at(cell)
   })
 
-  if mistake is some(cell) { return Hint { cell, color: none, reasons: [] } }
+  if mistake is some(cell) { return Hint { cell, remedy: :wipe, reasons: [] } }
 
   prove every cell: Cell {
     not painting.has(cell.spot) or painting.at(cell) is none or painting.at(cell) == hidden.at(cell)
   }
+
+  miscrossed = painting.cells().first_where(cell => {
+    game.is_blank(cell)
+      and hidden.at(cell) is some(color)
+      and game.crosses.has(Cross { cell, color })
+  })
+
+  if miscrossed is some(cell) { return Hint { cell, remedy: :clear, reasons: [] } }
 
   prove is_answer(hidden, painting, hidden)
   step = try next_step(painting, hidden)
@@ -79,5 +109,5 @@ pub fn find(game: Game) -> Hint? {
     counts_grow(hidden, painting, reason.tally, painting.size())
   }
 
-  Hint { cell: step.cell, color: step.color, reasons }
+  Hint { cell: step.cell, remedy: :paint(step.color), reasons }
 }

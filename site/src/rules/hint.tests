@@ -1,9 +1,10 @@
-import ./helpers { cell, drawn, scrambled }
+import ./helpers { cell, crossed_at_random, drawn, scrambled, under_way }
 import ./puzzle { Puzzle }
+import ./stack { Layer }
 
 test "a mistake is pointed out before any step" {
   game = Game.resume(Puzzle(drawn(2, "GR GG  GB GY  BY GR")), drawn(2, ".R ..  .. .B  .. .."))
-  expect find(game) == Hint { cell: cell(:desk, 1, 1), color: none, reasons: [] }
+  expect find(game) == Hint { cell: cell(:desk, 1, 1), remedy: :wipe, reasons: [] }
 }
 
 test "hints finish any game, and each reason is a count that its color would overrun" (
@@ -15,14 +16,14 @@ test "hints finish any game, and each reason is a count that its color would ove
   for (at, color) in scribbles { game.paint(cells[Int(at) % cells.size], color) }
 
   while find(game) is some(hint) {
-    expect hint.reasons.size == if hint.color is none { 0 } else { 3 }
+    expect hint.reasons.size == if hint.remedy is :paint(_) { 3 } else { 0 }
     for reason in hint.reasons {
       var tried = copy game
       tried.paint(hint.cell, reason.color)
       expect tried.standing(reason.tally) == :over
     }
 
-    game.paint(hint.cell, hint.color)
+    game = hint.applied_to(game)
   }
 
   expect game.is_solved()
@@ -31,4 +32,31 @@ test "hints finish any game, and each reason is a count that its color would ove
 test "there's no hint once the game is solved" {
   hidden = drawn(2, "GR GG  GB GY  BY GR")
   expect find(Game.resume(Puzzle(hidden), hidden)) is none
+}
+
+// The order is worked out here, and not taken from `cells`.
+fn first_miscrossed(game: Game) -> Cell? {
+  for i in 0..27 {
+    place = cell([Layer.forecaster, :desk, :map][i / 9], i / 3 % 3, i % 3)
+    if game.crossed_out(place).any(color => color == game.puzzle.hidden.at(place)) { return place }
+  }
+
+  none
+}
+
+test "crosses only add hints to clear, after any to wipe, and the hints still finish" (seed: Int) {
+  var game = crossed_at_random(under_way(scrambled(3, seed), seed), seed)
+  while find(game) is some(hint) {
+    uncrossed = find(Game.resume(game.puzzle, game.painting))
+    if uncrossed?.remedy != Remedy.wipe and first_miscrossed(game) is some(place) {
+      expect hint == Hint { cell: place, remedy: :clear, reasons: [] }
+      expect hint.applied_to(game).crosses == game.crosses.filter(cross => cross.cell != place)
+    } else {
+      expect hint == uncrossed and hint.applied_to(game).crosses == game.crosses
+    }
+
+    game = hint.applied_to(game)
+  }
+
+  expect game.is_solved()
 }

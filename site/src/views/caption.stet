@@ -29,18 +29,25 @@ pub view Caption() {
 }
 
 view Advice(hint: Hint) {
-  if hint.color is some(color) {
-    <p class="advice">
-      "{words.of_cell(hint.cell)} has to be " <b class="{color.name}">{color.name}</b> "."
-    </p>
-    <ul>
-      for reason in hint.reasons key reason.color {
-        <li>{words.of_reason(session.game, reason)}</li>
-      }
-    </ul>
-    <button on.click={session.take_hint()}>"Paint it"</button>
-  } else {
-    <p class="advice">"{words.of_cell(hint.cell)} is the wrong color."</p>
-    <button on.click={session.take_hint()}>"Wipe it"</button>
+  match hint.remedy {
+    :paint(color) => {
+      <p class="advice">
+        "{words.of_cell(hint.cell)} has to be " <b class="{color.name}">{color.name}</b> "."
+      </p>
+      <ul>
+        for reason in hint.reasons key reason.color {
+          <li>{words.of_reason(session.game, reason)}</li>
+        }
+      </ul>
+      <button on.click={session.take_hint()}>"Paint it"</button>
+    }
+    :wipe => {
+      <p class="advice">"{words.of_cell(hint.cell)} is the wrong color."</p>
+      <button on.click={session.take_hint()}>"Wipe it"</button>
+    }
+    :clear => {
+      <p class="advice">"{words.of_cell(hint.cell)} has its own color crossed out."</p>
+      <button on.click={session.take_hint()}>"Clear it"</button>
+    }
   }
 }

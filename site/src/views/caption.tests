@@ -2,8 +2,8 @@ import random { Rng }
 import test_tabs { BrowserTab, css, role, wait }
 import ../pictures/ink
 import ../player {
-  cell_box, cells, color_in, dab, is_in_window, move_to, open_game, open_saved, open_touch_screen,
-  paint, sheet, warns,
+  cell_box, cells, color_in, cross_out, dab, is_in_window, move_to, open_game, open_saved,
+  open_touch_screen, paint, sheet, warns,
 }
 import ../shows/week { Day }
 
@@ -99,7 +99,7 @@ fn expect_hint_in_view(tab: BrowserTab, width: Int, height: Int) {
   cell =
     cell_box(tab, layer, row.to_int() else panic("a row"), column.to_int() else panic("a column"))
   parts = tab.bounding_boxes(css(".message :is(p, li, button)")) + [cell]
-  expect parts.size == if said.ends_with("wrong color.") { 3 } else { 6 }
+  expect parts.size == if said.contains("has to be") { 6 } else { 3 }
   for i, part in parts {
     expect is_in_window(part, width, height)
     expect not parts[..i].any(other => other.overlaps(part))
@@ -140,10 +140,39 @@ test "a hint to wipe the last row is in view on a phone that's on its side" {
   tab = open_touch_screen(844, 390)
   tab.tap("Sunday")
   dab(tab, "forecaster", 7, 7)
+
+  // Hint scrolls to just where that press was, and would count as its second half without a pause.
+  wait(1s)
   tab.tap("Hint")
   expect tab.texts(css(".advice")) == ["Forecaster, row 7, column 7 is the wrong color."]
   expect tab.is_visible("Wipe it")
   expect_hint_in_view(tab, 844, 390)
+}
+
+test "a hint to clear a cell is in view on a phone, either way up" {
+  (width, height) = each((360, 640), (640, 360))
+  tab = open_touch_screen(width, height)
+  for button in ["Sunday", "Pencil", "Paint blue"] { tab.tap(button) }
+  tab.scroll_by(css("main"), 0.0, tab.bounding_box(sheet("forecaster")).y - 50.0)
+  tab.finger_down(sheet("forecaster"), 15.0, 15.0)
+  tab.finger_up()
+  tab.tap("Hint")
+  expect tab.texts(css(".advice")) == ["Forecaster, row 1, column 1 has its own color crossed out."]
+  expect tab.is_visible("Clear it")
+  expect_hint_in_view(tab, width, height)
+}
+
+test "a hint to clear rings its cell, and goes when a cross changes" {
+  tab = open_game()
+  tab.press("p")
+  cross_out(tab, "desk", 2, 1, "G")
+  tab.press("h")
+  expect color_in(tab, ".desk", 26.67, 50.0) == ink.hint
+  tab.press("p")
+  expect tab.is_visible("Clear it")
+  tab.press("p")
+  cross_out(tab, "forecaster", 1, 1, "R")
+  expect tab.count(css(".advice")) == 0
 }
 
 // The tightest windows of each layout, and a roomy one.
@@ -174,7 +203,7 @@ test "each hint that solves Monday is in view, however it's asked for" {
   }
 }
 
-test "both kinds of hint are in view on every show, in windows of any size" {
+test "each kind of hint is in view on every show, in windows of any size" {
   set_time_limit(120s)
   var rng = random.new(each(1, 2))
   tab = open_touch_screen(800, 600)
@@ -198,6 +227,12 @@ test "both kinds of hint are in view on every show, in windows of any size" {
       expect tab.is_visible("Wipe it")
       expect_hint_in_view(tab, width, height)
     }
+
+    // Then they wipe it, and cross out every color.
+    for key in "h delete p 1 space 2 space 3 space 4 space p".words() { tab.press(key) }
+    ask_somehow(tab, edit rng)
+    expect tab.is_visible("Clear it")
+    expect_hint_in_view(tab, width, height)
   }
 }
 

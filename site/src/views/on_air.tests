@@ -139,7 +139,7 @@ test "a key that's pressed in On air repeats as usual" {
 
 fn solution(day: Day) -> Text {
   var game = Game(Show.day(day).puzzle())
-  while hint.find(game) is some(next) { game.paint(next.cell, next.color) }
+  while hint.find(game) is some(next) { game = next.applied_to(game) }
   sketch.write(game.painting)
 }
 
