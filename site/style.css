@@ -330,13 +330,19 @@ dialog .removals { gap: 8px; font-size: inherit }
 
   .side-view { flex-basis: 100%; order: 1; padding: 8px 12px; --removal: 30px }
 
-  .help { grid-template-columns: 1fr; gap: 20px; width: 30rem; padding-bottom: 0 }
-  .lesson footer { position: sticky; bottom: 0; padding-block: 12px 16px; background: var(--panel) }
+  .help { grid-template-columns: 1fr; gap: 20px; width: 30rem }
   .lesson footer button { flex: 1 }
   .demonstration { grid-template-columns: 1.3fr 1fr; gap: 4px 12px; align-items: center }
   .demonstration figure { flex-direction: column; gap: 4px; font-size: 0.75rem; text-align: center }
   .demonstration .television { width: 100px }
   .demonstration .removals { grid-column: 1 / -1 }
+}
+
+/* Where the help has to scroll, its button stays in view, so that it opens at its top. */
+
+@media (width < 960px) or (height < 700px) {
+  .help { padding-bottom: 0 }
+  .lesson footer { position: sticky; bottom: 0; padding-block: 12px 16px; background: var(--panel) }
 }
 
 /* A phone on its side has just room for one of Monday's cells above the longest hint. */

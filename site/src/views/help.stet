@@ -52,6 +52,11 @@ pub view Help(on.close) {
         "mistake, there's always a cell for which the counts leave just one color. Hint shows you "
         "the cell or the mistake."
       </p>
+      <p>
+        "With the " <strong>"Pencil"</strong> " on, a brush crosses its color out of blank cells, "
+        "or takes that cross away, and the eraser clears crosses. " <strong>"Fill in"</strong>
+        " paints every cell that your crosses leave one color, right or wrong."
+      </p>
       <Controls/>
       <footer>
         <button class="primary" autofocus on.click={on.close()}>"Start painting"</button>
@@ -88,7 +93,7 @@ view Controls() {
     <summary>"Mouse and keyboard"</summary>
     <p>
       "Drag to paint, and use the right button to wipe. Or Tab to a layer, move with the arrows, "
-      "paint with Space and wipe with Delete."
+      "paint with Space and wipe with Delete. With the pencil on, they cross out and clear."
     </p>
     <shortcuts.Sheet commands={keys.commands}/>
   </details>
