@@ -217,6 +217,19 @@ test "whatever is done in a tab that's out of date, it shows and keeps the newer
   expect cells(tab, "forecaster") == "GYG RRR GRG" and cells(tab, "desk") == "GGG ... ..."
 }
 
+test "a tab that hasn't heard of another's crosses shows them, and doesn't save over them" {
+  tab = open_game()
+  if each(true, false) { tab.press("p") }
+  theirs = `{"has_read_help":true,"attempts":[{"show":{"day":"monday"},"has_aired":false,`
+    + `"painting":".........G.G.......B.BBBBBB","crosses":"200000000000000000000000000"}]}`
+  tab.store(:unsent, saved_key, theirs, is_heard: false)
+  dab(tab, "forecaster", 1, 1)
+  expect tab.texts(css(".cursor")) == ["Forecaster, row 1, column 1: blank, not blue"]
+  tab.reload()
+  move_to(tab, "forecaster", 1, 1)
+  expect tab.texts(css(".cursor")) == ["Forecaster, row 1, column 1: blank, not blue"]
+}
+
 test "a move isn't held up by another tab's painting of a different show" {
   tab = open_game()
   tab.click("Tuesday")
