@@ -66,7 +66,8 @@ pub fn is_in_window(box: BoundingBox, width: Int, height: Int) -> Bool {
   0.0 <= box.x <= F64(width) - box.width and 0.0 <= box.y <= F64(height) - box.height
 }
 
-// On air's picture and buttons are inside the window, and the dialog's own edges don't cut them off.
+// On air's picture and buttons are inside the window, and the dialog's own edges don't cut them
+// off.
 pub fn expect_picture_in_view(tab: BrowserTab, width: Int, height: Int) {
   dialog = tab.bounding_box(css(".on-air"))
   expect is_in_window(dialog, width, height)

@@ -1,6 +1,6 @@
 // What the browser remembers between visits.
 import json { Json }
-import ./rules/game { Game }
+import ./rules/game { Cross, Game }
 import ./rules/notes
 import ./rules/puzzle { Puzzle }
 import ./rules/scene { Scene, is_same }
@@ -63,6 +63,13 @@ pub fn Progress.keep(edit self, show: Show, seen: Game, game: Game) -> Bool {
     if result { is_same(resumed.painting, game.painting) }
   }
 
+  // So does every cross, whether or not it's under paint.
+  claim if @resume(show, game.puzzle) returns resumed {
+    if result {
+      every cross: Cross { resumed.crosses.has(cross) == game.crosses.has(cross) }
+    }
+  }
+
   if @resume(show, seen.puzzle) != seen { return false }
   has_aired = @has_aired(show) or game.is_solved()
   @attempts.retain(attempt => attempt.show != show)
@@ -70,6 +77,7 @@ pub fn Progress.keep(edit self, show: Show, seen: Game, game: Game) -> Bool {
   @attempts.push(Attempt { show, painting, has_aired, crosses })
   prove @attempts.first_where(attempt => attempt.show == show)?.painting
     == sketch.write(game.painting)
+  prove @attempts.first_where(attempt => attempt.show == show)?.crosses == notes.write(game)
   true
 }
 
@@ -85,6 +93,15 @@ fn Progress.resume(self, show: Show, puzzle: Puzzle) -> Game {
     }
   }
 
+  claim every left: Game {
+    if left.puzzle == puzzle
+        and @attempts.first_where(attempt => attempt.show == show) is some(attempt)
+        and attempt.painting == sketch.write(left.painting)
+        and attempt.crosses == notes.write(left) {
+      every cross: Cross { result.crosses.has(cross) == left.crosses.has(cross) }
+    }
+  }
+
   prove every left: Scene {
     if left.size() == puzzle.size() {
       sketch.read(puzzle.size(), sketch.write(left)) is some(found) and is_same(found, left)
@@ -95,5 +112,15 @@ fn Progress.resume(self, show: Show, puzzle: Puzzle) -> Game {
 
   attempt = @attempts.first_where(attempt => attempt.show == show) else return Game(puzzle)
   painting = sketch.read(puzzle.size(), attempt.painting) else return Game(puzzle)
+  prove every left: Game {
+    if left.puzzle == puzzle {
+      every cross: Cross {
+        notes.read(painting, notes.write(left)).has(cross) == left.crosses.has(cross)
+      }
+    }
+  } by {
+    if left.puzzle == puzzle { notes.reads_back(left, painting) }
+  }
+
   Game.resume(puzzle, painting, crosses: notes.read(painting, attempt.crosses))
 }

@@ -175,7 +175,19 @@ pub fn Game.fill_in(edit self) {
     }
   }
 
-  for cell in @painting.cells() {
+  cells = @painting.cells()
+  for i, cell in cells {
+    invariant identical(@puzzle, old @puzzle) and identical(@crosses, old @crosses)
+    invariant every other: Cell {
+      if @painting.has(other.spot) {
+        if cells[..i].has(other) and (old self).is_blank(other) {
+          every color: Color { (@painting.at(other) == color) == @leaves(other, color) }
+        } else {
+          @painting.at(other) == (old @painting).at(other)
+        }
+      }
+    }
+
     if @color_left(cell) is some(color) { @paint(cell, color) }
   }
 }

@@ -111,3 +111,43 @@ pub fn find(game: Game) -> Hint? {
 
   Hint { cell: step.cell, remedy: :paint(step.color), reasons }
 }
+
+// The most hints that a cell can still take: one to wipe it, one to clear it and one to paint it.
+spec fn hints_left(game: Game, cell: Cell) -> Int {
+  claim 0 <= result <= 3
+
+  if not game.painting.has(cell.spot) or game.painting.at(cell) == game.puzzle.hidden.at(cell) {
+    return 0
+  }
+
+  if not game.is_blank(cell) { 3 } else if game.is_miscrossed(cell) { 2 } else { 1 }
+}
+
+// Following the hints solves the show, whatever has been painted and crossed out. There's one until
+// it's solved, and each lowers a number that can't go below 0.
+pub proof fn hints_solve(game: Game) {
+  spec cells = game.painting.cells()
+  claim if find(game) is some(hint) {
+    next = hint.applied_to(game)
+    next.puzzle == game.puzzle
+      and 0 <= cells.sum(cell => hints_left(next, cell)) < cells.sum(cell => hints_left(game, cell))
+  } else {
+    game.is_solved()
+  }
+
+  if find(game) is some(hint) {
+    fewer_are_left(game, hint.applied_to(game), cells, hint.cell)
+  }
+}
+
+proof fn fewer_are_left(game: Game, next: Game, cells: [Cell], mended: Cell) {
+  require every cell: Cell { hints_left(next, cell) <= hints_left(game, cell) }
+  require hints_left(next, mended) < hints_left(game, mended)
+
+  spec before = cells.sum(cell => hints_left(game, cell))
+  spec after = cells.sum(cell => hints_left(next, cell))
+  claim 0 <= after <= before
+  claim if cells.has(mended) { after < before }
+
+  if cells.size > 0 { fewer_are_left(game, next, cells[..cells.size - 1], mended) }
+}

@@ -1,6 +1,6 @@
 // What a stroke does to the cells that it passes.
 import ./game { Cross, Game }
-import ./scene { Cell }
+import ./scene { Cell, Tally }
 import ./stack { Color }
 
 // `pencil` becomes `cross` or `uncross` at the first blank cell that it meets.
@@ -13,6 +13,8 @@ pub table of(brush: Color?, is_pencil_on: Bool) -> Tool {
   none        | true  => :clear
 }
 
+claim every brush: Color? { of(brush, true) is not :paint(_) }
+
 // Carries a stroke on over these cells.
 pub fn Tool.apply(edit self, edit game: Game, cells: [Cell]) {
   require every cell in cells { game.painting.has(cell.spot) }
@@ -23,6 +25,13 @@ pub fn Tool.apply(edit self, edit game: Game, cells: [Cell]) {
     identical(game.crosses, old game.crosses)
   } else {
     identical(game.painting, old game.painting)
+  }
+
+  // Crossing out changes no count, and doesn't solve or unsolve the show.
+  claim if old self is not :paint(_) {
+    game.is_solved() == (old game).is_solved() and every tally: Tally {
+      not game.painting.has_line(tally.line) or game.standing(tally) == (old game).standing(tally)
+    }
   }
 
   // The first blank cell decides the stroke, and nothing changes it after that.
