@@ -2,7 +2,7 @@
 
 A logic puzzle on a 2D canvas. A forecaster, a desk and a weather map stand one behind another, as three grids of four colors. Four test shots each make one color see-through, and count what's left along every row and column. Paint the layers until all the counts are met, and the show goes on air.
 
-There's a week of hand-drawn shows, from 3 by 3 to 7 by 7, and then 9,999 numbered late shows. Paintings are saved in the browser.
+There's a week of hand-drawn shows, from 3 by 3 to 7 by 7, and then 9,999 numbered late shows. Paintings and crosses are saved in the browser.
 
     stet run --watch    # serves it at http://127.0.0.1:8080
     stet prove          # proves the claims
@@ -60,9 +60,13 @@ These hold for every scene of every size. Making a puzzle and finding a hint are
 - Any other cell is given only if a player who had no extra cells could get stuck with that one still blank. That doesn't limit how many are given, which is only tested.
 - The hidden layers are the only way to keep the given cells and meet all the counts. The game is solved just when every cell is right.
 - Nobody has to guess. Whichever cells have been painted, if they're right and some are left, full counts rule out all but one color for one of those.
-- There's a hint until the game is solved. It wipes a wrong cell if there is one, and otherwise paints a blank cell its true color.
+- A pencil stroke changes no paint, so it changes no pixel, no count, and not whether the show is solved. A stroke of paint changes no cross, and a given cell never has one.
+- The first blank cell that a pencil stroke meets decides it. It then adds, or removes, that cross on every blank cell that it passes, and changes no other. The pencil's eraser clears just the blank cells that it passes.
+- Fill in paints just the blank cells that have exactly three crosses, each the fourth color, and is offered just when there is one. It changes no paint or cross that's there, and a cell whose true color isn't crossed out can only get that color.
+- There's a hint until the game is solved. It wipes a wrong cell if there is one, or else clears a blank cell whose true color is crossed out, and otherwise paints a blank cell its true color. Which cell comes first is only tested.
+- Following the hints solves the show, whatever is painted or crossed out, since each leaves less to do.
 - A hint to paint has one reason against each of the other three colors. Each names a count on the cell's row or column that's exactly met, and that this color would add to.
-- A move is recorded just when it was made on the painting that's on record, and otherwise nothing changes. A recorded painting comes back with every cell as it was left.
+- A move is recorded just when it was made on the painting and crosses that are on record, and otherwise nothing changes. A recorded painting comes back with every cell and every cross as it was left, under paint too.
 - Recording a painting leaves every other show's as it was. It loses no tick, and adds one only to that show, and only if it's solved. Recording which show is open changes no painting or tick.
 
 The proofs stop at these values. They don't cover the shows' own scenes, the pictures and sentences that are made from the values, the handlers that pass them on, or the JSON and the browser's storage that keep them.
@@ -73,12 +77,14 @@ The compiler also keeps the answer out of sight: no code outside rules/ and show
 
 - That no show's puzzle changes, and how many extra cells it gives. All 9,999 late shows and the week's seven are compared with recorded fingerprints. That's done in native code and in JavaScript, and two late shows' given cells are also checked in the browser.
 - That the pictures are right. Each is a list of shapes. On random games, the shots' numbers, colors and symbols are compared with a plain count of the hidden layers and the painting, and the layers' with the painting.
+- That each cross is drawn in its own corner with its symbol, and in no shot. Monday's are also read back from the canvas. That they're readable on a phone was judged by eye.
+- That crosses change no hint to wipe or to paint, and that cells to clear come front to back and in reading order.
 - That the shapes reach the screen. Page tests read pixels back from the canvases: all 56 digits of one of Sunday's shots, some of Monday's, every lane's symbol, and every cell of Monday's side view, which has to show the painting and not the answer. The digits are in the machine's font, and the tests can read DejaVu Sans and Liberation Sans, but misread the serif and monospaced fonts that were tried. The symbols on cells and pixels are checked only as shapes.
-- That a hint is in view: all of Monday's in the tightest windows, and both kinds on each day and one late show in windows of drawn sizes.
+- That a hint is in view: all of Monday's in the tightest windows, and all three kinds on each day and one late show in windows of drawn sizes. That On air's picture is, with the longest title and the longest forecast, in the tightest windows and in drawn ones.
 - The wording of hints and of the canvases' descriptions, on examples.
-- That paintings and ticks come back from the browser's storage: after a reload, after the browser is killed, and as earlier versions saved them. That the page says so when they can't be read.
+- That paintings and ticks come back from the browser's storage: after a reload, after the browser is killed, and as earlier versions saved them. That the page says so when they can't be read. That crosses come back after a reload, and are dropped if they don't fit.
 - That every move on the screen is saved or warned of, in drawn sessions of two tabs whose storage fills and empties, and that the warning stays in view.
-- Painting by mouse, touch and keyboard, interrupted strokes, keys that are held as On air opens, undo, two tabs at once, the phone's layout, the canvases' sharpness and the buttons' contrast.
+- Painting and crossing out by mouse, touch and keyboard, interrupted strokes, keys that are held as On air opens, undo, two tabs at once, the phone's layout, the canvases' sharpness and the buttons' contrast.
 
 An index or a `require` that isn't proved is checked at run time. The canvases have descriptions for screen readers, but none has been tried.
 
@@ -86,12 +92,13 @@ An index or a `require` that isn't proved is checked at run time. The canvases h
 
 | In site/src | What it has |
 |-|-|
-| rules/ | Pixels, counts, deduction, puzzles, games and hints, with their claims |
+| rules/ | Pixels, counts, deduction, puzzles, games, crosses, strokes and hints, with their claims |
 | shows/ | The week's drawings, and the maker of late shows |
 | pictures/ | What each canvas shows, as plain lists of shapes |
 | views/ | The markup, and the one view that paints shapes on a canvas |
-| session.stet, easel.stet, progress.stet | The game in play, the brush and cursor, and what's saved |
+| session.stet, easel.stet, progress.stet | The game in play, the brush, pencil and cursor, and what's saved |
 | keys.stet, words.stet | The shortcuts, and the sentences that describe the game |
+| pencil.tests | The pencil, Fill in and their hints, as a player uses them |
 | saving.tests | Drawn sessions of two tabs, checked against what the browser has stored |
 | plain.tests, views/reader.tests | The plain model that pictures are checked against, and the reader of a canvas's digits |
 

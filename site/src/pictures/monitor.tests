@@ -1,5 +1,5 @@
 import ../plain
-import ../rules/helpers { cell, drawn, scrambled, under_way }
+import ../rules/helpers { crossed_at_random, cell, drawn, scrambled, under_way }
 import ../rules/puzzle { Puzzle }
 import ../rules/sketch
 
@@ -185,4 +185,9 @@ test "a reason's ring is around its own count" (size: ShowSize, removed: Color, 
     expect covers(by_column, Point { x: along, y: across })
     expect Color.all.all(other => other == removed or draw_reasons(size, other, reasons).is_empty())
   }
+}
+
+test "a shot is the same whatever is crossed out" (seed: Int, removed: Color) {
+  game = under_way(scrambled(3, seed), seed)
+  expect draw(crossed_at_random(game, seed), removed) == draw(game, removed)
 }
