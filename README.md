@@ -30,6 +30,13 @@ Keys 1 to 5 choose a brush, P switches the pencil, F fills in, Z and Y undo and 
 - **Crosses are undone, started over and saved with the painting,** hidden ones included. A pencil stroke or a Fill in is one step, and the rules below on unsaved moves and on two tabs cover crosses as they do paint.
 - **Saved crosses that don't fit their show are dropped,** with no message, and the painting is kept. If they aren't a grid of the right size, all of that show's go, and a cross on a given cell goes alone. Earlier saves have no crosses, and an earlier version of the page drops them all when it saves.
 
+## Undo and Redo
+
+- **Each show keeps its own steps,** however many shows are visited, and a new move drops the steps to redo of its own show alone. A show keeps its last 1,000. They aren't saved, so a reload forgets them all.
+- **Undo and Redo change only the show that's open.** Choosing a show isn't a step, and changes no painting, cross or tick. The hint and the cursor go when a show is left.
+- **Coming back to a solved show doesn't open On air,** but a Redo that solves it does.
+- **A show's steps go if another tab changes it,** since Undo would wipe out that tab's work. A show that isn't open keeps them if its paint and crosses are just as they were left when it's opened again.
+
 ## Where the brief left room
 
 - **A shot reveals a cell** if any other color there would change it. So the map is given wherever the forecaster and the desk differ. The desk is given where no shot can tell a see-through desk from one that matches the map. A black pixel reveals all three of its cells, so those are left to the player.
@@ -40,7 +47,7 @@ Keys 1 to 5 choose a brush, P switches the pencil, F fills in, Z and Y undo and 
 - **A solved show is locked** until it's undone or started over. Starting over keeps its tick in the schedule.
 - **On air opens with its whole picture in view,** in any window of at least 360 by 640 or 640 by 360.
 - **A key that went down before On air opened does nothing there,** whether it repeats or is let go.
-- **Start over takes one click,** and Undo is the way back, until a reload or a look at another show.
+- **Start over takes one click,** and Undo is the way back, even after a look at another show. That ends with a reload, or when another tab changes the show.
 - **A reload opens the show that was last chosen** in any tab.
 - **A move on an out-of-date painting is dropped.** If another tab has painted the show unnoticed, this tab shows that painting instead.
 - **A touch on a layer enters a late show's number** that has just been typed, and paints nothing.
