@@ -9,6 +9,7 @@ import ./rules/hint { Hint }
 import ./rules/scene { Cell, Spot }
 import ./rules/stack { Color, Layer }
 import ./rules/tool { Tool }
+import ./shelf { Shelf }
 import ./shows/show { Show }
 
 // A drag of the brush. `last` is none while the pointer is outside the layer.
@@ -56,6 +57,7 @@ pub var is_help_open = not @progress.has_read_help
 
 var stroke: Stroke? = none
 var history = History<Game>.new()
+var shelf = Shelf()
 
 pub live is_in_stroke = @stroke is not none
 pub live can_fill_in = @game.can_fill_in()
@@ -65,9 +67,11 @@ pub live can_redo = @history.can_redo()
 pub fn open(chosen: Show) {
   if chosen == @show { return }
   @saved.change(progress => progress.visit(chosen))
+  @shelf.put_away(@show, @game, @history)
   @show = chosen
   easel.clear()
   load(@progress.game(chosen))
+  @history = @shelf.take_out(chosen, @game)
 }
 
 // If another tab has painted this show, Undo here would wipe out its work.

@@ -1,0 +1,212 @@
+// Undo and Redo from show to show, as a player uses them.
+import test_tabs { BrowserTab, css, open_tab, role, wait }
+import ./player {
+  cells, cross_out, crosses, dab, move_to, nearly_solve_monday, open_game, paint, warns,
+}
+
+with test_tabs
+
+const blank_tuesday = ".... .... .... ...."
+
+fn front(tab: BrowserTab) -> Text { cells(tab, "forecaster") }
+
+fn has_no_steps(tab: BrowserTab) -> Bool { tab.is_disabled("Undo") and tab.is_disabled("Redo") }
+
+fn look_at_tuesday(tab: BrowserTab) {
+  tab.click("Tuesday")
+  tab.click(css(".schedule button", text: "Mon"))
+}
+
+fn enter_number(tab: BrowserTab, number: Int) {
+  tab.type("Late show number", "{number}")
+  tab.press("enter")
+}
+
+test "each show keeps its own steps to undo" {
+  tab = open_game()
+  paint(tab, "forecaster", "GY.")
+  tab.click("Tuesday")
+  expect has_no_steps(tab)
+  paint(tab, "forecaster", ".... .... .... ...G")
+  tab.click("Monday")
+  tab.click("Undo")
+  expect front(tab) == "G.. ... ..."
+  tab.press("z")
+  expect front(tab) == "... ... ..." and tab.is_disabled("Undo")
+  tab.press("z")
+  expect front(tab) == "... ... ..." and tab.texts(css("[aria-current=true]")) == ["Mon"]
+
+  tab.click("Tuesday")
+  expect front(tab) == ".... .... .... ...G"
+  tab.click("Undo")
+  expect front(tab) == blank_tuesday
+}
+
+test "a new move drops the steps to redo of its own show alone" {
+  tab = open_game()
+  tab.click("Paint red")
+  move_to(tab, "forecaster", 2, 1)
+  tab.pointer_down()
+  move_to(tab, "forecaster", 2, 3)
+  tab.pointer_up()
+  tab.click("Undo")
+  tab.click("Tuesday")
+  paint(tab, "forecaster", "G")
+  tab.click("Undo")
+
+  tab.click("Monday")
+  tab.click("Redo")
+  expect front(tab) == "... RRR ..."
+  tab.click("Undo")
+  paint(tab, "forecaster", "... ... G..")
+  expect front(tab) == "... ... G.." and tab.is_disabled("Redo")
+  tab.click("Tuesday")
+  expect front(tab) == blank_tuesday
+  tab.press("y")
+  expect front(tab) == "G... .... .... ...."
+}
+
+test "Start over, Fill in and crosses are undone in order after a look at other shows" {
+  tab = open_game()
+  tab.click("Pencil")
+  cross_out(tab, "forecaster", 1, 1, "BRY")
+  for button in ["Fill in", "Start over", "Tuesday", "Sunday", "Monday", "Undo"] {
+    tab.click(button)
+  }
+
+  expect front(tab) == "G.. ... ..."
+  tab.click("Undo")
+  expect front(tab) == "... ... ..." and crosses(tab, "forecaster", 1, 1) == "BRY"
+  tab.click("Undo")
+  expect front(tab) == "... ... ..." and crosses(tab, "forecaster", 1, 1) == "BR"
+}
+
+test "a hint's button is a step that's kept, but the hint and the cursor go" {
+  tab = open_game()
+  for button in ["Hint", "Paint it", "Hint"] { tab.click(button) }
+  expect tab.count(css(".advice")) == 1 and tab.texts(css(".cursor")) != [""]
+  look_at_tuesday(tab)
+  expect tab.count(css(".advice")) == 0 and tab.texts(css(".cursor")) == [""]
+  expect front(tab) == "G.. ... ..."
+  tab.click("Undo")
+  expect front(tab) == "... ... ..." and tab.is_disabled("Undo")
+}
+
+test "a solved show stays off air when it's opened again, until Redo solves it" {
+  set_time_limit(120s)
+  tab = open_game()
+  nearly_solve_monday(tab)
+  paint(tab, "map", "..Y")
+  wait(1s)
+  tab.click("Next show")
+  tab.click("Monday, solved")
+  wait(1s)
+  expect tab.is_visible("Every count is met.") and tab.count(role(:dialog)) == 0
+
+  tab.click("Undo")
+  expect cells(tab, "map") == "BB. BBB BBB" and tab.is_visible("Monday, solved")
+  look_at_tuesday(tab)
+  tab.click("Redo")
+  wait(1s)
+  expect cells(tab, "map") == "BBY BBB BBB" and tab.is_visible(role(:dialog, "On air"))
+}
+
+test "each late show keeps its own steps, however many are visited" {
+  set_time_limit(120s)
+  tab = open_game()
+  tab.click("Late show")
+  first = front(tab)
+  paint(tab, "forecaster", "B")
+  enter_number(tab, 2)
+  expect has_no_steps(tab)
+  second = front(tab)
+  tab.click("Paint green")
+  dab(tab, "forecaster", 1, 2)
+  for number in 3..=40 { enter_number(tab, number) }
+
+  enter_number(tab, 1)
+  expect front(tab) == "B..... ...B.G ...... ...... ...... ..BR.."
+  tab.click("Undo")
+  expect front(tab) == first and tab.is_disabled("Undo")
+  enter_number(tab, 2)
+  expect front(tab) == "YGRR.B B.Y..B .R.... ...... ...... ....R."
+  tab.click("Undo")
+  expect front(tab) == second
+}
+
+test "a reload forgets every show's steps" {
+  tab = open_game()
+  tab.click("Wednesday")
+  dab(tab, "forecaster", 1, 1)
+  expect tab.is_enabled("Undo")
+  tab.click("Monday")
+  paint(tab, "forecaster", "GY.")
+  look_at_tuesday(tab)
+  tab.click("Undo")
+  tab.reload()
+  expect front(tab) == "G.. ... ..." and has_no_steps(tab)
+  tab.click("Wednesday")
+  expect has_no_steps(tab)
+}
+
+test "the steps are kept while nothing can be saved" {
+  tab = open_game()
+  tab.set_storage_full(true)
+  paint(tab, "forecaster", "G")
+  expect warns(tab)
+  for (button, shown) in [
+    ("Tuesday", blank_tuesday),
+    ("Monday", "G.. ... ..."),
+    ("Undo", "... ... ..."),
+    ("Redo", "G.. ... ..."),
+  ] {
+    tab.click(button)
+    expect front(tab) == shown and warns(tab)
+  }
+}
+
+test "a show that another tab changes while it's left loses its steps, and no other show does" {
+  set_time_limit(120s)
+  first = open_game()
+  second = open_tab("/")
+  paint(first, "forecaster", "GY.")
+  first.click("Undo")
+  first.click("Tuesday")
+  paint(first, "forecaster", "R")
+  first.click("Wednesday")
+
+  is_cross = each(false, true)
+  if is_cross { second.click("Pencil") }
+  dab(second, "forecaster", 2, 2)
+  first.click("Monday")
+  expect has_no_steps(first)
+  for key in ["z", "y"] {
+    first.press(key)
+    expect front(first) == if is_cross { "G.. ... ..." } else { "G.. .G. ..." }
+    expect crosses(first, "forecaster", 2, 2) == if is_cross { "G" } else { "" }
+  }
+
+  first.click("Tuesday")
+  first.click("Undo")
+  expect front(first) == blank_tuesday
+}
+
+test "steps that are kept don't undo another tab's painting, whenever it went unheard" {
+  set_time_limit(120s)
+  theirs = `{"has_read_help":true,"attempts":[{"show":{"day":"monday"},`
+    + `"painting":"GYGRRRGRGG.G.......B.BBBBBB","has_aired":false}]}`
+  tab = open_game()
+  dab(tab, "desk", 2, 2)
+  unheard_before = each("Tuesday", "Monday", "z")
+  for step in ["Tuesday", "Monday", "z"] {
+    if step == unheard_before {
+      tab.store(:unsent, "vanishing-forecaster", theirs, is_heard: false)
+    }
+
+    if step == "z" { tab.press(step) } else { tab.click(step) }
+  }
+
+  expect front(tab) == "GYG RRR GRG" and has_no_steps(tab)
+  tab.reload()
+  expect front(tab) == "GYG RRR GRG"
+}
