@@ -4,6 +4,7 @@ import ./easel
 import ./rules/stack { Color }
 import ./session
 import ./views/layers
+import ./views/schedule
 import ./views/scrolling
 
 pub type Action = brush(Color?) | pencil | fill_in | undo | redo | hint
@@ -30,8 +31,19 @@ const habits: List<Command<Action>> = [
 
 var listener = shortcuts.Listener()
 
+// A late show's number keeps the focus once it's entered. Undo and Redo have to work there, and the
+// browser's own undo would bring back another show's number.
+fn action_of(event: KeyEvent) -> Action? {
+  if not event.in_text_field or schedule.is_typing_number() {
+    return @listener.press(event, commands + habits)
+  }
+
+  steps = (commands + habits).filter(command => command.id is :undo | :redo)
+  @listener.press(KeyEvent { ..event, in_text_field: false }, steps)
+}
+
 pub fn press(event: KeyEvent) {
-  chosen = @listener.press(event, commands + habits) else return
+  chosen = action_of(event) else return
   match chosen {
     :brush(color) => easel.choose_brush(color)
     :pencil => if not event.repeat { session.switch_pencil() }

@@ -31,10 +31,17 @@ view Choice(show: Show, name: Str) {
   </button>
 }
 
+// The number's field, if it has the focus and typing that hasn't been entered.
+fn field_being_typed_in() -> HTMLInputElement? {
+  field = try document.active_element?.as<HTMLInputElement>()
+  if field.value == "{session.late_number}" { none } else { field }
+}
+
+pub fn is_typing_number() -> Bool { field_being_typed_in() is not none }
+
 // Leaves the number's field if it has typing that hasn't been entered, and says whether it did.
 pub fn enter_typed_number() -> Bool {
-  field = document.active_element?.as<HTMLInputElement>() else return false
-  if field.value == "{session.late_number}" { return false }
+  field = field_being_typed_in() else return false
   field.blur()
   true
 }
