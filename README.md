@@ -34,7 +34,7 @@ Keys 1 to 5 choose a brush, P switches the pencil, F fills in, Z and Y undo and 
 
 - **Each show keeps its own steps,** however many shows are visited, and a new move drops the steps to redo of its own show alone. A show keeps its last 1,000. They aren't saved, so a reload forgets them all.
 - **Undo and Redo change only the show that's open.** Choosing a show isn't a step, and changes no painting, cross or tick. The hint and the cursor go when a show is left.
-- **The keys for Undo and Redo work in a late show's number** once it's been entered, though no other shortcut does. Until then, Ctrl+Z takes back the typing.
+- **The keys for Undo and Redo work in a late show's number** once it's been entered, though no other shortcut does. Until then, Ctrl+Z takes back the typing, and a press on the Undo or Redo button only enters the number.
 - **Coming back to a solved show doesn't open On air,** but a Redo that solves it does.
 - **A show's steps go if another tab changes it,** since Undo would wipe out that tab's work. A show that isn't open keeps them if its paint and crosses are just as they were left when it's opened again.
 

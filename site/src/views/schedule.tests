@@ -100,3 +100,27 @@ test "a number that isn't a show's holds up just one tap" {
     expect cells(tab, "forecaster") == "...... ...B.G ..{color}... ...... ...... ..BR.."
   }
 }
+
+test "a press on Undo or Redo that enters a number takes no step on the show that it opens" {
+  set_time_limit(120s)
+  tab = type_another_number()
+  for number in ["42", "1"] {
+    tab.type("Late show number", number)
+    tab.press("enter")
+    for column in [1, 2] { dab(tab, "forecaster", 1, column) }
+    tab.click("Undo")
+  }
+
+  tab.type("Late show number", "42")
+  tab.press("enter")
+  before = all_cells(tab)
+  go_back(tab)
+  tab.type("Late show number", "42")
+  button = each("Undo", "Redo")
+  if each(true, false) { tab.click(button) } else { tab.tap(button) }
+  expect tab.has_text(css(".caption h2"), "Number 42") and all_cells(tab) == before
+  expect tab.is_enabled("Undo") and tab.is_enabled("Redo")
+
+  tab.press_in(button, "enter")
+  expect all_cells(tab) != before
+}

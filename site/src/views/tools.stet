@@ -50,14 +50,22 @@ fn ask_for_hint(click: PointerEvent) {
 }
 
 pub view Tools() {
-  <div class="tools">
+  var pressed_on = session.show
+
+  // A press enters a typed number, and its click would then land on the show that this opens. A
+  // key's click has no press, and a count of 0.
+  fn is_for_open_show(click: PointerEvent) -> Bool {
+    click.click_count == 0 or @pressed_on == session.show
+  }
+
+  <div class="tools" on.pointerdown={@pressed_on = session.show}>
     <button
       class="icon"
       aria-label="Undo"
       data-tip="Undo"
       data-tip-keys="Z"
       disabled={not session.can_undo}
-      on.click={session.undo()}
+      on.click={if is_for_open_show(event) { session.undo() }}
     >
       <Icon name={icons.undo_2}/>
     </button>
@@ -67,7 +75,7 @@ pub view Tools() {
       data-tip="Redo"
       data-tip-keys="Y"
       disabled={not session.can_redo}
-      on.click={session.redo()}
+      on.click={if is_for_open_show(event) { session.redo() }}
     >
       <Icon name={icons.redo_2}/>
     </button>
