@@ -60,7 +60,7 @@ Keys 1 to 5 choose a brush, P switches the pencil, F fills in, Z and Y undo and 
 
 ## What's proved
 
-These hold for every scene of every size. Making a puzzle and finding a hint are proved to end without a panic, and the rest holds whenever the code returns. The claims are in site/src/rules and site/src/progress.stet.
+These hold for every scene of every size. Making a puzzle and finding a hint are proved to end without a panic, and the rest holds whenever the code returns. The claims are in site/src: in rules/, progress.stet and shelf.stet, with a few on the handlers in app.stet and session.stet.
 
 - Each pixel shows the frontmost color that hasn't been removed, or black if none is left. Painting a blank cell never changes a pixel that's already showing.
 - Every count is exactly the number of such pixels in that line of the hidden layers. It's called met just when the painting shows that many, and overrun just when it shows more, which can't happen while every painted cell is right.
@@ -75,9 +75,11 @@ These hold for every scene of every size. Making a puzzle and finding a hint are
 - Following the hints solves the show, whatever is painted or crossed out, since each leaves less to do.
 - A hint to paint has one reason against each of the other three colors. Each names a count on the cell's row or column that's exactly met, and that this color would add to.
 - A move is recorded just when it was made on the painting and crosses that are on record, and otherwise nothing changes. A recorded painting comes back with every cell and every cross as it was left, under paint too.
-- Recording a painting leaves every other show's as it was. It loses no tick, and adds one only to that show, and only if it's solved. Recording which show is open changes no painting or tick.
+- Recording a painting leaves every other show's as it was. It loses no tick, and adds one only to that show, and only if it's solved. Recording which show is open changes no painting, cross or tick.
+- Choosing a show records no move. Undo and Redo choose no show, and like any move are recorded only for the one that's open. These rest on Stet's experimental model of a page.
+- Steps that are put away for a show come back unchanged if its paint and crosses are as they were left, and otherwise it gets none. Putting away or taking out one show's steps leaves every other's as they were. That the page does so as it changes shows, and what each step undoes, are only tested.
 
-The proofs stop at these values. They don't cover the shows' own scenes, the pictures and sentences that are made from the values, the handlers that pass them on, or the JSON and the browser's storage that keep them.
+The proofs stop there. They don't cover the shows' own scenes, the pictures and sentences that are made from the values, the rest of what the handlers do, or the JSON and the browser's storage that keep them.
 
 The compiler also keeps the answer out of sight: no code outside rules/ and shows/ can read the hidden layers' fields. A view could still work them out, by asking for one hint after another.
 
@@ -105,6 +107,7 @@ An index or a `require` that isn't proved is checked at run time. The canvases h
 | pictures/ | What each canvas shows, as plain lists of shapes |
 | views/ | The markup, and the one view that paints shapes on a canvas |
 | session.stet, easel.stet, progress.stet | The game in play, the brush, pencil and cursor, and what's saved |
+| shelf.stet | The steps to undo and redo of the shows that aren't open |
 | keys.stet, words.stet | The shortcuts, and the sentences that describe the game |
 | pencil.tests | The pencil, Fill in and their hints, as a player uses them |
 | saving.tests | Drawn sessions of two tabs, checked against what the browser has stored |

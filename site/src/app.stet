@@ -1,5 +1,6 @@
 import widgets/tooltips
 import ./keys
+import ./progress { Progress }
 import ./session
 import ./views/caption { Caption }
 import ./views/help { Help }
@@ -11,6 +12,10 @@ import ./views/scrolling
 import ./views/side_view { SideView }
 import ./views/tools { Palette, Tools }
 import ./views/warnings { NotSaved, UnreadSave }
+
+// Undo and Redo, like any other move, are recorded only for the show that's open.
+claim before session.save_move(changed, _, _) { changed == session.show }
+claim never uses Progress.keep except [session.save_move]
 
 view Page() {
   <main

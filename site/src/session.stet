@@ -65,6 +65,9 @@ pub live can_undo = @history.can_undo()
 pub live can_redo = @history.can_redo()
 
 pub fn open(chosen: Show) {
+  // Choosing a show records no move, so it changes no painting, cross or tick.
+  claim never uses Progress.keep
+
   if chosen == @show { return }
   @saved.change(progress => progress.visit(chosen))
   @shelf.put_away(@show, @game, @history)
@@ -163,12 +166,16 @@ pub fn fill_in() {
 pub fn start_over() { take_step(Game(@game.puzzle)) }
 
 pub fn undo() {
+  claim never uses open
+
   @stroke = none
   var earlier = copy @game
   if @history.undo(edit earlier) { set_game(earlier) }
 }
 
 pub fn redo() {
+  claim never uses open
+
   @stroke = none
   var later = copy @game
   if @history.redo(edit later) { set_game(later) }
@@ -183,8 +190,7 @@ fn take_step(next: Game) {
 
 // Every change that the player makes to the painting or its crosses ends here.
 fn set_game(next: Game) {
-  (current, seen) = (@show, @game)
-  if not @saved.change(progress => progress.keep(current, seen, next)) {
+  if not save_move(@show, @game, next) {
     follow_other_tab()
     return
   }
@@ -197,6 +203,10 @@ fn set_game(next: Game) {
   } else {
     go_off_air()
   }
+}
+
+fn save_move(changed: Show, seen: Game, next: Game) -> Bool {
+  @saved.change(progress => progress.keep(changed, seen, next))
 }
 
 // The pause lets the player see the last counts go out, and lift their finger.
