@@ -94,6 +94,7 @@ The compiler also keeps the answer out of sight: no code outside rules/ and show
 - The wording of hints and of the canvases' descriptions, on examples.
 - That paintings and ticks come back from the browser's storage: after a reload, after the browser is killed, and as earlier versions saved them. That the page says so when they can't be read. That crosses come back after a reload, and are dropped if they don't fit.
 - That every move on the screen is saved or warned of, in drawn sessions of two tabs whose storage fills and empties, and that the warning stays in view.
+- That Undo and Redo go on from where each show was left, by button and by key, for every kind of step, and in drawn sessions against a plain model. That they never take back another tab's work.
 - Painting and crossing out by mouse, touch and keyboard, interrupted strokes, keys that are held as On air opens, undo, two tabs at once, the phone's layout, the canvases' sharpness and the buttons' contrast.
 
 An index or a `require` that isn't proved is checked at run time. The canvases have descriptions for screen readers, but none has been tried.
@@ -110,6 +111,7 @@ An index or a `require` that isn't proved is checked at run time. The canvases h
 | shelf.stet | The steps to undo and redo of the shows that aren't open |
 | keys.stet, words.stet | The shortcuts, and the sentences that describe the game |
 | pencil.tests | The pencil, Fill in and their hints, as a player uses them |
+| undo.tests | Undo and Redo from show to show |
 | saving.tests | Drawn sessions of two tabs, checked against what the browser has stored |
 | plain.tests, views/reader.tests | The plain model that pictures are checked against, and the reader of a canvas's digits |
 

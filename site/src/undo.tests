@@ -1,4 +1,5 @@
 // Undo and Redo from show to show, as a player uses them.
+import random
 import test_tabs { BrowserTab, css, open_tab, role, wait }
 import ./player {
   cells, cross_out, crosses, dab, move_to, nearly_solve_monday, open_game, paint, warns,
@@ -238,4 +239,54 @@ test "steps that are kept don't undo another tab's painting, whenever it went un
   expect front(tab) == "GYG RRR GRG" and has_no_steps(tab)
   tab.reload()
   expect front(tab) == "GYG RRR GRG"
+}
+
+// A plain model of one show: all that its first row has been, and which of those it is now.
+data Timeline { rows: List<Text>, at: Int = 0 }
+
+fn Timeline.move_to(edit self, row: Text) {
+  if row == @rows[@at] { return }
+  @rows.truncate(@at + 1)
+  @rows.push(row)
+  @at += 1
+}
+
+test "whatever is done, each show goes back and forth along its own moves" {
+  set_time_limit(120s)
+  var rng = random.new(each(0..3)), open = 0
+  shows = ["Monday", "Tuesday", "Late show"]
+  var timelines = ["...", "....", "......"].map(row => Timeline { rows: [row] })
+  tab = open_game()
+  for _ in 0..50 {
+    edit line = timelines[open]
+    match rng.below(12) {
+      0..=3 => {
+        (brush, column, row) = (rng.below(5), rng.below(2), copy line.rows[line.at])
+        tab.press("{brush + 1}")
+        dab(tab, "forecaster", 1, column + 1)
+        line.move_to("{row[..column]}{"GBRY."[brush..brush + 1]}{row[column + 1..]}")
+      }
+      4 | 5 => {
+        tab.press("z")
+        if line.at > 0 { line.at -= 1 }
+      }
+      6 | 7 => {
+        tab.press("y")
+        if line.at < line.rows.size - 1 { line.at += 1 }
+      }
+      8 => {
+        if tab.is_enabled("Start over") { tab.click("Start over") }
+        line.move_to(copy line.rows[0])
+      }
+      else => {
+        open = rng.below(shows.size)
+        tab.click(shows[open])
+      }
+    }
+
+    now = timelines[open]
+    expect front(tab).cut(' ').0 == now.rows[now.at]
+    expect tab.is_enabled("Undo") == (now.at > 0)
+    expect tab.is_enabled("Redo") == (now.at < now.rows.size - 1)
+  }
 }
