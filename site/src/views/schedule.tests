@@ -124,3 +124,22 @@ test "a press on Undo or Redo that enters a number takes no step on the show tha
   tab.press_in(button, "enter")
   expect all_cells(tab) != before
 }
+
+test "a press on an Undo that was disabled until a number was entered takes no step" {
+  tab = type_another_number()
+  tab.press("enter")
+  for column in [1, 2] { dab(tab, "forecaster", 1, column) }
+  tab.click("Undo")
+  before = all_cells(tab)
+  tab.type("Late show number", "2")
+  tab.press("enter")
+  tab.type("Late show number", "42")
+  expect tab.is_disabled("Undo")
+
+  // A test may not aim at a disabled button, and Undo is the first of the tools.
+  tab.point_at(css(".tools"), 15.0, 15.0)
+  tab.pointer_down()
+  tab.pointer_up()
+  tab.press("tab")
+  expect tab.has_text(css(".caption h2"), "Number 42") and all_cells(tab) == before
+}
