@@ -65,21 +65,22 @@ These hold for every scene of every size. Making a puzzle and finding a hint are
 - Each pixel shows the frontmost color that hasn't been removed, or black if none is left. Painting a blank cell never changes a pixel that's already showing.
 - Every count is exactly the number of such pixels in that line of the hidden layers. It's called met just when the painting shows that many, and overrun just when it shows more, which can't happen while every painted cell is right.
 - Any cell that no shot could reveal is given, in its true color. Neither painting nor a saved game can change a given cell.
-- Any other cell is given only if a player who had no extra cells could get stuck with that one still blank. That doesn't limit how many are given, which is only tested.
+- An extra cell is given only if, with no extras, a player could get stuck while it's still blank. How many are given is only tested.
 - The hidden layers are the only way to keep the given cells and meet all the counts. The game is solved just when every cell is right.
-- Nobody has to guess. Whichever cells have been painted, if they're right and some are left, full counts rule out all but one color for one of those.
+- Nobody has to guess. Until the show is solved, if all the paint is right, there's a blank cell for which counts that are already met rule out three colors.
 - A pencil stroke changes no paint, so it changes no pixel, no count, and not whether the show is solved. A stroke of paint changes no cross, and a given cell never has one.
-- The first blank cell that a pencil stroke meets decides it. It then adds, or removes, that cross on every blank cell that it passes, and changes no other. The pencil's eraser clears just the blank cells that it passes.
+- The first blank cell that a pencil stroke meets decides it. It then adds, or removes, that cross on every blank cell that it passes, and changes no other. The pencil's eraser clears just the blank cells that it passes. Which cells a drag passes, and that it sticks to its decision as the pointer moves on, are only tested.
 - Fill in paints just the blank cells that have exactly three crosses, each the fourth color, and is offered just when there is one. It changes no paint or cross that's there, and a cell whose true color isn't crossed out can only get that color.
 - There's a hint until the game is solved. It wipes a wrong cell if there is one, or else clears a blank cell whose true color is crossed out, and otherwise paints a blank cell its true color. Which cell comes first is only tested.
-- Following the hints solves the show, whatever is painted or crossed out, since each leaves less to do.
+- Following the hints solves the show, whatever is painted or crossed out.
 - A hint to paint has one reason against each of the other three colors. Each names a count on the cell's row or column that's exactly met, and that this color would add to.
-- A move is recorded just when it was made on the painting and crosses that are on record, and otherwise nothing changes. A recorded painting comes back with every cell and every cross as it was left, under paint too.
-- Recording a painting leaves every other show's as it was. It loses no tick, and adds one only to that show, and only if it's solved. Recording which show is open changes no painting, cross or tick.
-- Choosing a show records no move. Undo and Redo choose no show, and like any move are recorded only for the one that's open. These rest on Stet's experimental model of a page.
-- Steps that are put away for a show come back unchanged if its paint and crosses are as they were left, and otherwise it gets none. Putting away or taking out one show's steps leaves every other's as they were. That the page does so as it changes shows, and what each step undoes, are only tested.
+- A move goes into the save just when the save still has the painting and crosses that it was made on. Otherwise the save is left alone. A painting comes back from the save with every cell and every cross as it was left, under paint too.
+- Putting a painting in the save leaves every other show's as it was. It loses no tick, and adds one only to that show, and only if it's solved.
+- Choosing a show changes no painting, cross or tick. Two parts of that are proved: opening a show makes no move, and noting the choice in the save changes none of those. That it does nothing else to them is only tested.
+- Undo and Redo change only the show that's open. What's proved is that every move, theirs included, is saved under the open show. That they leave the same show open, and what each step undoes, are only tested.
+- A show's steps to undo and redo can be put away, and come back unchanged if its paint and crosses are as they were left. Otherwise it gets none. Other shows' steps aren't touched. That the page puts them away and takes them out as it changes shows is only tested.
 
-The proofs stop there. They don't cover the shows' own scenes, the pictures and sentences that are made from the values, the rest of what the handlers do, or the JSON and the browser's storage that keep them.
+The proofs stop there. They don't cover the shows' own scenes, the pictures and sentences on the screen, or writing the save to the browser's storage and reading it back. Nor do they cover what a click or a key sets off, so one click could both open a show and change it (see REVIEWS.md). The rules on choosing a show and on Undo and Redo rest on Stet's experimental model of a page.
 
 The compiler also keeps the answer out of sight: no code outside rules/ and shows/ can read the hidden layers' fields. A view could still work them out, by asking for one hint after another.
 
