@@ -51,3 +51,50 @@ README.md names each of these. I tried them, and each can cost a player work.
 - **Should one bad entry cost the whole save?** An entry for late show 0 took a solved Monday and its tick with it. The page says so and keeps the text, but a player can't get it back.
 - **Should a painting of the wrong size go with no message?** Its show starts afresh, and keeps its tick.
 - **Should Start over ask first, or its step be saved?** After a reload the painting is gone for good. So it is after one move on the open show in another tab, even if that move is undone.
+
+## 2027-01-09, second review, of c0fd721
+
+The code is as it was for the review above, whose bugs and questions all still stand.
+
+### What I tried
+
+I played the built page in headless Chromium, where that review hadn't: fast drags, the moments after a crash, and controls that move when they're pressed. There was no other browser, and touch was emulated. These turned up nothing:
+
+- Thirty late shows solved by hints. All their counts, and the cells that no shot reveals, matched a model of my own. Next show went on to the right number, and from 9999 to 1.
+- Numbers that aren't a show's, such as 0, 10000, 1.5 and nothing at all. Caps Lock, the number pad, and the keys after the focused button is disabled or goes.
+- Monday's hints for being in view, with the browser's font at 16, 20 and 24 pixels in five windows. High contrast colors.
+- A kill a twentieth of a second after a move, a reload straight after one, and five unreadable saves in a row.
+
+### Bugs, worst first
+
+I found no wrong count or hint. The numbers go on from those above, and cells are the forecaster's.
+
+**6. After a killed browser, a quick first press loses the last moves for good.**
+- Input: paint two of Monday's cells, wait eight seconds, and solve it. Kill the browser three seconds later. Open the page, and click Tue as soon as it shows.
+- Right: Monday is solved and has its tick, as it is if nothing is pressed. README.md says "Saves outlast a browser that's killed", and that choosing a show changes no painting or tick.
+- Seen: Monday is back to two cells and has no tick. There's no message, and a reload brings nothing back.
+- If the browser was killed in the first visit, the help opens again, and a quick Enter on Start painting loses all the paint.
+- The press has to come before the saved painting appears. That took about a tenth of a second here, and half a second with the processor slowed six times, as for a cheap phone.
+
+**7. Two clicks on Undo can paint a cell, and lose the step to redo.**
+- Input: in a window of 1280 by 600, paint Monday's row 1, columns 1 and 3 green. Press Hint, and scroll up to the counts, so that the hint and the buttons stay at the window's foot. Click Undo twice, without moving the mouse.
+- Right: both cells are wiped, as they are without the scroll, and Redo brings them back.
+- Seen: the first click undoes, and the buttons jump away. The second paints row 3, column 1 green, which is saved, and Redo is disabled. So it is at 1024 and 1366 by 600.
+- A hint's own button does the like. On a touch screen of 390 by 664, press Hint on a fresh Monday, scroll to the top and double tap Paint it. Row 2, column 1 is painted green too, which is wrong.
+- So does Next, under a solved Monday at 640 by 360. A double tap paints Tuesday's row 4, column 2. These are like bug 3, but there's no dialog.
+
+**8. A fast drag misses a cell that it crosses, and can paint one that it doesn't.**
+- Input: on Sunday at 1366 by 657, where a cell is 30 pixels wide, press in the middle of row 1, column 1. Drag right until the pointer has left the layer, at 40 pixels a frame, which is the whole row in a twelfth of a second.
+- Right: all seven cells are painted, as at 30 pixels a frame. README.md says that a pencil stroke marks "every blank cell that it passes", and a test says that a drag paints every cell that it crosses.
+- Seen: column 7 stays blank. The pencil misses it too, and so does a finger at 60 pixels a frame on a screen of 390 by 664. Whether it's missed depends on where the last frame falls.
+- In the same window, paint row 2, column 2 green. With red, go in one frame from 15, 6 to 75, 33, in pixels from the layer's top left. That line crosses row 1, columns 1 to 3, and row 2, column 3. Yet the green cell turns red, and row 1, columns 2 and 3 stay blank.
+
+**9. All eight pictures go blank when the browser's graphics restart.**
+- Input: with the 2D canvas accelerated, open Wednesday and crash the graphics process. I used SwiftShader and the DevTools command `Browser.crashGpuProcess`. A player would meet it when a graphics driver resets.
+- Right: the shots, layers and side view are drawn again once the browser has restored the canvases.
+- Seen: they were still empty 15 seconds later, and after a brush was picked. Moving the mouse to another cell brings them back. On a touch screen a tap on the empty layer does, but that's also how a cell is painted. Nothing is lost.
+
+### For the owner to decide
+
+- **Should a pinch on a layer paint?** A pinch to zoom in on Sunday's small cells painted four of them, and didn't zoom. A swipe to scroll likewise paints, if it starts on the large layer. Undo takes them back.
+- **Should Monday's advice say that it holds only for the forecaster?** "A cell can only take a color if its row and its column still have that color lit, in all three shots that show it" stays up once the forecaster is done. The desk's row 3 is yellow, yet the shot without blue has no yellow in that row.
