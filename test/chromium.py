@@ -31,7 +31,15 @@ def new_profile():
 
 @contextlib.contextmanager
 def open_tab(address, profile):
-    """Starts a browser with the game open. It's killed afterward, with no chance to save."""
+    with open_blank_tab(profile) as tab:
+        tab.call("Page.navigate", url=address)
+        tab.wait_for("document.querySelector('.sheet canvas')?.width > 0")
+        yield tab
+
+
+@contextlib.contextmanager
+def open_blank_tab(profile):
+    """Starts a browser. It's killed afterward, with no chance to save."""
     program = os.environ.get("CHROME_PATH") or shutil.which("chromium") or "google-chrome"
     flags = ["--headless", "--remote-debugging-pipe", "--disable-background-networking",
              "--window-size=1280,900", f"--user-data-dir={profile}"]
@@ -43,18 +51,17 @@ def open_tab(address, profile):
         ["sh", "-c", 'exec "$@" 3<&0 4>&1 >/dev/null 2>&1', "sh", program, *flags],
         stdin=subprocess.PIPE, stdout=subprocess.PIPE, start_new_session=True)
     try:
-        yield Tab(browser, address)
+        yield Tab(browser)
     finally:
         os.killpg(browser.pid, signal.SIGKILL)
         browser.wait()
 
 
 class Tab:
-    def __init__(self, browser, address):
+    def __init__(self, browser):
         self.browser, self.unread, self.calls, self.session = browser, b"", 0, {}
-        target = self.call("Target.createTarget", url=address)["targetId"]
+        target = self.call("Target.createTarget", url="about:blank")["targetId"]
         self.session = self.call("Target.attachToTarget", targetId=target, flatten=True)
-        self.wait_for("document.querySelector('.sheet canvas')?.width > 0")
 
     def call(self, method, **params):
         self.calls += 1
@@ -77,16 +84,49 @@ class Tab:
         return reply.get("result", {}).get("value")
 
     def wait_for(self, condition, complaint=None):
-        for _ in range(200):
+        deadline = time.monotonic() + 20
+        while time.monotonic() < deadline:
             if self.ask(f"Boolean({condition})"):
                 return
-            time.sleep(0.1)
+            time.sleep(0.005)
         raise SystemExit(complaint or f"This never came true: {condition}")
 
     def click(self, selector):
         find = f"document.querySelector({json.dumps(selector)})"
         self.wait_for(find)
         self.ask(f"{find}.click()")
+
+    def box(self, selector):
+        """Where an element is in the window, as soon as it's there."""
+        find = f"document.querySelector({json.dumps(selector)})"
+        self.wait_for(find)
+        return self.ask(f"{find}.getBoundingClientRect().toJSON()")
+
+    def click_at(self, x, y):
+        for event in ["mousePressed", "mouseReleased"]:
+            self.call("Input.dispatchMouseEvent", type=event, x=x, y=y, button="left", clickCount=1)
+
+    def press(self, key):
+        text = "\r" if key == "Enter" else key if len(key) == 1 else ""
+        self.call("Input.dispatchKeyEvent", type="keyDown", key=key, text=text)
+        self.call("Input.dispatchKeyEvent", type="keyUp", key=key)
+
+    def cells(self, layer):
+        """A layer's rows, with the first letter of each color and a dot for each blank."""
+        label = self.ask(f"document.querySelector('.{layer} canvas').ariaLabel")
+        return " ".join(
+            "".join("." if word == "blank" else word[0].upper() for word in row.split())
+            for row in label.split(";"))
+
+    def paint(self, layer, drawing):
+        """Paints the cells that have letters in the drawing, which is as `cells` gives it."""
+        box, rows = self.box(f".{layer} .sheet"), drawing.split()
+        pitch = box["width"] / len(rows)
+        for row, letters in enumerate(rows):
+            for column, letter in enumerate(letters):
+                if letter != ".":
+                    self.press(str("GBRY".index(letter) + 1))
+                    self.click_at(box["x"] + (column + 0.5) * pitch, box["y"] + (row + 0.5) * pitch)
 
     def take_hint(self):
         self.click(".ask")
