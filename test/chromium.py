@@ -53,7 +53,8 @@ def open_blank_tab(profile):
     try:
         yield Tab(browser)
     finally:
-        os.killpg(browser.pid, signal.SIGKILL)
+        with contextlib.suppress(ProcessLookupError):
+            os.killpg(browser.pid, signal.SIGKILL)
         browser.wait()
 
 
@@ -105,6 +106,10 @@ class Tab:
     def click_at(self, x, y):
         for event in ["mousePressed", "mouseReleased"]:
             self.call("Input.dispatchMouseEvent", type=event, x=x, y=y, button="left", clickCount=1)
+
+    def tap_at(self, x, y):
+        self.call("Input.dispatchTouchEvent", type="touchStart", touchPoints=[{"x": x, "y": y}])
+        self.call("Input.dispatchTouchEvent", type="touchEnd", touchPoints=[])
 
     def press(self, key):
         text = "\r" if key == "Enter" else key if len(key) == 1 else ""
