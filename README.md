@@ -53,10 +53,15 @@ Keys 1 to 5 choose a brush, P switches the pencil, F fills in, Z and Y undo and 
 - **A move on an out-of-date painting is dropped.** If another tab has painted the show unnoticed, this tab shows that painting instead.
 - **A touch on a layer enters a late show's number** that has just been typed, and paints nothing.
 - **Saves outlast a browser that's killed.** What earlier versions saved is carried over, and left as it was, so going back to one of those would show the paintings from before the upgrade.
+- **The game shows only once the latest save is back,** so no press can come too early. If that takes over a second, the page says that it's looking for the paintings.
 - **A tab warns for as long as its last save has failed,** in a strip along the window's foot that starts "Not saved". It can't be dismissed, shows over the dialogs too, and has room left for it at the page's end. Play goes on, and the next save that works keeps every move and ends the warning. Choosing a show is a save too, so it can start or end the warning.
 - **No tab saves over a painting that it hasn't seen.** So if another tab saves while this one is warning, this one saves nothing more, and goes on warning until it's reloaded.
 - **A save that can't be read isn't rescued,** even if only one entry is at fault. Its text is kept, and the page says that the earlier paintings couldn't be read, in a message that stays until it's dismissed. If a save can be read but one of its paintings isn't a grid of the right size, just that show starts afresh, with no message.
 - **The page ships no font,** so the digits are in the machine's.
+
+## Limits
+
+- **A killed browser's last moves come back from IndexedDB.** A move made a few milliseconds before the kill may not have reached it. If it refuses to open, or hasn't answered in about 40 seconds, the game goes on from the browser's older copy, and the next save makes that final.
 
 ## What's proved
 
@@ -93,7 +98,7 @@ The compiler also keeps the answer out of sight: no code outside rules/ and show
 - That the shapes reach the screen. Page tests read pixels back from the canvases: all 56 digits of one of Sunday's shots, some of Monday's, every lane's symbol, and every cell of Monday's side view, which has to show the painting and not the answer. The digits are in the machine's font, and the tests can read DejaVu Sans and Liberation Sans, but misread the serif and monospaced fonts that were tried. The symbols on cells and pixels are checked only as shapes.
 - That a hint is in view: all of Monday's in the tightest windows, and all three kinds on each day and one late show in windows of drawn sizes. That On air's picture is, with the longest title and the longest forecast, in the tightest windows and in drawn ones.
 - The wording of hints and of the canvases' descriptions, on examples.
-- That paintings and ticks come back from the browser's storage: after a reload, after the browser is killed, and as earlier versions saved them. That the page says so when they can't be read. That crosses come back after a reload, and are dropped if they don't fit.
+- That paintings and ticks come back from the browser's storage: after a reload, after the browser is killed, however soon something is pressed, and as earlier versions saved them. That the page says so when they can't be read. That crosses come back after a reload, and are dropped if they don't fit.
 - That every move on the screen is saved or warned of, in drawn sessions of two tabs whose storage fills and empties, and that the warning stays in view.
 - That Undo and Redo go on from where each show was left, by button and by key, for every kind of step, and in drawn sessions against a plain model. That they never take back another tab's work.
 - Painting and crossing out by mouse, touch and keyboard, interrupted strokes, keys that are held as On air opens, undo, two tabs at once, the phone's layout, the canvases' sharpness and the buttons' contrast.

@@ -44,6 +44,10 @@ button:where(:not(#notices *)):not(.plain, .primary, .ghost, :disabled):hover { 
 
 canvas { display: block; width: 100%; height: auto; aspect-ratio: 1 }
 
+/* The wait for the save is nearly always too short to mention. */
+.waiting { margin: 0; padding-top: 40dvh; color: var(--quiet); text-align: center; animation: appear 0s 1s backwards }
+@keyframes appear { from { visibility: hidden } }
+
 /* The masthead */
 
 .masthead { width: 100%; display: flex; flex-wrap: wrap; align-items: center; gap: 8px 16px }

@@ -98,3 +98,13 @@ with chromium.new_profile() as killed, chromium.new_profile() as earlier:
                 tab.wait_for("document.querySelector('.aired')", "The tick didn't come back.")
                 assert read_save(tab) == latest
                 assert not tab.ask("Boolean(document.querySelector('.help'))")
+
+# The wait also ends in a browser that allows no database.
+with chromium.new_profile() as profile, chromium.open_blank_tab(profile) as tab:
+    tab.call("Page.enable")
+    tab.call("Page.addScriptToEvaluateOnNewDocument",
+             source="IDBFactory.prototype.open = () => { throw new DOMException('Refused.') }")
+    tab.call("Page.navigate", url=address)
+    tab.click(".help .primary")
+    tab.take_hint()
+    assert tab.cells("forecaster") == "G.. ... ..."

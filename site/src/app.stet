@@ -17,7 +17,16 @@ import ./views/warnings { NotSaved, UnreadSave }
 claim before session.save_move(changed, _, _) { changed == session.show }
 claim never uses Progress.keep except [session.save_move]
 
+// There's nothing to press until the save is known to be the latest.
 view Page() {
+  if session.is_ready {
+    <Studio/>
+  } else {
+    <p class="waiting" role="status">"Looking for your paintings…"</p>
+  }
+}
+
+view Studio() {
   <main
     class="dark"
     class.has-warning={session.is_unsaved}

@@ -40,20 +40,22 @@ pub live progress = @saved.value
 // A save that works includes every change that failed before it.
 pub live is_unsaved = @saved.has_failed
 
-// This lasts until it's dismissed, though the next save makes the slot readable again.
-pub var has_unread_save =
-  @saved.is_unreadable or (@saved.found is none and @saved_earlier.is_unreadable)
+// Until this is true the save may be stale, and saving it would lose the newer one for good.
+pub var is_ready = false
 
-pub var show = @progress.show
+// This lasts until it's dismissed, though the next save makes the slot readable again.
+pub var has_unread_save = false
+
+pub var show = Show.day(:monday)
 pub live late_number = if @show is :late(number) { number } else { @progress.late_number }
 pub live broadcast = @show.broadcast()
-pub var game = @progress.game(@show)
+pub var game = Game(@show.puzzle())
 pub live is_solved = @game.is_solved()
 pub live size = @game.puzzle.size()
 
 pub var advice: Hint? = none
 pub var is_on_air = false
-pub var is_help_open = not @progress.has_read_help
+pub var is_help_open = false
 
 var stroke: Stroke? = none
 var history = History<Game>.new()
@@ -63,6 +65,17 @@ pub live is_in_stroke = @stroke is not none
 pub live can_fill_in = @game.can_fill_in()
 pub live can_undo = @history.can_undo()
 pub live can_redo = @history.can_redo()
+
+// What a crash took is put back a moment after the page opens. Nothing says when that's over, but a
+// call for a file waits its turn behind it, as test/early_input.py checks.
+task resume {
+  _ = await Storage.get_file(saved_key)
+  @has_unread_save = @saved.is_unreadable or (@saved.found is none and @saved_earlier.is_unreadable)
+  @is_help_open = not @progress.has_read_help
+  @show = @progress.show
+  load(@progress.game(@show))
+  @is_ready = true
+}
 
 pub fn open(chosen: Show) {
   // Choosing a show records no move, so it changes no painting, cross or tick.
