@@ -88,6 +88,28 @@ pub fn dab(tab: BrowserTab, layer: Str, row: Int, column: Int) {
   tab.pointer_up()
 }
 
+// Clicks or taps a point of the window, whatever is there, even a disabled button.
+pub fn press_at(tab: BrowserTab, x: F64, y: F64, is_touch: Bool) {
+  page = tab.bounding_box(css("html"))
+  if is_touch {
+    tab.finger_down(css("html"), x - page.x, y - page.y)
+    tab.finger_up()
+  } else {
+    tab.point_at(css("html"), x - page.x, y - page.y)
+    tab.pointer_down()
+    tab.pointer_up()
+  }
+}
+
+pub fn press_middle(tab: BrowserTab, box: BoundingBox, is_touch: Bool) {
+  press_at(tab, box.x + box.width / 2.0, box.y + box.height / 2.0, is_touch)
+}
+
+pub fn enter_number(tab: BrowserTab, typed: Str) {
+  tab.type("Late show number", typed)
+  tab.press("enter")
+}
+
 // The color at a point of a canvas, whose coordinates are percentages of its width.
 pub fn color_in(tab: BrowserTab, panel: Str, x: F64, y: F64) -> Text {
   canvas = css("{panel} canvas")

@@ -2,7 +2,7 @@
 import random
 import test_tabs { BrowserTab, css, open_tab, role, wait }
 import ./player {
-  cells, cross_out, crosses, dab, move_to, nearly_solve_monday, open_game, paint, warns,
+  cells, cross_out, crosses, dab, enter_number, move_to, nearly_solve_monday, open_game, paint, warns,
 }
 
 with test_tabs
@@ -18,11 +18,6 @@ fn has_no_steps(tab: BrowserTab) -> Bool { tab.is_disabled("Undo") and tab.is_di
 fn look_at_tuesday(tab: BrowserTab) {
   tab.click("Tuesday")
   tab.click(css(".schedule button", text: "Mon"))
-}
-
-fn enter_number(tab: BrowserTab, number: Int) {
-  tab.type("Late show number", "{number}")
-  tab.press("enter")
 }
 
 test "each show keeps its own steps to undo" {
@@ -119,18 +114,18 @@ test "each late show keeps its own steps, however many are visited" {
   tab = open_game()
   tab.click("Late show")
   paint(tab, "forecaster", "B")
-  enter_number(tab, 2)
+  enter_number(tab, "2")
   expect has_no_steps(tab)
   second = front(tab)
   tab.click("Paint green")
   dab(tab, "forecaster", 1, 2)
-  for number in 3..=40 { enter_number(tab, number) }
+  for number in 3..=40 { enter_number(tab, "{number}") }
 
-  enter_number(tab, 1)
+  enter_number(tab, "1")
   expect front(tab) == "B..... ...B.G ...... ...... ...... ..BR.."
   tab.click("Undo")
   expect front(tab) == late_1 and tab.is_disabled("Undo")
-  enter_number(tab, 2)
+  enter_number(tab, "2")
   expect front(tab) == "YGRR.B B.Y..B .R.... ...... ...... ....R."
   tab.click("Undo")
   expect front(tab) == second
@@ -141,7 +136,7 @@ fn come_back_by_number() -> BrowserTab {
   tab = open_game()
   tab.click("Late show")
   dab(tab, "forecaster", 1, 1)
-  for number in [2, 1] { enter_number(tab, number) }
+  for number in [2, 1] { enter_number(tab, "{number}") }
   expect tab.is_focused("Late show number")
   tab
 }
