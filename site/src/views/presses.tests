@@ -1,8 +1,13 @@
 // Presses that mustn't make a move, since the player couldn't see what they would change.
-import test_tabs { BrowserTab, css }
+import json
+import test_tabs { BrowserTab, css, wait }
 import ../player {
-  cell_box, cells, cross_out, enter_number, move_to, open_touch_screen, paint, press_middle, sheet,
+  cell_box, cells, cross_out, enter_number, move_to, open_saved, open_touch_screen, paint,
+  press_middle, sheet,
 }
+import ../progress { Progress }
+import ../rules/game { Game }
+import ../shows/show { Show }
 
 with test_tabs
 
@@ -39,4 +44,84 @@ test "a press that enters a number doesn't wipe, fill in or paint the show that 
   expect first_rows(tab) == "..G... ...... RR...."
   enter_number(tab, "1")
   expect tab.is_disabled("Start over")
+}
+
+fn saved_games(tab: BrowserTab, shows: [Show]) -> List<Game> {
+  progress = json.decode<Progress>(tab.stored(:unsent, "vanishing-forecaster") else panic("none"))
+  shows.map(show => progress.game(show))
+}
+
+// Gives the open show something for Undo, Redo, Start over and Fill in to do.
+fn enable_every_move(tab: BrowserTab) {
+  tab.press_in(sheet("forecaster"), "p")
+  cross_out(tab, "forecaster", 3, 3, "BRY")
+  tab.press("p")
+  paint(tab, "forecaster", "... ... RR.")
+  for key in ["z", "1"] { tab.press(key) }
+}
+
+test "while a number waits, a press anywhere below the shots enters it and changes no show" {
+  set_time_limit(120s)
+  tab = open_touch_screen(1280, 900)
+  tab.click("Late show")
+  for number in ["12", "1"] {
+    enter_number(tab, number)
+    enable_every_move(tab)
+  }
+
+  before = saved_games(tab, [:late(1), :late(12)])
+  (typed, opened) = each(("12", "12"), ("01", "1"), ("0", "1"))
+  is_touch = each(false, true)
+  controls = css(".sheet, .tools button, .message button")
+  tab.click("Hint")
+  for i in 0..tab.count(controls) {
+    enter_number(tab, "1")
+    tab.click("Hint")
+    wait(1s)
+    tab.type("Late show number", typed)
+    press_middle(tab, tab.bounding_boxes(controls)[i], is_touch)
+    expect tab.texts(css(".caption h2")) == ["Late show Number {opened}"]
+    expect not tab.is_focused("Late show number")
+    expect saved_games(tab, [:late(1), :late(12)]) == before
+  }
+}
+
+test "a button that's held while the keys choose another show changes neither" {
+  set_time_limit(120s)
+  tab = open_touch_screen(1280, 900)
+  for show in ["Tuesday", "Monday"] {
+    tab.click(show)
+    enable_every_move(tab)
+  }
+
+  before = saved_games(tab, [:day(:monday), :day(:tuesday)])
+  for button in ["Undo", "Redo", "Start over", "Fill in"] {
+    tab.click("Monday")
+    tab.hover(button)
+    tab.pointer_down()
+    tab.press_in("Tuesday", "enter")
+    tab.pointer_up()
+    expect saved_games(tab, [:day(:monday), :day(:tuesday)]) == before
+  }
+}
+
+test "a held key makes moves only in the show that it went down on" {
+  tab = open_saved("monday", "GYG RRR GRG  GGG GGG YYY  BBY BBB BBB")
+  tab.click("Tuesday")
+  enable_every_move(tab)
+  tab.click(css(".schedule button", text: "Mon"))
+  before = saved_games(tab, [:day(:tuesday)])
+
+  // Enter on Next hands the keys to Tuesday's forecaster.
+  key = each("z", "y", "f", "enter")
+  tab.focus("Next")
+  tab.key_down(key)
+  if key != "enter" { tab.click("Next") }
+  move_to(tab, "forecaster", 1, 1)
+  tab.key_repeat(key)
+  tab.key_up(key)
+  expect saved_games(tab, [:day(:tuesday)]) == before
+
+  tab.press(key)
+  expect saved_games(tab, [:day(:tuesday)]) != before
 }
