@@ -34,9 +34,14 @@ Keys 1 to 5 choose a brush, P switches the pencil, F fills in, Z and Y undo and 
 
 - **Each show keeps its own steps,** however many shows are visited, and a new move drops the steps to redo of its own show alone. A show keeps its last 1,000. They aren't saved, so a reload forgets them all.
 - **Undo and Redo change only the show that's open.** Choosing a show isn't a step, and changes no painting, cross or tick. The hint and the cursor go when a show is left.
-- **The keys for Undo and Redo work in a late show's number** once it's been entered, though no other shortcut does. Until then, Ctrl+Z takes back the typing, and a press on the Undo or Redo button only enters the number.
+- **The keys for Undo and Redo work in a late show's number** once it's been entered, though no other shortcut does. Until then, Ctrl+Z takes back the typing.
 - **Coming back to a solved show doesn't open On air,** but a Redo that solves it does.
 - **A show's steps go if another tab changes it,** since Undo would wipe out that tab's work. A show that isn't open keeps them if its paint and crosses are just as they were left when it's opened again.
+
+## Presses
+
+- **A press changes only the show that was on the screen when it went down.** A button or a key that's still held when another show opens makes no move there.
+- **While a late show's number waits to be entered, a click or a tap only enters it,** if it's on a layer, Undo, Redo, Start over, Fill in or a hint's button. That's so even if what's typed isn't a show's number.
 
 ## Where the brief left room
 
@@ -51,7 +56,6 @@ Keys 1 to 5 choose a brush, P switches the pencil, F fills in, Z and Y undo and 
 - **Start over takes one click,** and Undo is the way back, even after a look at another show. That ends with a reload, or when another tab changes the show.
 - **A reload opens the show that was last chosen** in any tab.
 - **A move on an out-of-date painting is dropped.** If another tab has painted the show unnoticed, this tab shows that painting instead.
-- **A touch on a layer enters a late show's number** that has just been typed, and paints nothing.
 - **Saves outlast a browser that's killed.** What earlier versions saved is carried over, and left as it was, so going back to one of those would show the paintings from before the upgrade.
 - **The game shows only once the latest save is back,** so no press can come too early. If that takes over a second, the page says that it's looking for the paintings.
 - **A tab warns for as long as its last save has failed,** in a strip along the window's foot that starts "Not saved". It can't be dismissed, shows over the dialogs too, and has room left for it at the page's end. Play goes on, and the next save that works keeps every move and ends the warning. Choosing a show is a save too, so it can start or end the warning.
@@ -85,7 +89,7 @@ These hold for every scene of every size. Making a puzzle and finding a hint are
 - Undo and Redo change only the show that's open. What's proved is that every move, theirs included, is saved under the open show. That they leave the same show open, and what each step undoes, are only tested.
 - A show's steps to undo and redo can be put away, and come back unchanged if its paint and crosses are as they were left. Otherwise it gets none. Other shows' steps aren't touched. That the page puts them away and takes them out as it changes shows is only tested.
 
-The proofs stop there. They don't cover the shows' own scenes, the pictures and sentences on the screen, or writing the save to the browser's storage and reading it back. Nor do they cover what a click or a key sets off, so one click could both open a show and change it (see REVIEWS.md). The rules on choosing a show and on Undo and Redo rest on Stet's experimental model of a page.
+The proofs stop there. They don't cover the shows' own scenes, the pictures and sentences on the screen, or writing the save to the browser's storage and reading it back. Nor do they cover what a click or a key sets off. The rules on choosing a show and on Undo and Redo rest on Stet's experimental model of a page.
 
 The compiler also keeps the answer out of sight: no code outside rules/ and shows/ can read the hidden layers' fields. A view could still work them out, by asking for one hint after another.
 
@@ -101,6 +105,7 @@ The compiler also keeps the answer out of sight: no code outside rules/ and show
 - That paintings and ticks come back from the browser's storage: after a reload, after the browser is killed, however soon something is pressed, and as earlier versions saved them. That the page says so when they can't be read. That crosses come back after a reload, and are dropped if they don't fit.
 - That every move on the screen is saved or warned of, in drawn sessions of two tabs whose storage fills and empties, and that the warning stays in view.
 - That Undo and Redo go on from where each show was left, by button and by key, for every kind of step, and in drawn sessions against a plain model. That they never take back another tab's work.
+- That a press changes no show that it didn't go down on: on each layer and each button that makes a move while a number waits, and with a button or a key held.
 - Painting and crossing out by mouse, touch and keyboard, interrupted strokes, keys that are held as On air opens, undo, two tabs at once, the phone's layout, the canvases' sharpness and the buttons' contrast.
 
 An index or a `require` that isn't proved is checked at run time. The canvases have descriptions for screen readers, but none has been tried.
@@ -112,7 +117,7 @@ An index or a `require` that isn't proved is checked at run time. The canvases h
 | rules/ | Pixels, counts, deduction, puzzles, games, crosses, strokes and hints, with their claims |
 | shows/ | The week's drawings, and the maker of late shows |
 | pictures/ | What each canvas shows, as plain lists of shapes |
-| views/ | The markup, and the one view that paints shapes on a canvas |
+| views/ | The markup, the one view that paints shapes on a canvas, and which presses may make a move |
 | session.stet, easel.stet, progress.stet | The game in play, the brush, pencil and cursor, and what's saved |
 | shelf.stet | The steps to undo and redo of the shows that aren't open |
 | keys.stet, words.stet | The shortcuts, and the sentences that describe the game |

@@ -4,6 +4,7 @@ import ./easel
 import ./rules/stack { Color }
 import ./session
 import ./views/layers
+import ./views/presses
 import ./views/schedule
 import ./views/scrolling
 
@@ -48,8 +49,8 @@ pub fn press(event: KeyEvent) {
     :brush(color) => easel.choose_brush(color)
     :pencil => if not event.repeat { session.switch_pencil() }
     :fill_in => if not event.repeat { session.fill_in() }
-    :undo => session.undo()
-    :redo => session.redo()
+    :undo => if presses.admit_key(event) { session.undo() }
+    :redo => if presses.admit_key(event) { session.redo() }
     :hint => {
       session.ask_for_hint()
       layers.focus_sheet(easel.layer)

@@ -2,7 +2,8 @@
 import random
 import test_tabs { BrowserTab, css, open_tab, role, wait }
 import ./player {
-  cells, cross_out, crosses, dab, enter_number, move_to, nearly_solve_monday, open_game, paint, warns,
+  cells, cross_out, crosses, dab, enter_number, move_to, nearly_solve_monday, open_game, paint,
+  warns,
 }
 
 with test_tabs

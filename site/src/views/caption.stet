@@ -3,6 +3,7 @@ import ../rules/hint { Hint }
 import ../session
 import ../words
 import ./on_air { open_next_show }
+import ./presses { MoveButton }
 
 pub view Caption() {
   <div class="caption">
@@ -39,15 +40,15 @@ view Advice(hint: Hint) {
           <li>{words.of_reason(session.game, reason)}</li>
         }
       </ul>
-      <button on.click={session.take_hint()}>"Paint it"</button>
+      <MoveButton on.move={session.take_hint()}>"Paint it"</MoveButton>
     }
     :wipe => {
       <p class="advice">"{words.of_cell(hint.cell)} is the wrong color."</p>
-      <button on.click={session.take_hint()}>"Wipe it"</button>
+      <MoveButton on.move={session.take_hint()}>"Wipe it"</MoveButton>
     }
     :clear => {
       <p class="advice">"{words.of_cell(hint.cell)} has its own color crossed out."</p>
-      <button on.click={session.take_hint()}>"Clear it"</button>
+      <MoveButton on.move={session.take_hint()}>"Clear it"</MoveButton>
     }
   }
 }

@@ -6,7 +6,7 @@ import ../rules/stack { Color, Layer }
 import ../session
 import ../words
 import ./canvas { Canvas, point_of }
-import ./schedule
+import ./presses
 import ./scrolling
 
 const main_button = 0
@@ -42,8 +42,7 @@ fn spot_under(event: PointerEvent) -> Spot? {
 }
 
 fn press(layer: Layer, event: PointerEvent) {
-  // A finger doesn't leave a field until it's lifted, so it would paint the show that's being left.
-  if schedule.enter_typed_number() { return }
+  if not presses.admit_pointer() { return }
   if scrolling.repeats_hint_click(event) { return }
 
   cell = Cell { layer, spot: spot_under(event) else return }
@@ -67,9 +66,10 @@ fn press_key(event: KeyEvent) {
   event.prevent_default()
 }
 
-// A held key would otherwise make a cross come and go.
 fn use_brush(event: KeyEvent, brush: Color?) {
-  if not (event.repeat and easel.is_pencil_on) { session.brush_at_cursor(brush) }
+  // A held key would otherwise make a cross come and go.
+  if event.repeat and easel.is_pencil_on { return }
+  if presses.admit_key(event) { session.brush_at_cursor(brush) }
 }
 
 view Sheet(layer: Layer) {

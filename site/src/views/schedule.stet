@@ -39,11 +39,9 @@ fn field_being_typed_in() -> HTMLInputElement? {
 
 pub fn is_typing_number() -> Bool { field_being_typed_in() is not none }
 
-// Leaves the number's field if it has typing that hasn't been entered, and says whether it did.
-pub fn enter_typed_number() -> Bool {
-  field = field_being_typed_in() else return false
-  field.blur()
-  true
+// Leaves the number's field if it has typing that hasn't been entered.
+pub fn enter_typed_number() {
+  if field_being_typed_in() is some(field) { field.blur() }
 }
 
 view LateNumberField(number: LateNumber) {

@@ -4,6 +4,7 @@ import ../easel
 import ../pictures/ink
 import ../rules/stack { Color }
 import ../session
+import ./presses { MoveButton }
 import ./scrolling
 
 pub view Palette() {
@@ -50,54 +51,46 @@ fn ask_for_hint(click: PointerEvent) {
 }
 
 pub view Tools() {
-  var pressed_on = session.show
-
-  // A press enters a typed number, and its click would then land on the show that this opens. A
-  // key's click has no press, and a count of 0.
-  fn is_for_open_show(click: PointerEvent) -> Bool {
-    click.click_count == 0 or @pressed_on == session.show
-  }
-
-  <div class="tools" on.pointerdown={@pressed_on = session.show}>
-    <button
+  <div class="tools">
+    <MoveButton
       class="icon"
       aria-label="Undo"
       data-tip="Undo"
       data-tip-keys="Z"
       disabled={not session.can_undo}
-      on.click={if is_for_open_show(event) { session.undo() }}
+      on.move={session.undo()}
     >
       <Icon name={icons.undo_2}/>
-    </button>
-    <button
+    </MoveButton>
+    <MoveButton
       class="icon"
       aria-label="Redo"
       data-tip="Redo"
       data-tip-keys="Y"
       disabled={not session.can_redo}
-      on.click={if is_for_open_show(event) { session.redo() }}
+      on.move={session.redo()}
     >
       <Icon name={icons.redo_2}/>
-    </button>
-    <button
+    </MoveButton>
+    <MoveButton
       class="icon"
       aria-label="Start over"
       data-tip="Start over"
       disabled={not session.game.is_started()}
-      on.click={session.start_over()}
+      on.move={session.start_over()}
     >
       <Icon name={icons.trash_2}/>
-    </button>
+    </MoveButton>
     <button class="ask" disabled={session.is_solved} on.click={ask_for_hint(event)}>
       <Icon name={icons.lightbulb}/>"Hint"
     </button>
-    <button
+    <MoveButton
       data-tip="Paint the cells that have three crosses"
       data-tip-keys="F"
       disabled={not session.can_fill_in}
-      on.click={session.fill_in()}
+      on.move={session.fill_in()}
     >
       "Fill in"
-    </button>
+    </MoveButton>
   </div>
 }
