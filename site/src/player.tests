@@ -90,12 +90,13 @@ pub fn dab(tab: BrowserTab, layer: Str, row: Int, column: Int) {
 
 // Clicks or taps a point of the window, whatever is there, even a disabled button.
 pub fn press_at(tab: BrowserTab, x: F64, y: F64, is_touch: Bool) {
-  page = tab.bounding_box(css("html"))
+  front = css(if tab.count(role(:dialog)) > 0 { "dialog" } else { "html" })
+  origin = tab.bounding_box(front)
   if is_touch {
-    tab.finger_down(css("html"), x - page.x, y - page.y)
+    tab.finger_down(front, x - origin.x, y - origin.y)
     tab.finger_up()
   } else {
-    tab.point_at(css("html"), x - page.x, y - page.y)
+    tab.point_at(front, x - origin.x, y - origin.y)
     tab.pointer_down()
     tab.pointer_up()
   }

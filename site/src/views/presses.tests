@@ -1,9 +1,9 @@
 // Presses that mustn't make a move, since the player couldn't see what they would change.
 import json
-import test_tabs { BrowserTab, css, wait }
+import test_tabs { BrowserTab, css, open_blank_tab, wait }
 import ../player {
-  cell_box, cells, cross_out, enter_number, move_to, open_saved, open_touch_screen, paint,
-  press_middle, sheet,
+  cell_box, cells, cross_out, dab, enter_number, move_to, open_game, open_saved, open_touch_screen,
+  paint, press_middle, sheet,
 }
 import ../progress { Progress }
 import ../rules/game { Game }
@@ -124,4 +124,70 @@ test "a held key makes moves only in the show that it went down on" {
 
   tab.press(key)
   expect saved_games(tab, [:day(:tuesday)]) != before
+}
+
+fn all_cells(tab: BrowserTab) -> List<Text> {
+  ["forecaster", "desk", "map"].map(layer => cells(tab, layer))
+}
+
+fn press_twice(tab: BrowserTab, button: Str, is_touch: Bool) {
+  box = tab.bounding_box(button)
+  for _ in 0..2 {
+    press_middle(tab, box, is_touch)
+    wait(100ms)
+  }
+}
+
+fn scroll_to_top(tab: BrowserTab) { tab.scroll_by(css(".caption"), 0.0, -3000.0) }
+
+test "a double click on Next show paints nothing, and a click a second later does" {
+  set_time_limit(120s)
+  tab = open_game()
+  tab.resize(1920, 1080)
+  tab.click("Wednesday")
+  paint(tab, "map", ". . . B")
+  tab.click("Paint green")
+  tab.click("Tuesday")
+  while tab.is_enabled("Hint") {
+    tab.click("Hint")
+    tab.click("Paint it")
+  }
+
+  wait(1s)
+  press_twice(tab, "Next show", false)
+  expect cells(tab, "map").words().list()[3].starts_with("B") and tab.is_enabled("Undo")
+  wait(1s)
+  dab(tab, "map", 4, 1)
+  expect cells(tab, "map").words().list()[3].starts_with("G")
+}
+
+test "a double click on an Undo that jumps away paints nothing, and keeps the step to redo" {
+  tab = open_game()
+  tab.resize(1280, 600)
+  paint(tab, "forecaster", "G.G")
+  tab.click("Hint")
+  scroll_to_top(tab)
+  press_twice(tab, "Undo", false)
+  expect all_cells(tab) == ["G.. ... ...", "G.G ... ...", ".B. BBB BBB"] and tab.is_enabled("Redo")
+}
+
+test "a double tap on Start painting or Paint it paints no cell of its own" {
+  tab = open_blank_tab()
+  tab.add_touch_screen()
+  tab.resize(390, 664)
+  tab.visit("/")
+  press_twice(tab, "Start painting", true)
+  expect tab.is_disabled("Start over")
+  tab.tap("Hint")
+  scroll_to_top(tab)
+  press_twice(tab, "Paint it", true)
+  expect all_cells(tab) == ["G.. ... ...", "G.G ... ...", ".B. BBB BBB"]
+}
+
+test "a double tap on Next paints nothing" {
+  tab = open_saved("monday", "GYG RRR GRG  GGG GGG YYY  BBY BBB BBB")
+  tab.resize(640, 360)
+  tab.hover("Next")
+  press_twice(tab, "Next", true)
+  expect tab.texts(css("[aria-current=true]")) == ["Tue"] and tab.is_disabled("Start over")
 }
