@@ -1,9 +1,9 @@
 // Presses that mustn't make a move, since the player couldn't see what they would change.
 import json
-import test_tabs { BrowserTab, css, open_blank_tab, wait }
+import test_tabs { BrowserTab, css, open_blank_tab, role, wait }
 import ../player {
   cell_box, cells, cross_out, dab, enter_number, move_to, open_game, open_saved, open_touch_screen,
-  paint, press_middle, sheet,
+  paint, press_at, press_middle, sheet,
 }
 import ../progress { Progress }
 import ../rules/game { Game }
@@ -190,4 +190,88 @@ test "a double tap on Next paints nothing" {
   tab.hover("Next")
   press_twice(tab, "Next", true)
   expect tab.texts(css("[aria-current=true]")) == ["Tue"] and tab.is_disabled("Start over")
+}
+
+// Scrolls as far as it can toward having this height of the page at `y` in the window.
+fn scroll(tab: BrowserTab, from: F64, to: F64) {
+  tab.point_at(css("html"), 2.0, 2.0 - tab.bounding_box(css("html")).y)
+  tab.scroll_by(css("html"), 0.0, from - to)
+}
+
+// Presses a point of a phone's screen. Whatever that did to the page, this then brings a blank cell
+// under the point, with no time passing, and presses it until it takes paint or a cross.
+fn expect_repeats_ignored(tab: BrowserTab, x: F64, y: F64, is_touch: Bool) {
+  press_at(tab, x, y, is_touch)
+  tab.resize(560, 900)
+  layer = tab.bounding_box(css(".layer.active .sheet"))
+  scroll(tab, layer.y + layer.height - 50.0, y)
+  before = tab.stored(:unsent, "vanishing-forecaster")
+  for (pause, right, down) in [(0s, 0.0, 0.0), (499ms, 29.0, -29.0)] {
+    wait(pause)
+    press_at(tab, x + right, y + down, is_touch)
+    expect tab.stored(:unsent, "vanishing-forecaster") == before
+  }
+
+  wait(1ms)
+  press_at(tab, x, y, is_touch)
+  expect tab.stored(:unsent, "vanishing-forecaster") != before
+  tab.press("z")
+  tab.resize(360, 640)
+}
+
+fn expect_repeats_of_button_ignored(tab: BrowserTab, button: Str, is_touch: Bool) {
+  if tab.count(role(:dialog)) == 0 { scroll(tab, tab.bounding_box(button).y, 300.0) }
+  box = tab.bounding_box(button)
+  expect_repeats_ignored(tab, box.x + box.width / 2.0, box.y + box.height / 2.0, is_touch)
+}
+
+test "for half a second after a press on any button, a press near it on a layer changes nothing" {
+  set_time_limit(120s)
+  is_touch = each(false, true)
+  tab = open_saved("monday", "GYG RRR GRG  GGG GGG YYY  BBY BBB BBB")
+  tab.resize(360, 640)
+  tab.click("Watch")
+  expect_repeats_of_button_ignored(tab, "Next show", is_touch)
+  tab.click(css(".how"))
+  expect_repeats_of_button_ignored(tab, "Start painting", is_touch)
+
+  // A press beside a dialog closes it, as its button does.
+  tab.click(css(".how"))
+  expect_repeats_ignored(tab, 350.0, 300.0, is_touch)
+  tab.click(css(".schedule button", text: "Mon"))
+
+  // Fill in is disabled, and Redo brings back green where the next press has to change something.
+  for button in [
+    "Next", "Hint", "Paint it", "Undo", "Redo", "Start over", "Fill in", "Paint red", "Pencil",
+    "Remove red", "Enlarge the desk", "Late show",
+  ] {
+    if button == "Paint it" { tab.click("Hint") }
+    if button == "Redo" { tab.click("Paint blue") }
+    expect_repeats_of_button_ignored(tab, button, is_touch)
+  }
+
+  // This button is Stet's own, and is outside the page's views.
+  enter_number(tab, "0")
+  expect_repeats_of_button_ignored(tab, "Dismiss", is_touch)
+}
+
+test "a press 30 pixels from a button's paints at once, and so do quick presses on a layer" {
+  tab = open_game()
+  tab.resize(390, 900)
+  wait(1s)
+  (brush, layer) = (tab.bounding_box("Paint blue"), tab.bounding_box(sheet("forecaster")))
+  (x, y, is_touch) = (brush.x + 10.0, (layer.y + layer.height - 2.0).floor(), each(false, true))
+  press_at(tab, x, y + 30.0, is_touch)
+  press_at(tab, x, y, is_touch)
+  expect cells(tab, "forecaster") == "... ... B.."
+  tab.press("3")
+  press_at(tab, x, y, is_touch)
+  expect cells(tab, "forecaster") == "... ... R.."
+}
+
+test "quick presses on a button that stays put all count" {
+  tab = open_game()
+  paint(tab, "forecaster", "GYG")
+  press_twice(tab, "Undo", each(false, true))
+  expect cells(tab, "forecaster") == "G.. ... ..."
 }
