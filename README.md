@@ -42,6 +42,7 @@ Keys 1 to 5 choose a brush, P switches the pencil, F fills in, Z and Y undo and 
 
 - **A press changes only the show that was on the screen when it went down.** A button or a key that's still held when another show opens makes no move there.
 - **While a late show's number waits to be entered, a click or a tap only enters it,** if it's on a layer, Undo, Redo, Start over, Fill in or a hint's button. That's so even if what's typed isn't a show's number.
+- **The second half of a double click paints nothing.** A press on a layer changes nothing if it's within half a second and 30 pixels of a press on any button, or of one that closed a dialog. A brush is a button too, so it paints at once anywhere but that close to where it was picked. Quick presses on a button that stays put all count.
 
 ## Where the brief left room
 
@@ -49,7 +50,7 @@ Keys 1 to 5 choose a brush, P switches the pencil, F fills in, Z and Y undo and 
 - **A puzzle may give extra cells,** so that it needs no guess. It's made by solving it as Hint would, and giving a cell each time that gets stuck. A later cell can make an earlier one needless, so these aren't the fewest that would do, and needn't be: late show 2 gives nine, and can be finished without four of them. Friday gives one and Sunday five. The late shows give 2.4 on average, about a fifth of them give none, and number 1324 gives the most, 15.
 - **A show's puzzle never changes,** since paintings and ticks are saved by its day or number. It's the same for everyone, and from one version to the next.
 - **A pixel that depends on a blank cell** is drawn as static, and isn't counted.
-- **A hint comes into view when it's asked for.** The page scrolls until its words, its button and its cell all show, with none covering another, in any window of at least 360 by 640 or 640 by 360. The words then stay at the window's foot while the player scrolls up to the counts. The second half of a double click on Hint paints nothing.
+- **A hint comes into view when it's asked for.** The page scrolls until its words, its button and its cell all show, with none covering another, in any window of at least 360 by 640 or 640 by 360. The words then stay at the window's foot while the player scrolls up to the counts.
 - **A solved show is locked** until it's undone or started over. Starting over keeps its tick in the schedule.
 - **On air opens with its whole picture in view,** in any window of at least 360 by 640 or 640 by 360.
 - **A key that went down before On air opened does nothing there,** whether it repeats or is let go.
@@ -105,7 +106,7 @@ The compiler also keeps the answer out of sight: no code outside rules/ and show
 - That paintings and ticks come back from the browser's storage: after a reload, after the browser is killed, however soon something is pressed, and as earlier versions saved them. That the page says so when they can't be read. That crosses come back after a reload, and are dropped if they don't fit.
 - That every move on the screen is saved or warned of, in drawn sessions of two tabs whose storage fills and empties, and that the warning stays in view.
 - That Undo and Redo go on from where each show was left, by button and by key, for every kind of step, and in drawn sessions against a plain model. That they never take back another tab's work.
-- That a press changes no show that it didn't go down on: on each layer and each button that makes a move while a number waits, and with a button or a key held.
+- That a press changes no show that it didn't go down on: on each layer and each button that makes a move while a number waits, and with a button or a key held. That a press on a layer changes nothing if it repeats one on a button, for each kind of button.
 - Painting and crossing out by mouse, touch and keyboard, interrupted strokes, keys that are held as On air opens, undo, two tabs at once, the phone's layout, the canvases' sharpness and the buttons' contrast.
 
 An index or a `require` that isn't proved is checked at run time. The canvases have descriptions for screen readers, but none has been tried.

@@ -42,8 +42,7 @@ fn spot_under(event: PointerEvent) -> Spot? {
 }
 
 fn press(layer: Layer, event: PointerEvent) {
-  if not presses.admit_pointer() { return }
-  if scrolling.repeats_hint_click(event) { return }
+  if not presses.admit_pointer() or presses.repeats_button_press(event) { return }
 
   cell = Cell { layer, spot: spot_under(event) else return }
   scrolling.hold_page_height()

@@ -1,20 +1,50 @@
-// Decides whether a press may make a move. It has to be on the show that it went down on.
+// Decides whether a press may make a move, which it may only on what the player saw as it went
+// down.
 import browser
 import ../session
 import ../shows/show { Show }
 import ./schedule
 
+const double_press_ms = 500.0
+const double_press_pixels = 30.0
+
+data ButtonPress { time: F64, x: F64, y: F64 }
+
 // This is none if the press went down while a number was waiting to be entered.
 var pointer_show: Show? = none
 var key_shows = Map<Text, Show>()
+var button_press: ButtonPress? = none
 
-// A handler would be too late, since Stet enters a typed number before it runs one for a mouse.
+// A handler would be too late, since Stet enters a typed number before it runs one for a mouse. Nor
+// would it hear the buttons of Stet's notices.
 task watch_presses {
-  window.on_pointerdown(
-    _ => @pointer_show = if schedule.is_typing_number() { none } else { session.show },
-    capture: true,
-  )
+  window.on_pointerdown(press => note_pointer_down(press), capture: true)
+  window.on_click(click => if click.detail > 0 { note_if_on_button(click) }, capture: true)
   window.on_keydown(key => if not key.repeat { @key_shows[key.code] = session.show }, capture: true)
+}
+
+// A button that's disabled, or goes as a number is entered, gets this and no click.
+fn note_pointer_down(press: MouseEvent) {
+  @pointer_show = if schedule.is_typing_number() { none } else { session.show }
+  note_if_on_button(press)
+}
+
+// A press beside a dialog closes it, and counts as one on the dialog.
+fn note_if_on_button(press: MouseEvent) {
+  if press.target?.as<Element>()?.closest("button, dialog") is none { return }
+  @button_press = ButtonPress {
+    time: window.performance.now(),
+    x: press.client_x,
+    y: press.client_y,
+  }
+}
+
+// The first half of a double click can bring a layer under the second.
+pub fn repeats_button_press(press: PointerEvent) -> Bool {
+  first = @button_press else return false
+  press.time_stamp - first.time < double_press_ms
+    and (press.client_x - first.x).abs() < double_press_pixels
+    and (press.client_y - first.y).abs() < double_press_pixels
 }
 
 // A finger may not have left the number's field by itself, so this enters the number.

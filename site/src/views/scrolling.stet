@@ -2,10 +2,6 @@
 import browser
 import ../session
 
-const double_press_ms = 500.0
-const double_press_pixels = 30.0
-
-var hint_click: PointerEvent? = none
 var height_at_press = 0.0
 
 // A stroke can make a message go. If the page shrank then, the layer could slide under the brush.
@@ -17,20 +13,11 @@ pub fn hold_page_height() {
 
 // The words come first. If the cell is then above the window, they stay at its foot as the page
 // goes back for it. This waits as `layers.focus_sheet` does, since a change of focus scrolls too.
-pub action reveal_hint(click: PointerEvent? = none) {
+pub action reveal_hint() {
   restart if running
 
   if session.advice is none { return }
-  @hint_click = click
   await next_draw()
   Window.scroll_into_view("console-end")
   Window.scroll_into_view("marked-cell")
-}
-
-// The first half of a double click on Hint can scroll a layer under the second.
-pub fn repeats_hint_click(press: PointerEvent) -> Bool {
-  click = @hint_click else return false
-  press.time_stamp - click.time_stamp < double_press_ms
-    and (press.client_x - click.client_x).abs() < double_press_pixels
-    and (press.client_y - click.client_y).abs() < double_press_pixels
 }

@@ -45,9 +45,9 @@ pub view Palette() {
   </div>
 }
 
-fn ask_for_hint(click: PointerEvent) {
+fn ask_for_hint() {
   session.ask_for_hint()
-  scrolling.reveal_hint(click: click)
+  scrolling.reveal_hint()
 }
 
 pub view Tools() {
@@ -81,7 +81,7 @@ pub view Tools() {
     >
       <Icon name={icons.trash_2}/>
     </MoveButton>
-    <button class="ask" disabled={session.is_solved} on.click={ask_for_hint(event)}>
+    <button class="ask" disabled={session.is_solved} on.click={ask_for_hint()}>
       <Icon name={icons.lightbulb}/>"Hint"
     </button>
     <MoveButton
