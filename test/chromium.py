@@ -64,11 +64,15 @@ class Tab:
         target = self.call("Target.createTarget", url="about:blank")["targetId"]
         self.session = self.call("Target.attachToTarget", targetId=target, flatten=True)
 
-    def call(self, method, **params):
+    def send(self, method, **params):
+        """Gives a command, and doesn't wait for its answer."""
         self.calls += 1
         command = {"id": self.calls, "method": method, "params": params, **self.session}
         self.browser.stdin.write(json.dumps(command).encode() + b"\0")
         self.browser.stdin.flush()
+
+    def call(self, method, **params):
+        self.send(method, **params)
         while True:
             while b"\0" not in self.unread:
                 more = self.browser.stdout.read1()

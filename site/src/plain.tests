@@ -34,3 +34,19 @@ pub fn counts(pixels: [u8], size: Size, kind: u8) -> List<Int> {
 
   found
 }
+
+// The rows and columns of the cells along a line between two pixels, in order. A cell has its top
+// and left edges, but not its corners. The steps land on every edge that's crossed, and between.
+pub fn cells_along(from: (Int, Int), to: (Int, Int), pitch: Int, size: Int) -> List<(Int, Int)> {
+  (right, down) = (to.0 - from.0, to.1 - from.1)
+  steps = 2 * max(right.abs(), 1) * max(down.abs(), 1)
+  var found = List<(Int, Int)>()
+  for step in 0..=steps {
+    (x, y, side) = (from.0 * steps + right * step, from.1 * steps + down * step, pitch * steps)
+    is_corner = x % side == 0 and y % side == 0
+    if is_corner or not (0 <= x < size * side and 0 <= y < size * side) { continue }
+    if not found.has((y / side, x / side)) { found.push((y / side, x / side)) }
+  }
+
+  found
+}

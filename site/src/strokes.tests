@@ -1,6 +1,13 @@
 // Which cells a drag takes.
+import json
+import random { Rng }
 import test_tabs { BrowserTab, css }
-import ./player { cells, move_to, open_touch_screen, paint, sheet }
+import ./plain
+import ./player { cells, move_to, open_saved, open_touch_screen, paint, sheet }
+import ./progress { Progress }
+import ./rules/helpers { cell }
+import ./rules/stack { Color }
+import ./rules/tool
 
 with test_tabs
 
@@ -61,4 +68,61 @@ test "a diagonal takes no cell that it meets only at a corner" {
   fresh = front(tab)
   drag(tab, [(15, 15), (75, 75)])
   expect front(tab) == "G...... .G..... ..G...." + fresh[23..]
+}
+
+// A finger goes to each place in eight moves, so it's the slow drag along the mouse's line.
+fn drag_finger(tab: BrowserTab, places: [(Int, Int)]) {
+  tab.finger_down(sheet("forecaster"), F64(places[0].0), F64(places[0].1))
+  for (x, y) in places[1..] { tab.finger_move(sheet("forecaster"), F64(x), F64(y)) }
+  tab.finger_up()
+}
+
+// Half of the strokes keep to the cells' middles, edges and corners.
+fn draw_places(edit rng: Rng) -> List<(Int, Int)> {
+  var places: List<(Int, Int)> = [(rng.below(7) * 30 + 15, rng.below(7) * 30 + 15)]
+  grain = if rng.below(2) == 0 { 15 } else { 1 }
+  for _ in 0..3 {
+    places.push((rng.below(330) / grain * grain - 60, rng.below(330) / grain * grain - 60))
+  }
+
+  places
+}
+
+test "any stroke takes just the cells along its lines, in order, by mouse or by finger" {
+  set_time_limit(120s)
+  var rng = random.new(each(1, 2))
+  is_touch = each(false, true)
+  tab = open_sunday()
+  var expected = Progress().game(:day(:sunday))
+
+  // Each erasing comes after some paint or crosses, and the pencil meets its own crosses.
+  for (brush, is_pencil_on) in [
+    (0, true), (0, true), (1, false), (0, true), (2, false), (4, false), (3, true), (4, true),
+    (3, true), (0, false), (4, false), (0, true),
+  ] {
+    tab.press("{brush + 1}")
+    if tab.attribute("Pencil", "aria-pressed") != "{is_pencil_on}" { tab.press("p") }
+    places = draw_places(edit rng)
+    if is_touch { drag_finger(tab, places) } else { drag(tab, places) }
+
+    var held = tool.of(Color.all.get(brush), is_pencil_on)
+    for i in 1..places.size {
+      spots = plain.cells_along(places[i - 1], places[i], 30, 7)
+      held.apply(edit expected, spots.map(((row, column)) => cell(:forecaster, row, column)))
+    }
+
+    saved = json.decode<Progress>(tab.stored(:unsent, "vanishing-forecaster") else panic("none"))
+    expect saved.game(:day(:sunday)) == expected
+  }
+}
+
+test "a stroke ends at the cell that solves the show, however fast it is" {
+  tab = open_saved("monday", "GYG R.R GRG  GGG GGG YYY  BBY BBB BBB")
+  tab.resize(1366, 657)
+  tab.press("3")
+
+  // This goes from the middle of row 3 to row 1, whose middle has to stay yellow.
+  line = [(105, 175), (105, 35)]
+  if each(false, true) { drag_finger(tab, line) } else { drag(tab, line) }
+  expect front(tab) == "GYG RRR GRG"
 }
