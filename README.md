@@ -44,6 +44,12 @@ Keys 1 to 5 choose a brush, P switches the pencil, F fills in, Z and Y undo and 
 - **While a late show's number waits to be entered, a click or a tap only enters it,** if it's on a layer, Undo, Redo, Start over, Fill in or a hint's button. That's so even if what's typed isn't a show's number.
 - **The second half of a double click paints nothing.** A press on a layer changes nothing if it's within half a second and 30 pixels of a press on any button, or of one that closed a dialog. A brush is a button too, so it paints at once anywhere but that close to where it was picked. Quick presses on a button that stays put all count.
 
+## Strokes
+
+- **A stroke takes just the cells of its own layer that lie along the straight line from each place of the pointer to the next,** in order, so a fast drag takes the same cells as a slow one. That includes its way out of the layer and back in, and goes for paint, the eraser and the pencil.
+- **It takes no cell that it meets only at a corner,** except the one that's pressed. An edge belongs to the cell below it, or to its right.
+- **It ends at the cell that solves the show.**
+
 ## Where the brief left room
 
 - **A shot reveals a cell** if any other color there would change it. So the map is given wherever the forecaster and the desk differ. The desk is given where no shot can tell a see-through desk from one that matches the map. A black pixel reveals all three of its cells, so those are left to the player.
@@ -107,6 +113,7 @@ The compiler also keeps the answer out of sight: no code outside rules/ and show
 - That every move on the screen is saved or warned of, in drawn sessions of two tabs whose storage fills and empties, and that the warning stays in view.
 - That Undo and Redo go on from where each show was left, by button and by key, for every kind of step, and in drawn sessions against a plain model. That they never take back another tab's work.
 - That a press changes no show that it didn't go down on: on each layer and each button that makes a move while a number waits, and with a button or a key held. That a press on a layer changes nothing if it repeats one on a button, for each kind of button.
+- Which cells a stroke takes. Thousands of drawn lines, whole and in steps, are compared with a plain walk in whole numbers, and so are drawn strokes of each tool on the page, by mouse and by finger.
 - Painting and crossing out by mouse, touch and keyboard, interrupted strokes, keys that are held as On air opens, undo, two tabs at once, the phone's layout, the canvases' sharpness and the buttons' contrast.
 
 An index or a `require` that isn't proved is checked at run time. The canvases have descriptions for screen readers, but none has been tried.

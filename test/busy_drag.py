@@ -21,3 +21,10 @@ with chromium.new_profile() as profile, chromium.open_tab(chromium.serve_site(),
         tab.send("Input.dispatchMouseEvent", **mouse("mouseMoved", row, column))
     tab.call("Input.dispatchMouseEvent", **mouse("mouseReleased", 3, 1))
     assert tab.cells("forecaster") == "GGG ..G GGG", tab.cells("forecaster")
+
+    # A page that isn't served securely has only each event's last place.
+    tab.press("2")
+    tab.ask("delete PointerEvent.prototype.getCoalescedEvents")
+    for event, column in [("mousePressed", 1), ("mouseMoved", 3), ("mouseReleased", 3)]:
+        tab.call("Input.dispatchMouseEvent", **mouse(event, 2, column))
+    assert tab.cells("forecaster") == "GGG BBB GGG", tab.cells("forecaster")

@@ -2,7 +2,8 @@
 import storage
 import extra/undo { History }
 import ./easel
-import ./pictures/grid
+import ./pictures/shape { Point }
+import ./pictures/sheet
 import ./progress { Progress }
 import ./rules/game { Game }
 import ./rules/hint { Hint }
@@ -12,12 +13,12 @@ import ./rules/tool { Tool }
 import ./shelf { Shelf }
 import ./shows/show { Show }
 
-// A drag of the brush. `last` is none while the pointer is outside the layer.
+// A drag of the brush. `last` is the pointer's latest place, which may be outside the layer.
 data Stroke {
   pointer: Int,
   layer: Layer,
   tool: Tool,
-  last: Spot? = none,
+  last: Point,
   has_changed: Bool = false,
 }
 
@@ -119,31 +120,43 @@ pub fn switch_pencil() {
   easel.switch_pencil()
 }
 
-pub fn begin_stroke(pointer: Int, cell: Cell, brush: Color?) {
+pub fn begin_stroke(pointer: Int, layer: Layer, point: Point, brush: Color?) {
+  spot = sheet.grid(@size).spot_at(point) else return
+  easel.go_to(Cell { layer, spot })
+  if @is_solved { return }
   held = tool.of(brush, easel.is_pencil_on)
-  if not @is_solved { @stroke = Stroke { pointer, layer: cell.layer, tool: held } }
-  easel.go_to(cell)
-  move_pointer(pointer, cell.layer, cell.spot)
+  continue_stroke(Stroke { pointer, layer, tool: held, last: point }, [spot])
 }
 
-pub fn move_pointer(pointer: Int, over: Layer, spot: Spot?) {
-  easel.point_at(spot)
-  drag = @stroke else return
+// `points` are the places that the pointer has been since it was last heard from.
+pub fn move_pointer(pointer: Int, over: Layer, points: [Point]) {
+  grid = sheet.grid(@size)
+  easel.point_at(grid.spot_at(points.last() else return))
+  var drag = copy @stroke else return
   if drag.pointer != pointer or drag.layer != over { return }
 
+  var spots = List<Spot>()
+  for point in points {
+    spots += grid.spots_along(drag.last, point)
+    drag.last = point
+  }
+
+  continue_stroke(drag, spots)
+}
+
+fn continue_stroke(drag: Stroke, spots: [Spot]) {
   var next = copy @game, held = drag.tool
-  held.apply(edit next, spots_passed(drag.last, spot).map(it => Cell { layer: over, spot: it }))
+  for spot in spots {
+    // A solved show is locked, even against the rest of one move.
+    if next.is_solved() { break }
+    held.apply(edit next, [Cell { layer: drag.layer, spot }])
+  }
 
   // A whole stroke is one step to undo.
   is_changed = next != @game
   if is_changed and not drag.has_changed { @history.record(@game) }
-  @stroke = Stroke { ..drag, tool: held, last: spot, has_changed: drag.has_changed or is_changed }
+  @stroke = Stroke { ..drag, tool: held, has_changed: drag.has_changed or is_changed }
   if is_changed { set_game(next) }
-}
-
-fn spots_passed(from: Spot?, to: Spot?) -> List<Spot> {
-  end = to else return []
-  grid.path(from else return [end], end)
 }
 
 pub fn end_stroke(pointer: Int) {

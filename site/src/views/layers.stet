@@ -1,7 +1,9 @@
 // The three layers that the player paints.
+import browser
 import ../easel
+import ../pictures/shape { Point }
 import ../pictures/sheet
-import ../rules/scene { Cell, Spot }
+import ../rules/scene { Cell }
 import ../rules/stack { Color, Layer }
 import ../session
 import ../words
@@ -37,17 +39,22 @@ pub action focus_sheet(layer: Layer) {
   Window.focus("sheet-{layer.name}")
 }
 
-fn spot_under(event: PointerEvent) -> Spot? {
-  sheet.grid(session.size).spot_at(point_of(event.x, event.y, event.width))
+// The browser merges moves that come faster than the page can draw. Some can't tell them apart.
+fn points_passed(event: PointerEvent) -> List<Point> {
+  latest = point_of(event.x, event.y, event.width)
+  merged = browser.event_of(event.handle)?.as<browser.PointerEvent>() else return [latest]
+  moves = merged.get_coalesced_events() catch _ { return [latest] }
+  (left, top) = (event.client_x - event.x, event.client_y - event.y)
+  moves.map(it => point_of(it.client_x - left, it.client_y - top, event.width)) + [latest]
 }
 
 fn press(layer: Layer, event: PointerEvent) {
   if not presses.admit_pointer() or presses.repeats_button_press(event) { return }
 
-  cell = Cell { layer, spot: spot_under(event) else return }
+  point = point_of(event.x, event.y, event.width)
   scrolling.hold_page_height()
-  if event.button == main_button { session.begin_stroke(event.id, cell, easel.brush) }
-  if event.button == right_button { session.begin_stroke(event.id, cell, none) }
+  if event.button == main_button { session.begin_stroke(event.id, layer, point, easel.brush) }
+  if event.button == right_button { session.begin_stroke(event.id, layer, point, none) }
 }
 
 fn press_key(event: KeyEvent) {
@@ -95,7 +102,7 @@ view Sheet(layer: Layer) {
       on.focus={easel.choose_layer(layer)}
       on.keydown={press_key(event)}
       on.pointerdown={press(layer, event)}
-      on.pointermove={session.move_pointer(event.id, layer, spot_under(event))}
+      on.pointermove={session.move_pointer(event.id, layer, points_passed(event))}
       on.pointerup={session.end_stroke(event.id)}
       on.pointercancel={session.end_stroke(event.id)}
       on.lostpointercapture={session.end_stroke(event.id)}
