@@ -1,5 +1,5 @@
 import test_tabs { BrowserTab, css, open_blank_tab }
-import ../player { cells, dab, middle, move_to, paint, sheet }
+import ../player { cells, dab, enter_number, middle, move_to, open_game, paint, sheet }
 
 with test_tabs
 
@@ -142,4 +142,24 @@ test "a press on an Undo that was disabled until a number was entered takes no s
   tab.pointer_up()
   tab.press("tab")
   expect tab.has_text(css(".caption h2"), "Number 42") and all_cells(tab) == before
+}
+
+fn expect_keys_undo_and_redo(tab: BrowserTab) {
+  for (key, first_cell) in [("z", "."), ("y", "B")] {
+    tab.press(key)
+    expect cells(tab, "forecaster")[..1] == first_cell
+  }
+}
+
+test "after 01, 0 or 10000 is entered, the field reads 1 and the keys undo and redo" {
+  tab = open_game()
+  tab.click("Late show")
+  paint(tab, "forecaster", "B")
+  enter_number(tab, "2")
+  for typed in ["01", "0", "10000"] {
+    enter_number(tab, typed)
+    expect tab.texts(css(".caption h2")) == ["Late show Number 1"]
+    expect tab.value("Late show number") == "1"
+    expect_keys_undo_and_redo(tab)
+  }
 }
