@@ -163,3 +163,32 @@ test "after 01, 0 or 10000 is entered, the field reads 1 and the keys undo and r
     expect_keys_undo_and_redo(tab)
   }
 }
+
+// Each is typed on show 12, beside the number that's then open.
+const entries = [
+  ("7", 7), ("9999", 9999), ("0007", 7), ("012", 12), ("+7", 7), ("0", 12), ("-7", 12),
+  ("10000", 12), ("", 12), ("1.5", 12), ("7.0", 12), ("1e1", 12), ("-", 12),
+]
+
+test "whatever is entered, in whatever way, the field gives the open show's number" {
+  set_time_limit(120s)
+  tab = open_game()
+  tab.click("Late show")
+  for number in ["7", "12", "9999"] {
+    enter_number(tab, number)
+    tab.press_in(sheet("forecaster"), "2")
+    dab(tab, "forecaster", 1, 1)
+  }
+
+  way = each("enter", "tab", "click")
+  for (typed, opened) in entries {
+    enter_number(tab, "12")
+    tab.type("Late show number", typed)
+    if way == "click" { tab.click(css("h1")) } else { tab.press(way) }
+    expect tab.texts(css(".caption h2")) == ["Late show Number {opened}"]
+    expect tab.value("Late show number") == "{opened}"
+    expect tab.is_focused("Late show number") == (way == "enter")
+    tab.focus("Late show number")
+    expect_keys_undo_and_redo(tab)
+  }
+}
