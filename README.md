@@ -34,6 +34,7 @@ Keys 1 to 5 choose a brush, P switches the pencil, F fills in, Z and Y undo and 
 
 - **Each show keeps its own steps,** however many shows are visited, and a new move drops the steps to redo of its own show alone. A show keeps its last 1,000. They aren't saved, so a reload forgets them all.
 - **Undo and Redo change only the show that's open.** Choosing a show isn't a step, and changes no painting, cross or tick. The hint and the cursor go when a show is left.
+- **Once anything is entered in a late show's number, the field gives the open show's,** with no leading zero. What isn't a show's number opens nothing, and a notice says why.
 - **The keys for Undo and Redo work in a late show's number** once it's been entered, though no other shortcut does. Until then, Ctrl+Z takes back the typing.
 - **Coming back to a solved show doesn't open On air,** but a Redo that solves it does.
 - **A show's steps go if another tab changes it,** since Undo would wipe out that tab's work. A show that isn't open keeps them if its paint and crosses are just as they were left when it's opened again.
@@ -113,6 +114,7 @@ The compiler also keeps the answer out of sight: no code outside rules/ and show
 - That every move on the screen is saved or warned of, in drawn sessions of two tabs whose storage fills and empties, and that the warning stays in view.
 - That Undo and Redo go on from where each show was left, by button and by key, for every kind of step, and in drawn sessions against a plain model. That they never take back another tab's work.
 - That a press changes no show that it didn't go down on: on each layer and each button that makes a move while a number waits, and with a button or a key held. That a press on a layer changes nothing if it repeats one on a button, for each kind of button.
+- That the number's field gives the open show's number after each kind of entry.
 - Which cells a stroke takes. Thousands of drawn lines, whole and in steps, are compared with a plain walk in whole numbers, and so are drawn strokes of each tool on the page, by mouse and by finger.
 - Painting and crossing out by mouse, touch and keyboard, interrupted strokes, keys that are held as On air opens, undo, two tabs at once, the phone's layout, the canvases' sharpness and the buttons' contrast.
 

@@ -60,6 +60,7 @@ canvas { display: block; width: 100%; height: auto; aspect-ratio: 1 }
 }
 
 .schedule { display: flex; gap: 2px; padding: 3px; border-radius: 10px; background: #0b0e1a99 }
+.late-number { display: contents }
 .schedule input { width: 5.5em; height: 30px; min-height: 0; margin-left: 2px }
 
 .schedule button {

@@ -45,12 +45,28 @@ pub fn enter_typed_number() {
 }
 
 view LateNumberField(number: LateNumber) {
-  <input
-    type="number"
-    min="1"
-    max="9999"
-    aria-label="Late show number"
-    value={number}
-    on.change={session.open(:late(value))}
-  />
+  var field: HTMLInputElement? = none
+
+  fn show_open_number() {
+    if @field is some(input) { input.value = "{session.late_number}" }
+  }
+
+  // Stet leaves the text as it was typed, and runs the field's own handler only for a show's
+  // number. The browser reads "+7" or "7." as 7, so on show 7 those come with no change.
+  <span
+    class="late-number"
+    on.change={show_open_number()}
+    on.keydown.enter={if not is_typing_number() { show_open_number() }}
+    on.focusout={show_open_number()}
+  >
+    <input
+      type="number"
+      min="1"
+      max="9999"
+      aria-label="Late show number"
+      value={number}
+      on.mount={@field = element}
+      on.change={session.open(:late(value))}
+    />
+  </span>
 }

@@ -192,3 +192,13 @@ test "whatever is entered, in whatever way, the field gives the open show's numb
     expect_keys_undo_and_redo(tab)
   }
 }
+
+// The field's value is 12 either way, so this looks at what Backspace takes.
+test "the field drops a point that's entered after the open show's number" {
+  tab = open_game()
+  tab.click("Late show")
+  enter_number(tab, "12")
+  for key in ["end", ".", each("enter", "tab")] { tab.press(key) }
+  for key in ["end", "backspace"] { tab.press_in("Late show number", key) }
+  expect tab.value("Late show number") == "1"
+}
