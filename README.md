@@ -62,7 +62,7 @@ Keys 1 to 5 choose a brush, P switches the pencil, F fills in, Z and Y undo and 
 - **On air opens with its whole picture in view,** in any window of at least 360 by 640 or 640 by 360.
 - **A key that went down before On air opened does nothing there,** whether it repeats or is let go.
 - **Start over takes one click,** and Undo is the way back, even after a look at another show. That ends with a reload, or when another tab changes the show.
-- **A reload opens the show that was last chosen** in any tab.
+- **A reload opens the show that was last chosen** in any tab, but for the case under Limits.
 - **A move on an out-of-date painting is dropped.** If another tab has painted the show unnoticed, this tab shows that painting instead.
 - **Saves outlast a browser that's killed.** What earlier versions saved is carried over, and left as it was, so going back to one of those would show the paintings from before the upgrade.
 - **The game shows only once the latest save is back,** so no press can come too early. If that takes over a second, the page says that it's looking for the paintings.
@@ -74,6 +74,9 @@ Keys 1 to 5 choose a brush, P switches the pencil, F fills in, Z and Y undo and 
 ## Limits
 
 - **A killed browser's last moves come back from IndexedDB.** A move made a few milliseconds before the kill may not have reached it. If it refuses to open, or hasn't answered in about 40 seconds, the game goes on from the browser's older copy, and the next save makes that final.
+- **A reload can open a show that wasn't the last one chosen.** Choosing the show that's already open isn't saved, so if another tab has chosen a different one, a reload opens that. Nothing is lost.
+- **The pictures go blank if the browser's graphics restart,** as when a driver resets. They come back when the cursor moves to another cell, or with a reload. Nothing is lost.
+- **A pinch or a swipe that starts on a layer paints,** and doesn't zoom or scroll. Undo takes the paint back.
 
 ## What's proved
 
@@ -132,9 +135,10 @@ An index or a `require` that isn't proved is checked at run time. The canvases h
 | shelf.stet | The steps to undo and redo of the shows that aren't open |
 | keys.stet, words.stet | The shortcuts, and the sentences that describe the game |
 | pencil.tests | The pencil, Fill in and their hints, as a player uses them |
+| strokes.tests | The cells that a drag takes |
 | undo.tests | Undo and Redo from show to show |
 | saving.tests | Drawn sessions of two tabs, checked against what the browser has stored |
-| plain.tests, views/reader.tests | The plain model that pictures are checked against, and the reader of a canvas's digits |
+| plain.tests, views/reader.tests | The plain models that pictures and strokes are checked against, and the reader of a canvas's digits |
 
 The scripts in test/ do what a page test can't, such as killing a real Chromium.
 

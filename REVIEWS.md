@@ -1,5 +1,7 @@
 # Reviews
 
+Bugs 1 to 4 and 6 to 8 below have been fixed. README.md gives 5 and 9 as limits, and the owner has settled every question with no change.
+
 ## 2027-01-09, of b157474
 
 ### What I tried

@@ -98,6 +98,7 @@ with chromium.new_profile() as killed, chromium.new_profile() as earlier:
                 tab.wait_for("document.querySelector('.aired')", "The tick didn't come back.")
                 assert read_save(tab) == latest
                 assert not tab.ask("Boolean(document.querySelector('.help'))")
+                assert tab.ask("document.querySelector('[aria-current=true]').ariaLabel") == "Tuesday"
 
 # The wait also ends in a browser that allows no database.
 with chromium.new_profile() as profile, chromium.open_blank_tab(profile) as tab:
