@@ -14,13 +14,7 @@ import ./shelf { Shelf }
 import ./shows/show { Show }
 
 // A drag of the brush. `last` is the pointer's latest place, which may be outside the layer.
-data Stroke {
-  pointer: Int,
-  layer: Layer,
-  tool: Tool,
-  last: Point,
-  has_changed: Bool = false,
-}
+data Stroke { pointer: Int, layer: Layer, tool: Tool, last: Point, has_changed: Bool = false }
 
 const saved_key = "vanishing-forecaster"
 

@@ -39,7 +39,8 @@ pub action focus_sheet(layer: Layer) {
   Window.focus("sheet-{layer.name}")
 }
 
-// The browser merges moves that come faster than the page can draw. Some can't tell them apart.
+// The browser merges moves that come faster than the page can draw. It lists them only for a page
+// that's served securely.
 fn points_passed(event: PointerEvent) -> List<Point> {
   latest = point_of(event.x, event.y, event.width)
   merged = browser.event_of(event.handle)?.as<browser.PointerEvent>() else return [latest]

@@ -1,5 +1,4 @@
-// Decides whether a press may make a move, which it may only on what the player saw as it went
-// down.
+// Lets a press make a move only on what the player could see as it went down.
 import browser
 import ../session
 import ../shows/show { Show }
@@ -15,8 +14,8 @@ var pointer_show: Show? = none
 var key_shows = Map<Text, Show>()
 var button_press: ButtonPress? = none
 
-// A handler would be too late, since Stet enters a typed number before it runs one for a mouse. Nor
-// would it hear the buttons of Stet's notices.
+// Stet enters a typed number before it runs a mouse's handler, so these listen from the page's
+// start, ahead of Stet. They also hear the buttons of its notices, which are outside the views.
 task watch_presses {
   window.on_pointerdown(press => note_pointer_down(press), capture: true)
   window.on_click(click => if click.detail > 0 { note_if_on_button(click) }, capture: true)
