@@ -42,7 +42,7 @@ Keys 1 to 5 choose a brush, P switches the pencil, F fills in, Z and Y undo and 
 ## Presses
 
 - **A press changes only the show that was on the screen when it went down.** A button or a key that's still held when another show opens makes no move there.
-- **While a late show's number waits to be entered, a click or a tap only enters it,** if it's on a layer, Undo, Redo, Start over, Fill in or a hint's button. That's so even if what's typed isn't a show's number.
+- **While a late show's number waits to be entered, a click or a tap only enters it,** if it's on a layer, Undo, Redo, Start over, Fill in or a hint's button. That's so even if what's typed isn't a show's number. Hint makes no move, so it enters the number and hints at that show.
 - **The second half of a double click paints nothing.** A press on a layer changes nothing if it's within half a second and 30 pixels of a press on any button, or of one that closed a dialog. A brush is a button too, so it paints at once anywhere but that close to where it was picked. Quick presses on a button that stays put all count.
 
 ## Strokes
@@ -77,6 +77,7 @@ Keys 1 to 5 choose a brush, P switches the pencil, F fills in, Z and Y undo and 
 - **A reload can open a show that wasn't the last one chosen.** Choosing the show that's already open isn't saved, so if another tab has chosen a different one, a reload opens that. Nothing is lost.
 - **The pictures go blank if the browser's graphics restart,** as when a driver resets. They come back when the cursor moves to another cell, or with a reload. Nothing is lost.
 - **A pinch or a swipe that starts on a layer paints,** and doesn't zoom or scroll. Undo takes the paint back.
+- **A digit appended to a late show's number after an entry like "12." is refused with a notice,** until the number is typed afresh.
 
 ## What's proved
 
