@@ -1,10 +1,7 @@
 import ../plain
-import ../rules/helpers { crossed_at_random, cell, drawn, scrambled, under_way }
+import ../rules/helpers { cell, crossed_at_random, drawn, example_game, scrambled, under_way }
 import ../rules/puzzle { Puzzle }
 import ../rules/sketch
-
-// Without green, this shows blue and red over black and yellow.
-fn example() -> Game { Game(Puzzle(drawn(2, "GR GG  GB GY  BY GR"))) }
 
 // The numbers whose middles pass the test, in reading order.
 fn numbers(shapes: [Shape], is_wanted: fn(Point) -> Bool) -> List<Int> {
@@ -31,7 +28,7 @@ fn tile_at(shapes: [Shape], x: F64, y: F64) -> Text? {
 }
 
 test "the rows' counts are on the right, and the columns' are below" {
-  shapes = draw(example(), :green)
+  shapes = draw(example_game(), :green)
 
   // The lanes are blue, red, yellow and black.
   expect numbers(shapes, at => at.x > 64.0 and at.y < 32.0) == [1, 1, 0, 0]
@@ -41,7 +38,7 @@ test "the rows' counts are on the right, and the columns' are below" {
 }
 
 test "the preview shows the painting, and not the answer" {
-  game = Game.resume(example().puzzle, drawn(2, "GY G.  .. G.  R. G."))
+  game = Game.resume(example_game().puzzle, drawn(2, "GY G.  .. G.  R. G."))
   shapes = draw(game, :green)
   expect tile_at(shapes, 16.0, 16.0) == ink.of(:lit(:red))
   expect tile_at(shapes, 48.0, 16.0) == ink.of(:lit(:yellow))
@@ -50,7 +47,7 @@ test "the preview shows the painting, and not the answer" {
 }
 
 test "a count is lit, goes out when it's met, and is white when it's overrun" {
-  var game = example()
+  var game = example_game()
   expect tile_at(draw(game, :green), 79.0, 16.0) == ink.of(:lit(:red))
   game.paint(cell(:forecaster, 0, 0), :red)
   expect tile_at(draw(game, :green), 79.0, 16.0) is none

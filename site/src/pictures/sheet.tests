@@ -1,11 +1,11 @@
 import ../plain
 import ../rules/game { Cross }
-import ../rules/helpers { crossed_at_random, drawn, scrambled, under_way }
+import ../rules/helpers { crossed_at_random, example_scene, scrambled, under_way }
 import ../rules/puzzle { Puzzle }
 import ../rules/sketch
 
 test "a padlock marks each given cell, and no other" {
-  hidden = drawn(2, "GR GG  GB GY  BY GR")
+  hidden = example_scene()
   var locked = List<Spot>()
   for shape in draw(Game.resume(Puzzle(hidden), hidden), :map) {
     if shape is :symbol(outline, area, _) and outline == padlock {

@@ -1,12 +1,10 @@
 import ../plain
-import ../rules/helpers { drawn, scrambled }
+import ../rules/helpers { example_scene, scrambled }
 import ../rules/sketch
-
-fn example() -> Scene { drawn(2, "GR GG  GB GY  BY GR") }
 
 // How many stretches the line of sight has, and where it stops.
 fn sight(removed: Color, row: Int, column: Int) -> (Int, Point?) {
-  shapes = draw(example(), removed, 1.0, Spot { row, column })
+  shapes = draw(example_scene(), removed, 1.0, Spot { row, column })
   var stop: Point? = none
   for shape in shapes {
     if shape is :tile(area, _, fill) and fill == ink.white { stop = area.center() }
@@ -30,9 +28,9 @@ test "the line of sight stops at the first cell that isn't removed" {
 
 test "the face is on its cell, and vanishes with it" {
   face = [Spot { row: 0, column: 1 }]
-  expect draw_face(example(), :green, 0.0, face)
+  expect draw_face(example_scene(), :green, 0.0, face)
     == [:symbol(smile, Area { x: 50.0, y: 0.0, width: 50.0, height: 50.0 }, ink.dark)]
-  expect draw_face(example(), :red, 0.0, face).is_empty()
+  expect draw_face(example_scene(), :red, 0.0, face).is_empty()
 }
 
 test "once the layers close, each pixel is the frontmost color that's left" (
@@ -54,7 +52,7 @@ test "once the layers close, each pixel is the frontmost color that's left" (
 }
 
 test "each cell of the map that's left has its own color's symbol" {
-  outlines = draw(example(), :green, 0.0, none).filter_map(shape => match shape {
+  outlines = draw(example_scene(), :green, 0.0, none).filter_map(shape => match shape {
     :symbol(outline, _, _) => some(outline)
     else => none
   })

@@ -1,9 +1,7 @@
-import ./helpers { cell, crossed_at_random, drawn, scrambled, under_way }
-
-fn example() -> Game { Game(Puzzle(drawn(2, "GR GG  GB GY  BY GR"))) }
+import ./helpers { cell, crossed_at_random, drawn, example_game, scrambled, under_way }
 
 test "a blank cell can be painted and wiped, but a given one can't" {
-  var game = example()
+  var game = example_game()
   game.paint(cell(:desk, 0, 0), :red)
   game.paint(cell(:map, 0, 1), none)
   expect not game.is_started()
@@ -14,7 +12,7 @@ test "a blank cell can be painted and wiped, but a given one can't" {
 }
 
 test "a count is short, then met, then over" {
-  var game = example()
+  var game = example_game()
   greens = Tally { removed: :blue, line: :row(0), pixel: :lit(:green) }
   expect game.target(greens) == 1 and game.standing(greens) == :short
   game.paint(cell(:forecaster, 0, 0), :green)
@@ -24,7 +22,7 @@ test "a count is short, then met, then over" {
 }
 
 test "the game is solved by its last right cell" {
-  var game = Game.resume(example().puzzle, drawn(2, "GR GG  GB GY  BY .R"))
+  var game = Game.resume(example_game().puzzle, drawn(2, "GR GG  GB GY  BY .R"))
   expect not game.is_solved()
   game.paint(cell(:map, 1, 0), :blue)
   expect not game.is_solved()
@@ -33,7 +31,7 @@ test "the game is solved by its last right cell" {
 }
 
 test "a saved painting can't change a given cell" {
-  game = Game.resume(example().puzzle, drawn(2, "Y. ..  R. ..  .. .B"))
+  game = Game.resume(example_game().puzzle, drawn(2, "Y. ..  R. ..  .. .B"))
   expect game.painting == drawn(2, "Y. ..  G. ..  .Y .R")
 }
 

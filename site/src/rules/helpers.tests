@@ -13,6 +13,13 @@ pub fn drawn(size: Size, text: Str) -> Scene {
   sketch.read(size, text) else panic("the test's scene is misdrawn")
 }
 
+// Without green, this shows blue and red over black and yellow. Without red, it shows green and
+// blue over green and green.
+pub fn example_scene() -> Scene { drawn(2, "GR GG  GB GY  BY GR") }
+
+// The desk's top left cell is given, and so is the map's right column.
+pub fn example_game() -> Game { Game(Puzzle(example_scene())) }
+
 // A complete scene of noise, which is the hardest kind to solve.
 pub fn scrambled(size: Size, seed: Int) -> Scene {
   var rng = random.new(seed), scene = Scene.blank(size)

@@ -1,9 +1,9 @@
-import ./helpers { cell, crossed_at_random, drawn, scrambled, under_way }
+import ./helpers { cell, crossed_at_random, drawn, example_scene, scrambled, under_way }
 import ./puzzle { Puzzle }
 import ./stack { Layer }
 
 test "a mistake is pointed out before any step" {
-  game = Game.resume(Puzzle(drawn(2, "GR GG  GB GY  BY GR")), drawn(2, ".R ..  .. .B  .. .."))
+  game = Game.resume(Puzzle(example_scene()), drawn(2, ".R ..  .. .B  .. .."))
   expect find(game) == Hint { cell: cell(:desk, 1, 1), remedy: :wipe, reasons: [] }
 }
 
@@ -30,7 +30,7 @@ test "hints finish any game, and each reason is a count that its color would ove
 }
 
 test "there's no hint once the game is solved" {
-  hidden = drawn(2, "GR GG  GB GY  BY GR")
+  hidden = example_scene()
   expect find(Game.resume(Puzzle(hidden), hidden)) is none
 }
 

@@ -1,8 +1,8 @@
-import ./helpers { drawn, scrambled }
+import ./helpers { drawn, example_scene, scrambled }
 import ./sketch
 
 test "only the cells that no shot reveals are given, if the rest can be worked out" {
-  puzzle = Puzzle(drawn(2, "GR GG  GB GY  BY GR"))
+  puzzle = Puzzle(example_scene())
   expect puzzle.givens == drawn(2, ".. ..  G. ..  .Y .R")
 }
 

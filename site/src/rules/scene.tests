@@ -1,27 +1,23 @@
-import ./helpers { cell, drawn }
-
-// Without green, this shows blue and red over black and yellow. Without red, it shows green and
-// blue over green and green.
-fn example() -> Scene { drawn(2, "GR GG  GB GY  BY GR") }
+import ./helpers { cell, drawn, example_scene }
 
 fn counts(scene: Scene, removed: Color, line: Line) -> List<Int> {
   pixels.map(pixel => scene.count(Tally { removed, line, pixel }))
 }
 
 test "a line's counts are of green, blue, red, yellow and black" {
-  expect counts(example(), :green, :row(0)) == [0, 1, 1, 0, 0]
-  expect counts(example(), :green, :row(1)) == [0, 0, 0, 1, 1]
-  expect counts(example(), :green, :column(0)) == [0, 1, 0, 0, 1]
-  expect counts(example(), :red, :column(0)) == [2, 0, 0, 0, 0]
-  expect counts(example(), :red, :column(1)) == [1, 1, 0, 0, 0]
+  expect counts(example_scene(), :green, :row(0)) == [0, 1, 1, 0, 0]
+  expect counts(example_scene(), :green, :row(1)) == [0, 0, 0, 1, 1]
+  expect counts(example_scene(), :green, :column(0)) == [0, 1, 0, 0, 1]
+  expect counts(example_scene(), :red, :column(0)) == [2, 0, 0, 0, 0]
+  expect counts(example_scene(), :red, :column(1)) == [1, 1, 0, 0, 0]
 }
 
 test "a pixel that depends on an unpainted cell isn't counted" {
-  var scene = example()
+  var scene = example_scene()
   scene.paint(cell(:desk, 0, 0), none)
   expect counts(scene, :green, :row(0)) == [0, 0, 1, 0, 0]
   expect counts(scene, :blue, :row(0)) == [1, 0, 1, 0, 0]
-  expect example().is_complete() and not scene.is_complete()
+  expect example_scene().is_complete() and not scene.is_complete()
 }
 
 test "different scenes can have the same counts" {

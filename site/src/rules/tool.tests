@@ -1,9 +1,6 @@
-import ./helpers { cell, drawn }
-import ./puzzle { Puzzle }
+import ./helpers { cell, example_game }
 
-// The desk's top left cell is given, and its other three are blank.
-fn example() -> Game { Game(Puzzle(drawn(2, "GR GG  GB GY  BY GR"))) }
-
+// The first of these is given, and the other three are blank.
 const desk = [cell(:desk, 0, 0), cell(:desk, 0, 1), cell(:desk, 1, 0), cell(:desk, 1, 1)]
 
 fn stroke(edit game: Game, brush: Color?, is_pencil_on: Bool, cells: [Cell]) {
@@ -14,26 +11,26 @@ fn stroke(edit game: Game, brush: Color?, is_pencil_on: Bool, cells: [Cell]) {
 fn showing(game: Game) -> List<List<Color>> { desk.map(place => game.crossed_out(place)) }
 
 test "the first blank cell decides a stroke, even if it's met on a later move" {
-  var game = example()
+  var game = example_game()
   stroke(edit game, :red, true, desk[1..3])
   expect showing(game) == [[], [:red], [:red], []] and game.is_started()
 
   var held = of(:red, true)
   for place in desk { held.apply(edit game, [place]) }
-  expect game == example() and not game.is_started()
+  expect game == example_game() and not game.is_started()
 }
 
 test "a stroke that adds a cross leaves it where it already is" {
-  var game = example()
+  var game = example_game()
   stroke(edit game, :red, true, [desk[2]])
   stroke(edit game, :blue, true, [desk[2]])
   stroke(edit game, :red, true, desk)
   expect showing(game) == [[], [:red], [:blue, :red], [:red]]
-  expect game.painting == example().painting
+  expect game.painting == example_game().painting
 }
 
 test "paint hides a cell's crosses, and keeps the pencil and its eraser from them" {
-  var game = example()
+  var game = example_game()
   stroke(edit game, :red, true, desk)
   stroke(edit game, :red, false, [desk[1]])
   expect showing(game) == [[], [], [:red], [:red]]
@@ -45,7 +42,7 @@ test "paint hides a cell's crosses, and keeps the pencil and its eraser from the
 }
 
 test "the order in which crosses were made doesn't tell two games apart" {
-  var forward = example(), backward = example()
+  var forward = example_game(), backward = example_game()
   stroke(edit forward, :red, true, desk)
   stroke(edit backward, :red, true, desk.reversed())
   expect forward == backward
