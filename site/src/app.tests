@@ -1,5 +1,5 @@
-import test_tabs { css, open_blank_tab }
-import ./player { cells, open_game, sheet }
+import test_tabs { css }
+import ./player { cells, open_game, open_touch_screen, sheet }
 
 with test_tabs
 
@@ -23,11 +23,7 @@ test "the whole game fits a laptop's window" {
 }
 
 test "on a phone, a tap on a small layer enlarges it and paints nothing" {
-  tab = open_blank_tab()
-  tab.add_touch_screen()
-  tab.resize(360, 740)
-  tab.visit("/")
-  tab.tap("Start painting")
+  tab = open_touch_screen(360, 740)
   expect tab.bounding_box(sheet("desk")).width < 110.0
   tab.tap("Enlarge the desk")
   expect tab.bounding_box(sheet("desk")).width > 220.0

@@ -1,23 +1,13 @@
 // Crossing colors out, as a player does it.
 import test_tabs { BrowserTab, css, open_tab, role, wait }
 import ./player {
-  cells, cross_out, crosses, dab, expect_picture_in_view, middle, move_to, open_game, open_saved,
-  open_touch_screen, paint, sheet, warns,
+  all_cells, cells, cross_out, crosses, dab, drag, drag_through, expect_picture_in_view, middle,
+  move_to, open_game, open_saved, open_touch_screen, paint, sheet, warns,
 }
 
 with test_tabs
 
 fn is_pencil_on(tab: BrowserTab) -> Bool { tab.attribute("Pencil", "aria-pressed") == "true" }
-
-// The stops are rows and columns.
-fn drag(tab: BrowserTab, layer: Str, stops: [(Int, Int)]) {
-  for i, (row, column) in stops {
-    move_to(tab, layer, row, column)
-    if i == 0 { tab.pointer_down() }
-  }
-
-  tab.pointer_up()
-}
 
 // The crosses on the forecaster's first row, and then on the first cell of its second.
 fn corner(tab: BrowserTab) -> List<Text> {
@@ -36,13 +26,13 @@ test "a stroke adds or removes a cross, and is undone, saved and started over as
   before = shots(tab)
   expect not is_pencil_on(tab)
   for key in ["p", "2"] { tab.press(key) }
-  drag(tab, "forecaster", [(1, 1), (1, 3)])
+  drag_through(tab, "forecaster", [(1, 1), (1, 3)])
   expect corner(tab) == ["B", "B", "B", ""]
   expect tab.texts(css(".forecaster .blanks")) == ["9 to paint"] and shots(tab) == before
 
-  drag(tab, "forecaster", [(2, 1), (1, 1)])
+  drag_through(tab, "forecaster", [(2, 1), (1, 1)])
   expect corner(tab) == ["B", "B", "B", "B"]
-  drag(tab, "forecaster", [(1, 2), (1, 3), (1, 2)])
+  drag_through(tab, "forecaster", [(1, 2), (1, 3), (1, 2)])
   expect corner(tab) == ["B", "", "", "B"]
   tab.click("Undo")
   expect corner(tab) == ["B", "B", "B", "B"]
@@ -63,9 +53,9 @@ test "a stroke passes over paint to the first blank cell, and a held key counts 
   tab = open_game()
   paint(tab, "desk", "... G..")
   for key in ["p", "3"] { tab.press(key) }
-  drag(tab, "desk", [(1, 1), (2, 1), (3, 1)])
+  drag_through(tab, "desk", [(1, 1), (2, 1), (3, 1)])
   expect [1, 2, 3].map(row => crosses(tab, "desk", row, 1)) == ["", "", "R"]
-  drag(tab, "desk", [(1, 1), (2, 1), (3, 1)])
+  drag_through(tab, "desk", [(1, 1), (2, 1), (3, 1)])
   expect crosses(tab, "desk", 3, 1) == "" and cells(tab, "desk") == "G.G G.. ..."
 
   key = each("space", "enter")
@@ -149,12 +139,7 @@ test "a finger crosses out, and its stroke keeps to its decision after leaving t
   tab.tap("Pencil")
   (left, top) = middle(tab, "forecaster", 1, 1)
   (right, _) = middle(tab, "forecaster", 1, 3)
-  tab.finger_down(sheet("forecaster"), left, top)
-  for (x, y) in [(right, top), (right, -20.0), (right, top)] {
-    tab.finger_move(sheet("forecaster"), x, y)
-  }
-
-  tab.finger_up()
+  drag(tab, "forecaster", [(left, top), (right, top), (right, -20.0), (right, top)], is_touch: true)
   expect corner(tab) == ["G", "G", "G", ""] and cells(tab, "forecaster") == "... ... ..."
 }
 
@@ -188,18 +173,14 @@ fn open_crossed() -> BrowserTab {
   tab
 }
 
-fn layers(tab: BrowserTab) -> Text {
-  ["forecaster", "desk", "map"].map(layer => cells(tab, layer)).join("  ")
-}
-
 test "Fill in goes by the crosses alone, with the pencil on or off, as one step" {
   set_time_limit(120s)
   tab = open_crossed()
   if each(true, false) { tab.press("p") }
   tab.click("Fill in")
-  expect layers(tab) == "G.. ... ...  G.G ... R..  .B. BBB BBB" and tab.is_disabled("Fill in")
+  expect all_cells(tab) == "G.. ... ...  G.G ... R..  .B. BBB BBB" and tab.is_disabled("Fill in")
   for key in ["f", "z"] { tab.press(key) }
-  expect layers(tab) == "... ... ...  G.G ... ...  .B. BBB BBB" and tab.is_enabled("Fill in")
+  expect all_cells(tab) == "... ... ...  G.G ... ...  .B. BBB BBB" and tab.is_enabled("Fill in")
   expect corner(tab) == ["BRY", "", "BR", ""] and crosses(tab, "desk", 3, 1) == "GBY"
 }
 
@@ -236,7 +217,7 @@ test "hints mend the paint, then the crosses, and then go on, with the pencil on
     tab.click(button)
   }
 
-  expect layers(tab) == "GY. ... ...  G.G ... ...  .B. BBB BBB"
+  expect all_cells(tab) == "GY. ... ...  G.G ... ...  .B. BBB BBB"
     and corner(tab) == ["", "", "BR", ""]
   expect crosses(tab, "desk", 3, 1) == "" and crosses(tab, "map", 1, 1) == ""
 }

@@ -9,11 +9,17 @@ pub fn open_game() -> BrowserTab {
   tab
 }
 
-pub fn open_touch_screen(width: Int, height: Int) -> BrowserTab {
+// The help is still open.
+pub fn visit_on_touch_screen(width: Int, height: Int) -> BrowserTab {
   tab = open_blank_tab()
   tab.add_touch_screen()
   tab.resize(width, height)
   tab.visit("/")
+  tab
+}
+
+pub fn open_touch_screen(width: Int, height: Int) -> BrowserTab {
+  tab = visit_on_touch_screen(width, height)
   tab.tap("Start painting")
   tab
 }
@@ -43,6 +49,13 @@ pub fn cells(tab: BrowserTab, layer: Str) -> Text {
     .replace("blue", "B")
     .replace("red", "R")
     .replace("yellow", "Y")
+}
+
+pub fn front(tab: BrowserTab) -> Text { cells(tab, "forecaster") }
+
+// All three layers, from front to back, with two spaces between them.
+pub fn all_cells(tab: BrowserTab) -> Text {
+  ["forecaster", "desk", "map"].map(layer => cells(tab, layer)).join("  ")
 }
 
 // The middle of a cell, in pixels. Rows and columns are numbered from 1, as the page says them.
@@ -86,6 +99,27 @@ pub fn dab(tab: BrowserTab, layer: Str, row: Int, column: Int) {
   move_to(tab, layer, row, column)
   tab.pointer_down()
   tab.pointer_up()
+}
+
+// Places are in pixels from the layer's top left. The mouse goes to each in one move, and a finger
+// in eight, so it makes the slow drag along the mouse's line.
+pub fn drag(tab: BrowserTab, layer: Str, places: [(F64, F64)], is_touch: Bool = false) {
+  (start_x, start_y) = places[0]
+  if is_touch {
+    tab.finger_down(sheet(layer), start_x, start_y)
+    for (x, y) in places[1..] { tab.finger_move(sheet(layer), x, y) }
+    tab.finger_up()
+  } else {
+    tab.point_at(sheet(layer), start_x, start_y)
+    tab.pointer_down()
+    for (x, y) in places[1..] { tab.point_at(sheet(layer), x, y) }
+    tab.pointer_up()
+  }
+}
+
+// Drags the mouse through the middles of these rows and columns.
+pub fn drag_through(tab: BrowserTab, layer: Str, stops: [(Int, Int)]) {
+  drag(tab, layer, stops.map(((row, column)) => middle(tab, layer, row, column)))
 }
 
 // Clicks or taps a point of the window, whatever is there, even a disabled button.

@@ -2,7 +2,7 @@
 import json
 import random { Rng }
 import test_tabs { BrowserTab, css, open_tab }
-import ./player { cells, dab, move_to, open_game, warns }
+import ./player { all_cells, dab, move_to, open_game, warns }
 import ./progress { Progress }
 import ./rules/helpers { cell }
 import ./rules/sketch
@@ -55,8 +55,7 @@ fn Player.act(edit self, edit rng: Rng, has_pencil: Bool) {
 
 fn Player.look(edit self, stored: [Text], has_pencil: Bool) {
   at = if @tab.texts(css("[aria-current=true]")) == ["Mon"] { 0 } else { 1 }
-  var shown =
-    ["forecaster", "desk", "map"].map(layer => cells(@tab, layer)).join("").replace(" ", "")
+  var shown = all_cells(@tab).replace(" ", "")
   if has_pencil {
     move_to(@tab, "forecaster", 1, 1)
     shown += @tab.texts(css(".cursor"))[0]

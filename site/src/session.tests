@@ -1,5 +1,5 @@
 import test_tabs { css, open_blank_tab, open_tab, role }
-import ./player { cells, dab, move_to, open_game, sheet, warns }
+import ./player { cells, dab, drag_through, enter_number, move_to, open_game, sheet, warns }
 
 with test_tabs
 
@@ -7,11 +7,7 @@ test "a whole stroke is undone and redone at once" {
   tab = open_game()
   expect tab.is_disabled("Undo") and tab.is_disabled("Redo")
   dab(tab, "forecaster", 3, 1)
-  move_to(tab, "forecaster", 1, 1)
-  tab.pointer_down()
-  move_to(tab, "forecaster", 1, 2)
-  move_to(tab, "forecaster", 1, 3)
-  tab.pointer_up()
+  drag_through(tab, "forecaster", [(1, 1), (1, 2), (1, 3)])
   tab.click("Undo")
   expect cells(tab, "forecaster") == "... ... G.."
   tab.click("Redo")
@@ -87,8 +83,7 @@ test "a late show is chosen by its number, which is remembered" {
   tab.click("Late show")
   expect tab.has_text(css(".caption h2"), "Number 1")
   for typed in ["42", "0", "", "10000", "1.5"] {
-    tab.type("Late show number", typed)
-    tab.press("enter")
+    enter_number(tab, typed)
     expect tab.has_text(css(".caption h2"), "Number 42")
   }
 
@@ -101,14 +96,12 @@ test "a late show is chosen by its number, which is remembered" {
 test "the browser makes the same late shows" {
   tab = open_game()
   tab.click("Late show")
-  tab.type("Late show number", "2")
-  tab.press("enter")
+  enter_number(tab, "2")
   expect cells(tab, "forecaster") == "Y.RR.B B.Y..B .R.... ...... ...... ....R."
   expect cells(tab, "desk") == ".G..G. .G..G. G....G GGB.GG ...GBB YY...B"
   expect cells(tab, "map") == "R.RR.R R.RR.R .RRRR. ...B.. YYG.BB Y.GBBB"
 
-  tab.type("Late show number", "9999")
-  tab.press("enter")
+  enter_number(tab, "9999")
   expect cells(tab, "forecaster") == "...... ...... ...... R..... ...... ......"
   expect cells(tab, "desk") == "..GR.R RRR.RR .Y.... .G.... ....BB .....B"
   expect cells(tab, "map") == ".GG.B. R..BR. ..BBBB Y.YBBB YYYYBB YYYYYB"
@@ -197,12 +190,7 @@ test "whatever is done in a tab that's out of date, it shows and keeps the newer
   tab.click("Hint")
   tab.store(:unsent, saved_key, other_tabs_monday, is_heard: false)
   match each("drag", "space", "Undo", "Redo", "Start over", "Paint it") {
-    "drag" => {
-      move_to(tab, "desk", 3, 1)
-      tab.pointer_down()
-      move_to(tab, "desk", 3, 3)
-      tab.pointer_up()
-    }
+    "drag" => drag_through(tab, "desk", [(3, 1), (3, 3)])
     "space" => tab.press_in(sheet("forecaster"), "space")
     button => tab.click(button)
   }

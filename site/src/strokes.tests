@@ -3,7 +3,7 @@ import json
 import random { Rng }
 import test_tabs { BrowserTab, css }
 import ./plain
-import ./player { cells, move_to, open_saved, open_touch_screen, paint, sheet }
+import ./player { drag, front, move_to, open_saved, open_touch_screen, paint, sheet }
 import ./progress { Progress }
 import ./rules/helpers { cell }
 import ./rules/stack { Color }
@@ -19,28 +19,16 @@ fn open_sunday() -> BrowserTab {
   tab
 }
 
-// Places are in pixels from the forecaster's top left. The mouse goes to each in one move.
-fn drag(tab: BrowserTab, places: [(Int, Int)]) {
-  for i, (x, y) in places {
-    tab.point_at(sheet("forecaster"), F64(x), F64(y))
-    if i == 0 { tab.pointer_down() }
-  }
-
-  tab.pointer_up()
-}
-
-fn front(tab: BrowserTab) -> Text { cells(tab, "forecaster") }
-
 test "a sweep out of the layer takes the whole row, as one step" {
   tab = open_sunday()
   fresh = front(tab)
-  drag(tab, [(15, 15), (415, 15)])
+  drag(tab, "forecaster", [(15.0, 15.0), (415.0, 15.0)])
   expect front(tab) == "GGGGGGG" + fresh[7..]
   tab.press("z")
   expect front(tab) == fresh and tab.is_disabled("Undo")
 
   tab.press("p")
-  drag(tab, [(15, 15), (415, 15)])
+  drag(tab, "forecaster", [(15.0, 15.0), (415.0, 15.0)])
   for column in 1..=7 {
     move_to(tab, "forecaster", 1, column)
     expect tab.texts(css(".cursor")) == ["Forecaster, row 1, column {column}: blank, not green"]
@@ -50,7 +38,7 @@ test "a sweep out of the layer takes the whole row, as one step" {
 test "a drag takes the cells on its way back into the layer, and none while it's outside" {
   tab = open_sunday()
   fresh = front(tab)
-  drag(tab, [(195, 15), (240, 15), (240, 75), (135, 75)])
+  drag(tab, "forecaster", [(195.0, 15.0), (240.0, 15.0), (240.0, 75.0), (135.0, 75.0)])
   expect front(tab) == "......G ....... ....GGG" + fresh[23..]
 }
 
@@ -59,22 +47,15 @@ test "a slanting drag leaves the cell beside its line" {
   fresh = front(tab)
   paint(tab, "forecaster", ". .G")
   tab.press("3")
-  drag(tab, [(15, 6), (75, 33)])
+  drag(tab, "forecaster", [(15.0, 6.0), (75.0, 33.0)])
   expect front(tab) == "RRR.... .GR...." + fresh[15..]
 }
 
 test "a diagonal takes no cell that it meets only at a corner" {
   tab = open_sunday()
   fresh = front(tab)
-  drag(tab, [(15, 15), (75, 75)])
+  drag(tab, "forecaster", [(15.0, 15.0), (75.0, 75.0)])
   expect front(tab) == "G...... .G..... ..G...." + fresh[23..]
-}
-
-// A finger goes to each place in eight moves, so it's the slow drag along the mouse's line.
-fn drag_finger(tab: BrowserTab, places: [(Int, Int)]) {
-  tab.finger_down(sheet("forecaster"), F64(places[0].0), F64(places[0].1))
-  for (x, y) in places[1..] { tab.finger_move(sheet("forecaster"), F64(x), F64(y)) }
-  tab.finger_up()
 }
 
 // Half of the strokes keep to the cells' middles, edges and corners.
@@ -103,7 +84,7 @@ test "any stroke takes just the cells along its lines, in order, by mouse or by 
     tab.press("{brush + 1}")
     if tab.attribute("Pencil", "aria-pressed") != "{is_pencil_on}" { tab.press("p") }
     places = draw_places(edit rng)
-    if is_touch { drag_finger(tab, places) } else { drag(tab, places) }
+    drag(tab, "forecaster", places.map(((x, y)) => (F64(x), F64(y))), is_touch: is_touch)
 
     var held = tool.of(Color.all.get(brush), is_pencil_on)
     for i in 1..places.size {
@@ -122,7 +103,6 @@ test "a stroke ends at the cell that solves the show, however fast it is" {
   tab.press("3")
 
   // This goes from the middle of row 3 to row 1, whose middle has to stay yellow.
-  line = [(105, 175), (105, 35)]
-  if each(false, true) { drag_finger(tab, line) } else { drag(tab, line) }
+  drag(tab, "forecaster", [(105.0, 175.0), (105.0, 35.0)], is_touch: each(false, true))
   expect front(tab) == "GYG RRR GRG"
 }

@@ -2,8 +2,8 @@
 import random
 import test_tabs { BrowserTab, css, open_tab, role, wait }
 import ./player {
-  cells, cross_out, crosses, dab, enter_number, move_to, nearly_solve_monday, open_game, paint,
-  warns,
+  cells, cross_out, crosses, dab, drag_through, enter_number, front, nearly_solve_monday, open_game,
+  paint, warns,
 }
 
 with test_tabs
@@ -11,8 +11,6 @@ with test_tabs
 const blank_tuesday = ".... .... .... ...."
 const late_1 = "...... ...B.G ...... ...... ...... ..BR.."
 const painted_late_1 = "G..... ...B.G ...... ...... ...... ..BR.."
-
-fn front(tab: BrowserTab) -> Text { cells(tab, "forecaster") }
 
 fn has_no_steps(tab: BrowserTab) -> Bool { tab.is_disabled("Undo") and tab.is_disabled("Redo") }
 
@@ -44,10 +42,7 @@ test "each show keeps its own steps to undo" {
 test "a new move drops the steps to redo of its own show alone" {
   tab = open_game()
   tab.click("Paint red")
-  move_to(tab, "forecaster", 2, 1)
-  tab.pointer_down()
-  move_to(tab, "forecaster", 2, 3)
-  tab.pointer_up()
+  drag_through(tab, "forecaster", [(2, 1), (2, 3)])
   tab.click("Undo")
   tab.click("Tuesday")
   paint(tab, "forecaster", "G")

@@ -1,6 +1,9 @@
-import test_tabs { css, open_blank_tab }
+import test_tabs { css }
 import ../pictures/ink
-import ../player { cells, color_in, crosses, dab, middle, move_to, open_game, open_saved, sheet }
+import ../player {
+  cells, color_in, crosses, dab, drag_through, middle, move_to, open_game, open_saved,
+  open_touch_screen, sheet,
+}
 
 with test_tabs
 
@@ -35,10 +38,7 @@ test "a painted cell shows on its layer, and in every shot that keeps its color"
 
 test "a drag paints every cell that it crosses, until the button is let go" {
   tab = open_game()
-  move_to(tab, "forecaster", 1, 1)
-  tab.pointer_down()
-  move_to(tab, "forecaster", 1, 3)
-  tab.pointer_up()
+  drag_through(tab, "forecaster", [(1, 1), (1, 3)])
   move_to(tab, "forecaster", 3, 3)
   expect cells(tab, "forecaster") == "GGG ... ..."
 }
@@ -68,10 +68,7 @@ test "the eraser and the right button wipe a cell, unless it's given" {
 }
 
 test "a second finger takes over the stroke, and draws no line from the first" {
-  tab = open_blank_tab()
-  tab.add_touch_screen()
-  tab.visit("/")
-  tab.click("Start painting")
+  tab = open_touch_screen(1280, 800)
   (left, top) = middle(tab, "forecaster", 1, 1)
   (right, bottom) = middle(tab, "forecaster", 3, 3)
   tab.finger_down(sheet("forecaster"), left, top)

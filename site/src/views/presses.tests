@@ -1,9 +1,9 @@
 // Presses that mustn't make a move, since the player couldn't see what they would change.
 import json
-import test_tabs { BrowserTab, css, open_blank_tab, role, wait }
+import test_tabs { BrowserTab, css, role, wait }
 import ../player {
-  cell_box, cells, cross_out, dab, enter_number, move_to, open_game, open_saved, open_touch_screen,
-  paint, press_at, press_middle, sheet,
+  all_cells, cell_box, cells, cross_out, dab, enter_number, move_to, open_game, open_saved,
+  open_touch_screen, paint, press_at, press_middle, sheet, visit_on_touch_screen,
 }
 import ../progress { Progress }
 import ../rules/game { Game }
@@ -126,10 +126,6 @@ test "a held key makes moves only in the show that it went down on" {
   expect saved_games(tab, [:day(:tuesday)]) != before
 }
 
-fn all_cells(tab: BrowserTab) -> List<Text> {
-  ["forecaster", "desk", "map"].map(layer => cells(tab, layer))
-}
-
 fn press_twice(tab: BrowserTab, button: Str, is_touch: Bool) {
   box = tab.bounding_box(button)
   for _ in 0..2 {
@@ -168,20 +164,17 @@ test "a double click on an Undo that jumps away paints nothing, and keeps the st
   tab.click("Hint")
   scroll_to_top(tab)
   press_twice(tab, "Undo", false)
-  expect all_cells(tab) == ["G.. ... ...", "G.G ... ...", ".B. BBB BBB"] and tab.is_enabled("Redo")
+  expect all_cells(tab) == "G.. ... ...  G.G ... ...  .B. BBB BBB" and tab.is_enabled("Redo")
 }
 
 test "a double tap on Start painting or Paint it paints no cell of its own" {
-  tab = open_blank_tab()
-  tab.add_touch_screen()
-  tab.resize(390, 664)
-  tab.visit("/")
+  tab = visit_on_touch_screen(390, 664)
   press_twice(tab, "Start painting", true)
   expect tab.is_disabled("Start over")
   tab.tap("Hint")
   scroll_to_top(tab)
   press_twice(tab, "Paint it", true)
-  expect all_cells(tab) == ["G.. ... ...", "G.G ... ...", ".B. BBB BBB"]
+  expect all_cells(tab) == "G.. ... ...  G.G ... ...  .B. BBB BBB"
 }
 
 test "a double tap on Next paints nothing" {

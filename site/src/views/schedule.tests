@@ -1,14 +1,13 @@
-import test_tabs { BrowserTab, css, open_blank_tab }
-import ../player { cells, dab, enter_number, middle, move_to, open_game, paint, sheet }
+import test_tabs { BrowserTab, css }
+import ../player {
+  all_cells, cells, dab, enter_number, middle, move_to, open_game, open_touch_screen, paint, sheet,
+}
 
 with test_tabs
 
 // Late show 1 has one red cell painted, and 42 has been typed but not yet entered.
 fn type_another_number() -> BrowserTab {
-  tab = open_blank_tab()
-  tab.add_touch_screen()
-  tab.visit("/")
-  tab.click("Start painting")
+  tab = open_touch_screen(1280, 800)
   tab.click("Late show")
   paint(tab, "forecaster", "...... ...... ..R")
   tab.click("Paint blue")
@@ -21,17 +20,12 @@ fn touch_red_cell(tab: BrowserTab) {
   tab.finger_down(sheet("forecaster"), x, y)
 }
 
-fn go_back(tab: BrowserTab) {
-  tab.type("Late show number", "1")
-  tab.press("enter")
-}
-
 test "a tap on a layer, after typing a number, doesn't paint the show that's being left" {
   tab = type_another_number()
   touch_red_cell(tab)
   tab.finger_up()
   expect tab.has_text(css(".caption h2"), "Number 42")
-  go_back(tab)
+  enter_number(tab, "1")
   expect cells(tab, "forecaster") == "...... ...B.G ..R... ...... ...... ..BR.."
 }
 
@@ -56,10 +50,6 @@ fn make(tab: BrowserTab, gesture: Gesture) {
   }
 }
 
-fn all_cells(tab: BrowserTab) -> List<Text> {
-  ["forecaster", "desk", "map"].map(layer => cells(tab, layer))
-}
-
 test "whatever is done after typing a number opens that show, and leaves the last one as it was" {
   set_time_limit(120s)
   tab = type_another_number()
@@ -79,7 +69,7 @@ test "whatever is done after typing a number opens that show, and leaves the las
     ),
   )
   expect tab.has_text(css(".caption h2"), "Number 42")
-  go_back(tab)
+  enter_number(tab, "1")
   expect all_cells(tab) == before
 }
 
@@ -105,16 +95,14 @@ test "a press on Undo or Redo that enters a number takes no step on the show tha
   set_time_limit(120s)
   tab = type_another_number()
   for number in ["42", "1"] {
-    tab.type("Late show number", number)
-    tab.press("enter")
+    enter_number(tab, number)
     for column in [1, 2] { dab(tab, "forecaster", 1, column) }
     tab.click("Undo")
   }
 
-  tab.type("Late show number", "42")
-  tab.press("enter")
+  enter_number(tab, "42")
   before = all_cells(tab)
-  go_back(tab)
+  enter_number(tab, "1")
   tab.type("Late show number", "42")
   button = each("Undo", "Redo")
   if each(true, false) { tab.click(button) } else { tab.tap(button) }
@@ -131,8 +119,7 @@ test "a press on an Undo that was disabled until a number was entered takes no s
   for column in [1, 2] { dab(tab, "forecaster", 1, column) }
   tab.click("Undo")
   before = all_cells(tab)
-  tab.type("Late show number", "2")
-  tab.press("enter")
+  enter_number(tab, "2")
   tab.type("Late show number", "42")
   expect tab.is_disabled("Undo")
 
