@@ -2,6 +2,7 @@
 import test_tabs { BoundingBox, BrowserTab, TestColor, css, open_blank_tab, open_tab, role }
 import ./pictures/ink
 import ./rules/stack { Color }
+import ./test_helpers/saves { attempt, day, save_of, saved_key }
 
 pub fn open_game() -> BrowserTab {
   tab = open_tab("/")
@@ -25,13 +26,10 @@ pub fn open_touch_screen(width: Int, height: Int) -> BrowserTab {
 }
 
 // Opens a day's show with this painting and any crosses, and with no cursor in the way.
-pub fn open_saved(day: Str, drawing: Str, crosses: Str = "") -> BrowserTab {
-  show = `{"day":"` + day + `"}`
-  notes = if crosses.is_empty() { "" } else { `,"crosses":"` + crosses + `"` }
-  attempt = `{"show":` + show + `,"painting":"` + drawing + `","has_aired":false` + notes + `}`
-  saved = `{"show":` + show + `,"has_read_help":true,"attempts":[` + attempt + `]}`
+pub fn open_saved(day_name: Str, drawing: Str, crosses: Str = "") -> BrowserTab {
+  show = day(day_name)
   tab = open_blank_tab()
-  tab.store(:local, "vanishing-forecaster", saved)
+  tab.store(:local, saved_key, save_of([attempt(show, drawing, crosses: crosses)], show: show))
   tab.visit("/")
   tab
 }

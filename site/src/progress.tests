@@ -3,6 +3,7 @@ import ./rules/game { Cross }
 import ./rules/helpers { cell, drawn }
 import ./rules/stack { Color }
 import ./rules/tool
+import ./test_helpers/saves { attempt, day, save_of }
 
 const monday = Show.day(:monday)
 
@@ -50,6 +51,7 @@ test "each show comes back just as it was left" (changes: List<Change>) {
   for at, show in shows { expect reloaded.game(show) == games[at] }
 }
 
+// This text is just as that version wrote it, so it doesn't come from `save_of`.
 test "what the first version saved is still read" {
   saved = `{"show":{"late":2},"late_number":2,"has_read_help":true,"attempts":[`
     + `{"show":{"day":"monday"},"painting":"GY..R....G.G.....YBB.BBBBBB","has_aired":true}]}`
@@ -59,13 +61,12 @@ test "what the first version saved is still read" {
   expect progress.game(monday).crosses.is_empty()
 }
 
+test "a save may leave out any field" { expect json.decode<Progress>(`{}`) == Progress {} }
+
 // The forecaster's first cell is green, and the desk's first is given.
 fn saved_with(crosses: Str) -> Game {
-  attempt = `{"show":{"day":"monday"},"painting":"G........G.G.......B.BBBBBB","has_aired":true,`
-    + `"crosses":"`
-    + crosses
-    + `"}`
-  progress = json.decode<Progress>(`{"attempts":[` + attempt + `]}`)
+  entry = attempt(day("monday"), "G........G.G.......B.BBBBBB", crosses: crosses, has_aired: true)
+  progress = json.decode<Progress>(save_of([entry]))
   expect progress.has_aired(monday)
   expect progress.game(monday).painting == drawn(3, "G.. ... ...  G.G ... ...  .B. BBB BBB")
   progress.game(monday)

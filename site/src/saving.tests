@@ -1,12 +1,11 @@
 // What two tabs show, against what the browser has stored, as its storage fills and empties.
-import json
 import random { Rng }
 import test_tabs { BrowserTab, css, open_tab }
 import ./player { all_cells, dab, move_to, open_game, warns }
-import ./progress { Progress }
 import ./rules/helpers { cell }
 import ./rules/sketch
 import ./shows/show { Show }
+import ./test_helpers/saves { stored_games }
 import ./words
 
 with test_tabs
@@ -18,9 +17,7 @@ data Player { tab: BrowserTab, seen: Set<Text> = Set(), unsaved: Map<Int, Text> 
 
 // With the pencil, a painting is followed by what's said of the one cell that's given crosses.
 fn stored_paintings(tab: BrowserTab, has_pencil: Bool) -> List<Text> {
-  progress = json.decode<Progress>(tab.stored(:unsent, "vanishing-forecaster") else panic("none"))
-  shows.map(show => {
-    game = progress.game(show)
+  stored_games(tab, shows).map(game => {
     said = if has_pencil { words.of_contents(game, cell(:forecaster, 0, 0)) } else { "" }
     sketch.write(game.painting) + said
   })

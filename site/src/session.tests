@@ -1,5 +1,8 @@
 import test_tabs { css, open_blank_tab, open_tab, role }
 import ./player { cells, dab, drag_through, enter_number, move_to, open_game, sheet, warns }
+import ./test_helpers/saves {
+  attempt, day, other_tabs_painting, save_of, store_unheard, stored_text,
+}
 
 with test_tabs
 
@@ -169,13 +172,9 @@ test "a hint and a cursor on a large show don't outlast a move to a small one" {
   expect tab.texts(css(".cursor")) == [""] and tab.count(css(".advice")) == 0
 }
 
-// What another tab would save, had it painted all of Monday's forecaster.
-const other_tabs_monday = `{"has_read_help":true,"attempts":[{"show":{"day":"monday"},`
-  + `"painting":"GYGRRRGRGG.G.......B.BBBBBB","has_aired":false}]}`
-
 test "a tab that hasn't heard of another's painting doesn't save over it" {
   tab = open_game()
-  tab.store(:unsent, saved_key, other_tabs_monday, is_heard: false)
+  store_unheard(tab, other_tabs_painting)
   dab(tab, "desk", 2, 2)
   tab.reload()
   expect cells(tab, "forecaster") == "GYG RRR GRG"
@@ -188,7 +187,7 @@ test "whatever is done in a tab that's out of date, it shows and keeps the newer
   dab(tab, "desk", 2, 2)
   tab.press("z")
   tab.click("Hint")
-  tab.store(:unsent, saved_key, other_tabs_monday, is_heard: false)
+  store_unheard(tab, other_tabs_painting)
   match each("drag", "space", "Undo", "Redo", "Start over", "Paint it") {
     "drag" => drag_through(tab, "desk", [(3, 1), (3, 3)])
     "space" => tab.press_in(sheet("forecaster"), "space")
@@ -197,7 +196,7 @@ test "whatever is done in a tab that's out of date, it shows and keeps the newer
 
   expect cells(tab, "forecaster") == "GYG RRR GRG" and cells(tab, "desk") == "G.G ... ..."
   expect tab.is_disabled("Undo") and tab.is_disabled("Redo")
-  expect tab.stored(:unsent, saved_key)?.contains("GYGRRRGRGG.G.......B.BBBBBB") == true
+  expect stored_text(tab)?.contains(other_tabs_painting) == true
 
   // It has caught up, so the next move counts.
   dab(tab, "desk", 1, 2)
@@ -208,9 +207,7 @@ test "whatever is done in a tab that's out of date, it shows and keeps the newer
 test "a tab that hasn't heard of another's crosses shows them, and doesn't save over them" {
   tab = open_game()
   if each(true, false) { tab.press("p") }
-  theirs = `{"has_read_help":true,"attempts":[{"show":{"day":"monday"},"has_aired":false,`
-    + `"painting":".........G.G.......B.BBBBBB","crosses":"200000000000000000000000000"}]}`
-  tab.store(:unsent, saved_key, theirs, is_heard: false)
+  store_unheard(tab, ".........G.G.......B.BBBBBB", crosses: "2" + "0".repeat(26))
   dab(tab, "forecaster", 1, 1)
   expect tab.texts(css(".cursor")) == ["Forecaster, row 1, column 1: blank, not blue"]
   tab.reload()
@@ -221,7 +218,7 @@ test "a tab that hasn't heard of another's crosses shows them, and doesn't save 
 test "a move isn't held up by another tab's painting of a different show" {
   tab = open_game()
   tab.click("Tuesday")
-  tab.store(:unsent, saved_key, other_tabs_monday, is_heard: false)
+  store_unheard(tab, other_tabs_painting)
   dab(tab, "forecaster", 1, 1)
   expect cells(tab, "forecaster") == "G... .... .... ...." and tab.is_enabled("Undo")
   tab.click("Monday")
@@ -229,10 +226,10 @@ test "a move isn't held up by another tab's painting of a different show" {
 }
 
 test "what an earlier version saved is carried over once, ticks and all" {
-  earlier = `{"show":{"day":"tuesday"},"late_number":7,"has_read_help":true,"attempts":[`
-    + `{"show":{"day":"monday"},"painting":"GY..R....G.G.....YBB.BBBBBB","has_aired":true}]}`
+  monday = attempt(day("monday"), "GY..R....G.G.....YBB.BBBBBB", has_aired: true)
+  earlier = save_of([monday], show: day("tuesday"), late_number: 7)
   tab = open_blank_tab()
-  tab.store(:local, "vanishing-forecaster", earlier)
+  tab.store(:local, saved_key, earlier)
   tab.visit("/")
   expect tab.count(role(:dialog)) == 0
   dab(tab, "forecaster", 1, 1)
@@ -246,7 +243,7 @@ test "what an earlier version saved is carried over once, ticks and all" {
   tab.click("Start over")
   tab.reload()
   expect cells(tab, "forecaster") == "... ... ..." and tab.browser_messages().is_empty()
-  expect tab.stored(:local, "vanishing-forecaster") == earlier
+  expect tab.stored(:local, saved_key) == earlier
 }
 
 test "a warning stays for as long as a move isn't saved" {

@@ -1,5 +1,4 @@
 // Which cells a drag takes.
-import json
 import random { Rng }
 import test_tabs { BrowserTab, css }
 import ./plain
@@ -8,6 +7,7 @@ import ./progress { Progress }
 import ./rules/helpers { cell }
 import ./rules/stack { Color }
 import ./rules/tool
+import ./test_helpers/saves { stored_games }
 
 with test_tabs
 
@@ -92,8 +92,7 @@ test "any stroke takes just the cells along its lines, in order, by mouse or by 
       held.apply(edit expected, spots.map(((row, column)) => cell(:forecaster, row, column)))
     }
 
-    saved = json.decode<Progress>(tab.stored(:unsent, "vanishing-forecaster") else panic("none"))
-    expect saved.game(:day(:sunday)) == expected
+    expect stored_games(tab, [:day(:sunday)]) == [expected]
   }
 }
 

@@ -5,6 +5,7 @@ import ./player {
   cells, cross_out, crosses, dab, drag_through, enter_number, front, nearly_solve_monday, open_game,
   paint, warns,
 }
+import ./test_helpers/saves { other_tabs_painting, store_unheard }
 
 with test_tabs
 
@@ -214,16 +215,11 @@ test "a show that another tab changes while it's left loses its steps, and no ot
 
 test "steps that are kept don't undo another tab's painting, whenever it went unheard" {
   set_time_limit(120s)
-  theirs = `{"has_read_help":true,"attempts":[{"show":{"day":"monday"},`
-    + `"painting":"GYGRRRGRGG.G.......B.BBBBBB","has_aired":false}]}`
   tab = open_game()
   dab(tab, "desk", 2, 2)
   unheard_before = each("Tuesday", "Monday", "z")
   for step in ["Tuesday", "Monday", "z"] {
-    if step == unheard_before {
-      tab.store(:unsent, "vanishing-forecaster", theirs, is_heard: false)
-    }
-
+    if step == unheard_before { store_unheard(tab, other_tabs_painting) }
     if step == "z" { tab.press(step) } else { tab.click(step) }
   }
 

@@ -1,13 +1,10 @@
 // Presses that mustn't make a move, since the player couldn't see what they would change.
-import json
 import test_tabs { BrowserTab, css, role, wait }
 import ../player {
   all_cells, cell_box, cells, cross_out, dab, enter_number, move_to, open_game, open_saved,
   open_touch_screen, paint, press_at, press_middle, sheet, visit_on_touch_screen,
 }
-import ../progress { Progress }
-import ../rules/game { Game }
-import ../shows/show { Show }
+import ../test_helpers/saves { stored_games, stored_text }
 
 with test_tabs
 
@@ -46,11 +43,6 @@ test "a press that enters a number doesn't wipe, fill in or paint the show that 
   expect tab.is_disabled("Start over")
 }
 
-fn saved_games(tab: BrowserTab, shows: [Show]) -> List<Game> {
-  progress = json.decode<Progress>(tab.stored(:unsent, "vanishing-forecaster") else panic("none"))
-  shows.map(show => progress.game(show))
-}
-
 // Gives the open show something for Undo, Redo, Start over and Fill in to do.
 fn enable_every_move(tab: BrowserTab) {
   tab.press_in(sheet("forecaster"), "p")
@@ -69,7 +61,7 @@ test "while a number waits, a press anywhere below the shots enters it and chang
     enable_every_move(tab)
   }
 
-  before = saved_games(tab, [:late(1), :late(12)])
+  before = stored_games(tab, [:late(1), :late(12)])
   (typed, opened) = each(("12", "12"), ("01", "1"), ("0", "1"))
   is_touch = each(false, true)
   controls = css(".sheet, .tools button, .message button")
@@ -82,7 +74,7 @@ test "while a number waits, a press anywhere below the shots enters it and chang
     press_middle(tab, tab.bounding_boxes(controls)[i], is_touch)
     expect tab.texts(css(".caption h2")) == ["Late show Number {opened}"]
     expect not tab.is_focused("Late show number")
-    expect saved_games(tab, [:late(1), :late(12)]) == before
+    expect stored_games(tab, [:late(1), :late(12)]) == before
   }
 }
 
@@ -94,14 +86,14 @@ test "a button that's held while the keys choose another show changes neither" {
     enable_every_move(tab)
   }
 
-  before = saved_games(tab, [:day(:monday), :day(:tuesday)])
+  before = stored_games(tab, [:day(:monday), :day(:tuesday)])
   for button in ["Undo", "Redo", "Start over", "Fill in"] {
     tab.click("Monday")
     tab.hover(button)
     tab.pointer_down()
     tab.press_in("Tuesday", "enter")
     tab.pointer_up()
-    expect saved_games(tab, [:day(:monday), :day(:tuesday)]) == before
+    expect stored_games(tab, [:day(:monday), :day(:tuesday)]) == before
   }
 }
 
@@ -110,7 +102,7 @@ test "a held key makes moves only in the show that it went down on" {
   tab.click("Tuesday")
   enable_every_move(tab)
   tab.click(css(".schedule button", text: "Mon"))
-  before = saved_games(tab, [:day(:tuesday)])
+  before = stored_games(tab, [:day(:tuesday)])
 
   // Enter on Next hands the keys to Tuesday's forecaster.
   key = each("z", "y", "f", "enter")
@@ -120,10 +112,10 @@ test "a held key makes moves only in the show that it went down on" {
   move_to(tab, "forecaster", 1, 1)
   tab.key_repeat(key)
   tab.key_up(key)
-  expect saved_games(tab, [:day(:tuesday)]) == before
+  expect stored_games(tab, [:day(:tuesday)]) == before
 
   tab.press(key)
-  expect saved_games(tab, [:day(:tuesday)]) != before
+  expect stored_games(tab, [:day(:tuesday)]) != before
 }
 
 fn press_twice(tab: BrowserTab, button: Str, is_touch: Bool) {
@@ -198,16 +190,16 @@ fn expect_repeats_ignored(tab: BrowserTab, x: F64, y: F64, is_touch: Bool) {
   tab.resize(560, 900)
   layer = tab.bounding_box(css(".layer.active .sheet"))
   scroll(tab, layer.y + layer.height - 50.0, y)
-  before = tab.stored(:unsent, "vanishing-forecaster")
+  before = stored_text(tab)
   for (pause, right, down) in [(0s, 0.0, 0.0), (499ms, 29.0, -29.0)] {
     wait(pause)
     press_at(tab, x + right, y + down, is_touch)
-    expect tab.stored(:unsent, "vanishing-forecaster") == before
+    expect stored_text(tab) == before
   }
 
   wait(1ms)
   press_at(tab, x, y, is_touch)
-  expect tab.stored(:unsent, "vanishing-forecaster") != before
+  expect stored_text(tab) != before
   tab.press("z")
   tab.resize(360, 640)
 }

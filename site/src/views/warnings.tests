@@ -2,6 +2,7 @@ import test_tabs { BrowserTab, TabStorageArea, css, open_tab, role, wait }
 import ../player {
   cells, dab, is_in_window, move_to, open_game, open_saved, open_touch_screen, paint, sheet, warns,
 }
+import ../test_helpers/saves { attempt, day, late, save_of, saved_key }
 
 with test_tabs
 
@@ -60,13 +61,11 @@ test "a stroke stays under the pointer as the warning comes and goes" {
   }
 }
 
-const saved_key = "vanishing-forecaster"
 const unread = "Your earlier paintings couldn't be read."
 
 // Monday's painting is good, but there's no late show 0.
-const damaged = `{"has_read_help":true,"attempts":[`
-  + `{"show":{"day":"monday"},"painting":"GY..R....G.G.......B.BBBBBB","has_aired":false},`
-  + `{"show":{"late":0},"painting":"","has_aired":false}]}`
+const damaged =
+  save_of([attempt(day("monday"), "GY..R....G.G.......B.BBBBBB"), attempt(late(0), "")])
 
 test "a save that can't be read is told of and kept, and the game starts afresh" {
   area = each(TabStorageArea.unsent, :local)
