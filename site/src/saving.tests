@@ -15,49 +15,64 @@ const shows = [Show.day(:monday), Show.day(:tuesday)]
 // `seen` has every painting that the tab has shown, and `unsaved` those that only it has.
 data Player { tab: BrowserTab, seen: Set<Text> = Set(), unsaved: Map<Int, Text> = Map() }
 
-// With the pencil, a painting is followed by what's said of the one cell that's given crosses.
-fn stored_paintings(tab: BrowserTab, has_pencil: Bool) -> List<Text> {
+type Act =
+  | paint
+  | undo_or_redo
+  | start_over
+  | choose_show
+  | read_help
+  | reload
+  | cross_out
+  | fill_in
+
+// An act is as likely as it's common in its list.
+const painter_acts: List<Act> = List.filled(4, Act.paint)
+  + [:undo_or_redo, :start_over, :choose_show, :choose_show, :read_help, :reload]
+
+const penciler_acts: List<Act> = painter_acts + List.filled(7, Act.cross_out) + [:fill_in]
+
+// Each painting is followed by what's said of the one cell that's given crosses.
+fn stored_paintings(tab: BrowserTab) -> List<Text> {
   stored_games(tab, shows).map(game => {
-    said = if has_pencil { words.of_contents(game, cell(:forecaster, 0, 0)) } else { "" }
-    sketch.write(game.painting) + said
+    sketch.write(game.painting) + words.of_contents(game, cell(:forecaster, 0, 0))
   })
 }
 
-fn Player.act(edit self, edit rng: Rng, has_pencil: Bool) {
-  match rng.below(if has_pencil { 18 } else { 10 }) {
-    0..=3 => {
+fn shown_painting(tab: BrowserTab) -> Text {
+  move_to(tab, "forecaster", 1, 1)
+  all_cells(tab).replace(" ", "") + tab.texts(css(".cursor"))[0]
+}
+
+fn Player.act(edit self, act: Act, edit rng: Rng) {
+  match act {
+    :paint => {
       @tab.press("{rng.below(5) + 1}")
       dab(@tab, "forecaster", 1, rng.below(3) + 1)
     }
-    4 => @tab.press(if rng.below(3) == 0 { "y" } else { "z" })
-    5 => if @tab.is_enabled("Start over") { @tab.click("Start over") }
-    6 | 7 => @tab.click(shows[rng.below(shows.size)].label())
-    8 => {
+    :undo_or_redo => @tab.press(if rng.below(3) == 0 { "y" } else { "z" })
+    :start_over => if @tab.is_enabled("Start over") { @tab.click("Start over") }
+    :choose_show => @tab.click(shows[rng.below(shows.size)].label())
+    :read_help => {
       @tab.click(css(".how"))
       @tab.click("Start painting")
     }
-    10..=16 => {
-      for key in ["p", "{rng.below(5) + 1}"] { @tab.press(key) }
-      dab(@tab, "forecaster", 1, 1)
-      @tab.press("p")
-    }
-    17 => @tab.press("f")
-    else => {
+    :reload => {
       @tab.reload()
       @unsaved = Map()
       expect not warns(@tab)
     }
+    :cross_out => {
+      for key in ["p", "{rng.below(5) + 1}"] { @tab.press(key) }
+      dab(@tab, "forecaster", 1, 1)
+      @tab.press("p")
+    }
+    :fill_in => @tab.press("f")
   }
 }
 
-fn Player.look(edit self, stored: [Text], has_pencil: Bool) {
+fn Player.look(edit self, stored: [Text]) {
   at = if @tab.texts(css("[aria-current=true]")) == ["Mon"] { 0 } else { 1 }
-  var shown = all_cells(@tab).replace(" ", "")
-  if has_pencil {
-    move_to(@tab, "forecaster", 1, 1)
-    shown += @tab.texts(css(".cursor"))[0]
-  }
-
+  shown = shown_painting(@tab)
   @seen.add(shown)
   @unsaved[at] = shown
   @unsaved.retain((show, painting) => painting != stored[show])
@@ -67,25 +82,25 @@ fn Player.look(edit self, stored: [Text], has_pencil: Bool) {
 test "whatever two tabs do, each move is saved or warned of, and none replaces an unseen painting" {
   set_time_limit(120s)
   seed = each(0..6)
-  has_pencil = seed >= 4
+  acts = if seed < 4 { painter_acts } else { penciler_acts }
   var rng = random.new(seed)
   first = open_game()
   var players = [Player { tab: first }, Player { tab: open_tab("/") }]
-  var stored = stored_paintings(first, has_pencil)
-  for edit player in players { player.look(stored, has_pencil) }
+  var stored = stored_paintings(first)
+  for edit player in players { player.look(stored) }
   for _ in 0..30 {
     is_full = rng.below(4) == 0
     for player in players { player.tab.set_storage_full(is_full) }
     actor = rng.below(2)
-    players[actor].act(edit rng, has_pencil)
+    players[actor].act(acts[rng.below(acts.size)], edit rng)
 
-    now = stored_paintings(first, has_pencil)
+    now = stored_paintings(first)
     for show, painting in stored {
       if now[show] == painting { continue }
       expect players[actor].seen.has(painting) and not warns(players[actor].tab)
     }
 
     stored = now
-    for edit player in players { player.look(stored, has_pencil) }
+    for edit player in players { player.look(stored) }
   }
 }
