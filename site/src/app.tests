@@ -1,5 +1,5 @@
 import test_tabs { css }
-import ./player { cells, open_game, open_touch_screen, sheet }
+import ./test_helpers/player { cells, open_game, open_touch_screen, sheet }
 
 with test_tabs
 

@@ -1,13 +1,8 @@
 // Crossing colors out, as a player does it.
 import test_tabs { BrowserTab, css, open_tab, role, wait }
-import ./player {
-  all_cells, cells, cross_out, crosses, dab, drag, drag_through, expect_picture_in_view, middle,
-  move_to, open_game, open_saved, open_touch_screen, paint, sheet, warns,
-}
+import ./test_helpers/player { all_cells, cells, cross_out, crosses, dab, drag, drag_through, expect_picture_in_view, is_pencil_on, middle, move_to, open_game, open_saved, open_touch_screen, paint, sheet, warns }
 
 with test_tabs
-
-fn is_pencil_on(tab: BrowserTab) -> Bool { tab.attribute("Pencil", "aria-pressed") == "true" }
 
 // The crosses on the forecaster's first row, and then on the first cell of its second.
 fn corner(tab: BrowserTab) -> List<Text> {

@@ -1,10 +1,10 @@
 // What two tabs show, against what the browser has stored, as its storage fills and empties.
 import random { Rng }
 import test_tabs { BrowserTab, css, open_tab }
-import ./player { all_cells, dab, move_to, open_game, warns }
 import ./rules/helpers { cell }
 import ./rules/sketch
 import ./shows/show { Show }
+import ./test_helpers/player { all_cells, dab, move_to, open_game, warns }
 import ./test_helpers/saves { stored_games }
 import ./words
 

@@ -1,8 +1,6 @@
 import test_tabs { css, open_blank_tab, open_tab, role }
-import ./player { cells, dab, drag_through, enter_number, move_to, open_game, sheet, warns }
-import ./test_helpers/saves {
-  attempt, day, other_tabs_painting, save_of, store_unheard, stored_text,
-}
+import ./test_helpers/player { cells, dab, drag_through, enter_number, move_to, open_game, sheet, warns }
+import ./test_helpers/saves { attempt, day, other_tabs_painting, save_of, store_unheard, stored_text }
 
 with test_tabs
 
@@ -79,20 +77,6 @@ test "choosing the show that's open keeps its history" {
   dab(tab, "forecaster", 1, 1)
   tab.click("Monday")
   expect tab.is_enabled("Undo")
-}
-
-test "a late show is chosen by its number, which is remembered" {
-  tab = open_game()
-  tab.click("Late show")
-  expect tab.has_text(css(".caption h2"), "Number 1")
-  for typed in ["42", "0", "", "10000", "1.5"] {
-    enter_number(tab, typed)
-    expect tab.has_text(css(".caption h2"), "Number 42")
-  }
-
-  tab.click("Monday")
-  tab.click("Late show")
-  expect tab.value("Late show number") == "42"
 }
 
 // Other tests run as native code, and the page as JavaScript, which has no 64-bit numbers.

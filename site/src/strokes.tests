@@ -1,12 +1,12 @@
 // Which cells a drag takes.
 import random { Rng }
 import test_tabs { BrowserTab, css }
-import ./plain
-import ./player { drag, front, move_to, open_saved, open_touch_screen, paint, sheet }
 import ./progress { Progress }
 import ./rules/helpers { cell }
 import ./rules/stack { Color }
 import ./rules/tool
+import ./test_helpers/plain
+import ./test_helpers/player { drag, front, move_to, open_saved, open_touch_screen, paint, sheet }
 import ./test_helpers/saves { stored_games }
 
 with test_tabs

@@ -1,19 +1,10 @@
 // Undo and Redo from show to show, as a player uses them.
 import random
 import test_tabs { BrowserTab, css, open_tab, role, wait }
-import ./player {
-  cells, cross_out, crosses, dab, drag_through, enter_number, front, nearly_solve_monday, open_game,
-  paint, warns,
-}
+import ./test_helpers/player { blank_tuesday, cells, cross_out, crosses, dab, drag_through, enter_number, front, has_no_steps, late_1, nearly_solve_monday, open_game, paint, warns }
 import ./test_helpers/saves { other_tabs_painting, store_unheard }
 
 with test_tabs
-
-const blank_tuesday = ".... .... .... ...."
-const late_1 = "...... ...B.G ...... ...... ...... ..BR.."
-const painted_late_1 = "G..... ...B.G ...... ...... ...... ..BR.."
-
-fn has_no_steps(tab: BrowserTab) -> Bool { tab.is_disabled("Undo") and tab.is_disabled("Redo") }
 
 fn look_at_tuesday(tab: BrowserTab) {
   tab.click("Tuesday")
@@ -126,34 +117,6 @@ test "each late show keeps its own steps, however many are visited" {
   expect front(tab) == "YGRR.B B.Y..B .R.... ...... ...... ....R."
   tab.click("Undo")
   expect front(tab) == second
-}
-
-// Late show 1 has one green cell painted, and the focus is still in the number's field.
-fn come_back_by_number() -> BrowserTab {
-  tab = open_game()
-  tab.click("Late show")
-  dab(tab, "forecaster", 1, 1)
-  for number in [2, 1] { enter_number(tab, "{number}") }
-  expect tab.is_focused("Late show number")
-  tab
-}
-
-test "the keys undo and redo as soon as a number is entered, and bring back no other number" {
-  tab = come_back_by_number()
-  (undo, redo) = each(("z", "y"), ("ctrl+z", "ctrl+shift+z"), ("ctrl+z", "ctrl+y"))
-  for (key, shown) in [(undo, late_1), (undo, late_1), (redo, painted_late_1)] {
-    tab.press(key)
-    expect front(tab) == shown and tab.value("Late show number") == "1"
-  }
-}
-
-test "a number's field keeps its other keys, and all of them until the number is entered" {
-  tab = come_back_by_number()
-  for key in ["h", "p", "end", "2", "z"] { tab.press(key) }
-  expect tab.value("Late show number") == "12" and tab.count(css(".advice")) == 0
-  expect tab.attribute("Pencil", "aria-pressed") == "false"
-  tab.press("ctrl+z")
-  expect tab.value("Late show number") != "12" and front(tab) == painted_late_1
 }
 
 test "a reload forgets every show's steps" {

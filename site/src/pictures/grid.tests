@@ -1,5 +1,5 @@
 import random
-import ../plain
+import ../test_helpers/plain
 
 fn spot(row: Int, column: Int) -> Spot { Spot { row, column } }
 

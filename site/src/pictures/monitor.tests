@@ -1,7 +1,7 @@
-import ../plain
 import ../rules/helpers { cell, crossed_at_random, drawn, example_game, scrambled, under_way }
 import ../rules/puzzle { Puzzle }
 import ../rules/sketch
+import ../test_helpers/plain
 
 // The numbers whose middles pass the test, in reading order.
 fn numbers(shapes: [Shape], is_wanted: fn(Point) -> Bool) -> List<Int> {

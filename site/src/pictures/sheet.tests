@@ -1,8 +1,8 @@
-import ../plain
 import ../rules/game { Cross }
 import ../rules/helpers { crossed_at_random, example_scene, scrambled, under_way }
 import ../rules/puzzle { Puzzle }
 import ../rules/sketch
+import ../test_helpers/plain
 
 test "a padlock marks each given cell, and no other" {
   hidden = example_scene()

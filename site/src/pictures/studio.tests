@@ -1,6 +1,6 @@
-import ../plain
 import ../rules/helpers { example_scene, scrambled }
 import ../rules/sketch
+import ../test_helpers/plain
 
 // How many stretches the line of sight has, and where it stops.
 fn sight(removed: Color, row: Int, column: Int) -> (Int, Point?) {

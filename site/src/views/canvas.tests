@@ -1,5 +1,5 @@
 import test_tabs { css, wait }
-import ../player { open_game }
+import ../test_helpers/player { open_game }
 
 with test_tabs
 

@@ -1,6 +1,6 @@
 import test_tabs { css, open_blank_tab, open_tab, role }
 import ../pictures/ink
-import ../player { color_in, open_saved }
+import ../test_helpers/player { color_in, open_saved }
 
 with test_tabs
 

@@ -1,8 +1,8 @@
 import test_tabs { BrowserTab }
 import ../pictures/ink
-import ../plain
-import ../player { color_in, open_saved }
-import ./reader { digit_at, symbol_at }
+import ../test_helpers/plain
+import ../test_helpers/player { color_in, open_saved }
+import ../test_helpers/reader { digit_at, symbol_at }
 
 with test_tabs
 

@@ -1,15 +1,12 @@
 import random
 import test_tabs { BrowserTab, becomes_true, css, role, wait }
 import ../pictures/ink
-import ../player {
-  cells, color_in, expect_picture_in_view, move_to, nearly_solve_monday, open_game, open_saved,
-  paint, sheet, warns,
-}
 import ../rules/game { Game }
 import ../rules/hint
 import ../rules/sketch
 import ../shows/show { Show }
 import ../shows/week { Day }
+import ../test_helpers/player { cells, color_in, expect_picture_in_view, move_to, nearly_solve_monday, open_game, open_saved, paint, sheet, warns }
 
 with test_tabs
 

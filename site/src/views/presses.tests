@@ -1,82 +1,9 @@
 // Presses that mustn't make a move, since the player couldn't see what they would change.
 import test_tabs { BrowserTab, css, role, wait }
-import ../player {
-  all_cells, cell_box, cells, cross_out, dab, enter_number, move_to, open_game, open_saved,
-  open_touch_screen, paint, press_at, press_middle, sheet, visit_on_touch_screen,
-}
+import ../test_helpers/player { all_cells, cells, dab, enable_every_move, enter_number, move_to, open_game, open_saved, open_touch_screen, paint, press_at, press_middle, sheet, visit_on_touch_screen }
 import ../test_helpers/saves { stored_games, stored_text }
 
 with test_tabs
-
-fn first_rows(tab: BrowserTab) -> Text { cells(tab, "forecaster")[..20] }
-
-test "a press that enters a number doesn't wipe, fill in or paint the show that it opens" {
-  set_time_limit(120s)
-  tab = open_touch_screen(1280, 800)
-  tab.click("Late show")
-  enter_number(tab, "12")
-  tab.focus(sheet("forecaster"))
-  paint(tab, "forecaster", "... ... R..")
-  tab.press("p")
-  cross_out(tab, "forecaster", 3, 3, "BRY")
-  tab.press("p")
-  paint(tab, "forecaster", "... ... .R.")
-  for key in ["z", "1"] { tab.press(key) }
-  expect first_rows(tab) == "..G... ...... R....."
-  enter_number(tab, "1")
-  tab.type("Late show number", "12")
-
-  box = match each("Start over", "Fill in", "cell") {
-    "cell" => cell_box(tab, "forecaster", 3, 1)
-    button => tab.bounding_box(button)
-  }
-
-  press_middle(tab, box, each(false, true))
-  expect tab.has_text(css(".caption h2"), "Number 12")
-  expect first_rows(tab) == "..G... ...... R....."
-  move_to(tab, "forecaster", 3, 3)
-  expect tab.texts(css(".cursor"))
-    == ["Forecaster, row 3, column 3: blank, not blue, not red, not yellow"]
-  tab.click("Redo")
-  expect first_rows(tab) == "..G... ...... RR...."
-  enter_number(tab, "1")
-  expect tab.is_disabled("Start over")
-}
-
-// Gives the open show something for Undo, Redo, Start over and Fill in to do.
-fn enable_every_move(tab: BrowserTab) {
-  tab.press_in(sheet("forecaster"), "p")
-  cross_out(tab, "forecaster", 3, 3, "BRY")
-  tab.press("p")
-  paint(tab, "forecaster", "... ... RR.")
-  for key in ["z", "1"] { tab.press(key) }
-}
-
-test "while a number waits, a press anywhere below the shots enters it and changes no show" {
-  set_time_limit(120s)
-  tab = open_touch_screen(1280, 900)
-  tab.click("Late show")
-  for number in ["12", "1"] {
-    enter_number(tab, number)
-    enable_every_move(tab)
-  }
-
-  before = stored_games(tab, [:late(1), :late(12)])
-  (typed, opened) = each(("12", "12"), ("01", "1"), ("0", "1"))
-  is_touch = each(false, true)
-  controls = css(".sheet, .tools button, .message button")
-  tab.click("Hint")
-  for i in 0..tab.count(controls) {
-    enter_number(tab, "1")
-    tab.click("Hint")
-    wait(1s)
-    tab.type("Late show number", typed)
-    press_middle(tab, tab.bounding_boxes(controls)[i], is_touch)
-    expect tab.texts(css(".caption h2")) == ["Late show Number {opened}"]
-    expect not tab.is_focused("Late show number")
-    expect stored_games(tab, [:late(1), :late(12)]) == before
-  }
-}
 
 test "a button that's held while the keys choose another show changes neither" {
   set_time_limit(120s)

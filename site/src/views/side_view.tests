@@ -1,6 +1,6 @@
 import test_tabs { BrowserTab, css }
-import ../plain
-import ../player { dab, hex, open_game, open_saved }
+import ../test_helpers/plain
+import ../test_helpers/player { dab, hex, open_game, open_saved }
 
 with test_tabs
 

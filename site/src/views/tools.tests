@@ -1,5 +1,5 @@
 import test_tabs { css }
-import ../player { cells, dab, open_game }
+import ../test_helpers/player { cells, dab, open_game }
 
 with test_tabs
 

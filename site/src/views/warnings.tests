@@ -1,7 +1,5 @@
 import test_tabs { BrowserTab, TabStorageArea, css, open_tab, role, wait }
-import ../player {
-  cells, dab, is_in_window, move_to, open_game, open_saved, open_touch_screen, paint, sheet, warns,
-}
+import ../test_helpers/player { cells, dab, is_in_window, move_to, open_game, open_saved, open_touch_screen, paint, sheet, warns }
 import ../test_helpers/saves { attempt, day, late, save_of, saved_key }
 
 with test_tabs

@@ -1,8 +1,12 @@
 // What a player does and sees, for the page tests.
 import test_tabs { BoundingBox, BrowserTab, TestColor, css, open_blank_tab, open_tab, role }
-import ./pictures/ink
-import ./rules/stack { Color }
-import ./test_helpers/saves { attempt, day, save_of, saved_key }
+import ../pictures/ink
+import ../rules/stack { Color }
+import ./saves { attempt, day, save_of, saved_key }
+
+// The forecaster's cells, before any is painted.
+pub const blank_tuesday = ".... .... .... ...."
+pub const late_1 = "...... ...B.G ...... ...... ...... ..BR.."
 
 pub fn open_game() -> BrowserTab {
   tab = open_tab("/")
@@ -188,12 +192,25 @@ pub fn cross_out(tab: BrowserTab, layer: Str, row: Int, column: Int, letters: St
   }
 }
 
+// Gives the open show something for Undo, Redo, Start over and Fill in to do.
+pub fn enable_every_move(tab: BrowserTab) {
+  tab.press_in(sheet("forecaster"), "p")
+  cross_out(tab, "forecaster", 3, 3, "BRY")
+  tab.press("p")
+  paint(tab, "forecaster", "... ... RR.")
+  for key in ["z", "1"] { tab.press(key) }
+}
+
 // This leaves just the top right corner of Monday's map, which is yellow.
 pub fn nearly_solve_monday(tab: BrowserTab) {
   paint(tab, "forecaster", "GYG RRR GRG")
   paint(tab, "desk", ".G. GGG YYY")
   paint(tab, "map", "B.. ... ...")
 }
+
+pub fn has_no_steps(tab: BrowserTab) -> Bool { tab.is_disabled("Undo") and tab.is_disabled("Redo") }
+
+pub fn is_pencil_on(tab: BrowserTab) -> Bool { tab.attribute("Pencil", "aria-pressed") == "true" }
 
 pub fn warns(tab: BrowserTab) -> Bool {
   tab.texts(role(:alert)).any(text => text.starts_with("Not saved"))

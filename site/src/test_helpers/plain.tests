@@ -1,6 +1,6 @@
 // The brief's rules, worked out slowly from a scene's letters alone, to check pictures against.
 // Each cell or pixel is G, B, R or Y, or K for black, or a dot if it isn't known.
-import ./rules/stack { Pixel }
+import ../rules/stack { Pixel }
 
 pub table pixel_named(letter: u8) -> Pixel {
   'G'  => :lit(:green)
