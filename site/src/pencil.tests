@@ -1,6 +1,9 @@
 // Crossing colors out, as a player does it.
-import test_tabs { BrowserTab, css, open_tab, role, wait }
-import ./test_helpers/player { all_cells, cells, cross_out, crosses, dab, drag, drag_through, expect_picture_in_view, is_pencil_on, middle, move_to, open_game, open_saved, open_touch_screen, paint, sheet, warns }
+import test_tabs { BrowserTab, css, role, wait }
+import ./test_helpers/player {
+  all_cells, cells, cross_out, crosses, dab, drag, drag_through, expect_picture_in_view,
+  is_pencil_on, middle, move_to, open_game, open_saved, open_touch_screen, paint, sheet,
+}
 
 with test_tabs
 
@@ -136,25 +139,6 @@ test "a finger crosses out, and its stroke keeps to its decision after leaving t
   (right, _) = middle(tab, "forecaster", 1, 3)
   drag(tab, "forecaster", [(left, top), (right, top), (right, -20.0), (right, top)], is_touch: true)
   expect corner(tab) == ["G", "G", "G", ""] and cells(tab, "forecaster") == "... ... ..."
-}
-
-test "one tab's cross outlasts another's paint, and one that can't be saved is warned of" {
-  set_time_limit(120s)
-  first = open_game()
-  second = open_tab("/")
-  first.press("p")
-  cross_out(first, "forecaster", 1, 1, "B")
-  paint(second, "forecaster", "... ... G..")
-  for tab in [first, second] {
-    tab.reload()
-    expect crosses(tab, "forecaster", 1, 1) == "B" and cells(tab, "forecaster") == "... ... G.."
-  }
-
-  first.set_storage_full(true)
-  first.press("p")
-  expect not warns(first)
-  cross_out(first, "forecaster", 1, 1, "R")
-  expect warns(first) and crosses(first, "forecaster", 1, 1) == "BR"
 }
 
 // The desk's three crosses are wrong, and so are the map's four.

@@ -1,5 +1,5 @@
-// Writes and reads the save in the browser's storage. Its key and its JSON are spelled out here, and
-// aren't taken from the code, so that a change to either makes tests fail.
+// Writes and reads the save in the browser's storage. Its key and its JSON are spelled out here,
+// and aren't taken from the code, so that a change to either makes tests fail.
 import json
 import test_tabs { BrowserTab }
 import ../progress { Progress }

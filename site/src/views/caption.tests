@@ -2,7 +2,10 @@ import random { Rng }
 import test_tabs { BrowserTab, css, role, wait }
 import ../pictures/ink
 import ../shows/week { Day }
-import ../test_helpers/player { cell_box, cells, color_in, cross_out, dab, is_in_window, move_to, open_game, open_saved, open_touch_screen, paint, sheet, warns }
+import ../test_helpers/player {
+  cell_box, cells, color_in, cross_out, dab, is_in_window, move_to, open_game, open_saved,
+  open_touch_screen, paint, sheet, warns,
+}
 
 with test_tabs
 

@@ -1,6 +1,9 @@
 import test_tabs { css }
 import ../pictures/ink
-import ../test_helpers/player { cells, color_in, crosses, dab, drag_through, middle, move_to, open_game, open_saved, open_touch_screen, sheet }
+import ../test_helpers/player {
+  cells, color_in, crosses, dab, drag_through, middle, move_to, open_game, open_saved,
+  open_touch_screen, sheet,
+}
 
 with test_tabs
 

@@ -6,7 +6,10 @@ import ../rules/hint
 import ../rules/sketch
 import ../shows/show { Show }
 import ../shows/week { Day }
-import ../test_helpers/player { cells, color_in, expect_picture_in_view, move_to, nearly_solve_monday, open_game, open_saved, paint, sheet, warns }
+import ../test_helpers/player {
+  cells, color_in, expect_picture_in_view, move_to, nearly_solve_monday, open_game, open_saved,
+  paint, sheet, warns,
+}
 
 with test_tabs
 

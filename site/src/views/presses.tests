@@ -1,6 +1,9 @@
 // Presses that mustn't make a move, since the player couldn't see what they would change.
 import test_tabs { BrowserTab, css, role, wait }
-import ../test_helpers/player { all_cells, cells, dab, enable_every_move, enter_number, move_to, open_game, open_saved, open_touch_screen, paint, press_at, press_middle, sheet, visit_on_touch_screen }
+import ../test_helpers/player {
+  all_cells, cells, dab, enable_every_move, enter_number, move_to, open_game, open_saved,
+  open_touch_screen, paint, press_at, press_middle, sheet, visit_on_touch_screen,
+}
 import ../test_helpers/saves { stored_games, stored_text }
 
 with test_tabs

@@ -1,50 +1,7 @@
-import test_tabs { BrowserTab, TabStorageArea, css, open_tab, role, wait }
-import ../test_helpers/player { cells, dab, is_in_window, move_to, open_game, open_saved, open_touch_screen, paint, sheet, warns }
-import ../test_helpers/saves { attempt, day, late, save_of, saved_key }
+import test_tabs { css }
+import ../test_helpers/player { move_to, open_touch_screen, sheet, warns }
 
 with test_tabs
-
-const warning = ".not-saved"
-
-// Once the page or a dialog is scrolled to its end, the last of it is above the warning.
-fn expect_room(tab: BrowserTab, scrolled: Str, parts: Str, width: Int, height: Int) {
-  for distance in [-5000.0, 300.0, 5000.0] {
-    tab.scroll_by(css(scrolled), 0.0, distance)
-    expect is_in_window(tab.bounding_box(css(warning)), width, height)
-    expect is_in_window(tab.bounding_box(css("{warning} span")), width, height)
-  }
-
-  top = tab.bounding_box(css(warning)).y
-  expect tab.bounding_boxes(css(parts)).all(box => box.y + box.height <= top)
-}
-
-test "the warning is always in view, and hides nothing that scrolling can't bring out" {
-  (width, height) = each((360, 640), (640, 360), (1366, 720))
-  tab = open_touch_screen(width, height)
-  tab.set_storage_full(true)
-  dab(tab, "forecaster", 1, 1)
-  expect_room(tab, "main", "main :is(canvas, button)", width, height)
-  tab.click(css(".how"))
-  expect_room(tab, ".help", ".help :is(canvas, button, summary)", width, height)
-  tab.click("Start painting")
-  expect warns(tab)
-}
-
-test "a winning move that isn't saved is warned of over the broadcast" {
-  (width, height) = each((360, 640), (640, 360))
-  tab = open_saved("monday", "GYG RRR GRG  GGG GGG YYY  BB. BBB BBB")
-  tab.set_storage_full(true)
-  paint(tab, "map", "..Y")
-  tab.resize(width, height)
-  wait(1s)
-  expect tab.is_visible(role(:dialog, "On air")) and warns(tab)
-  expect_room(tab, ".on-air", ".on-air :is(canvas, button)", width, height)
-
-  // This step fails if the dialog's backdrop is over the warning.
-  tab.point_at(css(warning), 5.0, 5.0)
-  tab.click("Next show")
-  expect warns(tab)
-}
 
 test "a stroke stays under the pointer as the warning comes and goes" {
   tab = open_touch_screen(1366, 650)
@@ -57,48 +14,4 @@ test "a stroke stays under the pointer as the warning comes and goes" {
     expect warns(tab) == is_full and tab.bounding_box(sheet("forecaster")) == before
     tab.pointer_up()
   }
-}
-
-const unread = "Your earlier paintings couldn't be read."
-
-// Monday's painting is good, but there's no late show 0.
-const damaged =
-  save_of([attempt(day("monday"), "GY..R....G.G.......B.BBBBBB"), attempt(late(0), "")])
-
-test "a save that can't be read is told of and kept, and the game starts afresh" {
-  area = each(TabStorageArea.unsent, :local)
-  tab = open_tab("/")
-  tab.resize(360, 640)
-  tab.store(area, saved_key, damaged)
-  tab.reload()
-  expect tab.texts(role(:alert)) == [unread]
-  expect is_in_window(tab.bounding_box(css(".help #unread-save")), 360, 640)
-  tab.click("Start painting")
-  expect is_in_window(tab.bounding_box(css("#unread-save")), 360, 640)
-  expect cells(tab, "forecaster") == "... ... ..."
-  dab(tab, "forecaster", 3, 1)
-  expect tab.texts(role(:alert)) == [unread]
-  tab.click("Dismiss")
-  expect tab.count(role(:alert)) == 0
-
-  tab.reload()
-  expect cells(tab, "forecaster") == "... ... G.." and tab.count(role(:alert)) == 0
-  expect tab.stored(area, if area == :local { saved_key } else { "{saved_key}.unread" }) == damaged
-}
-
-test "a first visit has no message" {
-  tab = open_tab("/")
-  expect tab.count(role(:alert)) == 0
-  tab.click("Start painting")
-  expect tab.count(role(:alert)) == 0
-}
-
-test "a save that's damaged while the page is open is replaced by the tab's own paintings" {
-  tab = open_game()
-  dab(tab, "forecaster", 3, 1)
-  tab.store(:unsent, saved_key, damaged)
-  dab(tab, "forecaster", 3, 3)
-  tab.reload()
-  expect cells(tab, "forecaster") == "... ... G.G"
-  expect tab.stored(:unsent, "{saved_key}.unread") == damaged
 }

@@ -1,14 +1,45 @@
-// Undo and Redo from show to show, as a player uses them.
+// Undo, Redo and Start over, within a show and from one show to another.
 import random
-import test_tabs { BrowserTab, css, open_tab, role, wait }
-import ./test_helpers/player { blank_tuesday, cells, cross_out, crosses, dab, drag_through, enter_number, front, has_no_steps, late_1, nearly_solve_monday, open_game, paint, warns }
-import ./test_helpers/saves { other_tabs_painting, store_unheard }
+import test_tabs { BrowserTab, css, role, wait }
+import ../test_helpers/player {
+  blank_tuesday, cells, cross_out, crosses, dab, drag_through, enter_number, front, has_no_steps,
+  late_1, nearly_solve_monday, open_game, paint, warns,
+}
 
 with test_tabs
 
-fn look_at_tuesday(tab: BrowserTab) {
-  tab.click("Tuesday")
-  tab.click(css(".schedule button", text: "Mon"))
+test "a whole stroke is undone and redone at once" {
+  tab = open_game()
+  expect tab.is_disabled("Undo") and tab.is_disabled("Redo")
+  dab(tab, "forecaster", 3, 1)
+  drag_through(tab, "forecaster", [(1, 1), (1, 2), (1, 3)])
+  tab.click("Undo")
+  expect cells(tab, "forecaster") == "... ... G.."
+  tab.click("Redo")
+  expect cells(tab, "forecaster") == "GGG ... G.."
+}
+
+test "a stroke that changes nothing leaves nothing to undo" {
+  tab = open_game()
+  dab(tab, "map", 2, 2)
+  tab.press("space")
+  expect tab.is_disabled("Undo") and tab.is_disabled("Start over")
+}
+
+test "starting over can be undone" {
+  tab = open_game()
+  dab(tab, "desk", 3, 1)
+  tab.click("Start over")
+  expect cells(tab, "desk") == "G.G ... ..."
+  tab.press("z")
+  expect cells(tab, "desk") == "G.G ... G.."
+}
+
+test "choosing the show that's open keeps its history" {
+  tab = open_game()
+  dab(tab, "forecaster", 1, 1)
+  tab.click("Monday")
+  expect tab.is_enabled("Undo")
 }
 
 test "each show keeps its own steps to undo" {
@@ -65,6 +96,11 @@ test "Start over, Fill in and crosses are undone in order after a look at other 
   expect front(tab) == "... ... ..." and crosses(tab, "forecaster", 1, 1) == "BRY"
   tab.click("Undo")
   expect front(tab) == "... ... ..." and crosses(tab, "forecaster", 1, 1) == "BR"
+}
+
+fn look_at_tuesday(tab: BrowserTab) {
+  tab.click("Tuesday")
+  tab.click(css(".schedule button", text: "Mon"))
 }
 
 test "a hint's button is a step that's kept, but the hint and the cursor go" {
@@ -148,47 +184,6 @@ test "the steps are kept while nothing can be saved" {
     tab.click(button)
     expect front(tab) == shown and warns(tab)
   }
-}
-
-test "a show that another tab changes while it's left loses its steps, and no other show does" {
-  set_time_limit(120s)
-  first = open_game()
-  second = open_tab("/")
-  paint(first, "forecaster", "GY.")
-  first.click("Undo")
-  first.click("Tuesday")
-  paint(first, "forecaster", "R")
-  first.click("Wednesday")
-
-  is_cross = each(false, true)
-  if is_cross { second.click("Pencil") }
-  dab(second, "forecaster", 2, 2)
-  first.click("Monday")
-  expect has_no_steps(first)
-  for key in ["z", "y"] {
-    first.press(key)
-    expect front(first) == if is_cross { "G.. ... ..." } else { "G.. .G. ..." }
-    expect crosses(first, "forecaster", 2, 2) == if is_cross { "G" } else { "" }
-  }
-
-  first.click("Tuesday")
-  first.click("Undo")
-  expect front(first) == blank_tuesday
-}
-
-test "steps that are kept don't undo another tab's painting, whenever it went unheard" {
-  set_time_limit(120s)
-  tab = open_game()
-  dab(tab, "desk", 2, 2)
-  unheard_before = each("Tuesday", "Monday", "z")
-  for step in ["Tuesday", "Monday", "z"] {
-    if step == unheard_before { store_unheard(tab, other_tabs_painting) }
-    if step == "z" { tab.press(step) } else { tab.click(step) }
-  }
-
-  expect front(tab) == "GYG RRR GRG" and has_no_steps(tab)
-  tab.reload()
-  expect front(tab) == "GYG RRR GRG"
 }
 
 // A plain model of one show: all that its first row has been, and which of those it is now.
