@@ -1,16 +1,12 @@
 // Crossing colors out, as a player does it.
 import test_tabs { BrowserTab, css, role, wait }
 import ./test_helpers/player {
-  all_cells, cells, cross_out, crosses, dab, drag, drag_through, expect_picture_in_view,
-  is_pencil_on, middle, move_to, open_game, open_saved, open_touch_screen, paint, sheet,
+  all_cells, cells, corner_crosses, cross_out, crosses, dab, drag, drag_through,
+  expect_picture_in_view, is_pencil_on, middle, move_to, open_crossed, open_game, open_saved,
+  open_touch_screen, paint, sheet,
 }
 
 with test_tabs
-
-// The crosses on the forecaster's first row, and then on the first cell of its second.
-fn corner(tab: BrowserTab) -> List<Text> {
-  [(1, 1), (1, 2), (1, 3), (2, 1)].map(((row, column)) => crosses(tab, "forecaster", row, column))
-}
 
 fn shots(tab: BrowserTab) -> List<Text?> {
   ["green", "blue", "red", "yellow"].map(
@@ -25,25 +21,25 @@ test "a stroke adds or removes a cross, and is undone, saved and started over as
   expect not is_pencil_on(tab)
   for key in ["p", "2"] { tab.press(key) }
   drag_through(tab, "forecaster", [(1, 1), (1, 3)])
-  expect corner(tab) == ["B", "B", "B", ""]
+  expect corner_crosses(tab) == ["B", "B", "B", ""]
   expect tab.texts(css(".forecaster .blanks")) == ["9 to paint"] and shots(tab) == before
 
   drag_through(tab, "forecaster", [(2, 1), (1, 1)])
-  expect corner(tab) == ["B", "B", "B", "B"]
+  expect corner_crosses(tab) == ["B", "B", "B", "B"]
   drag_through(tab, "forecaster", [(1, 2), (1, 3), (1, 2)])
-  expect corner(tab) == ["B", "", "", "B"]
+  expect corner_crosses(tab) == ["B", "", "", "B"]
   tab.click("Undo")
-  expect corner(tab) == ["B", "B", "B", "B"]
+  expect corner_crosses(tab) == ["B", "B", "B", "B"]
 
   tab.click("Tuesday")
   expect is_pencil_on(tab)
   tab.click("Monday")
   tab.reload()
-  expect corner(tab) == ["B", "B", "B", "B"] and not is_pencil_on(tab)
+  expect corner_crosses(tab) == ["B", "B", "B", "B"] and not is_pencil_on(tab)
   tab.click("Start over")
-  expect corner(tab) == ["", "", "", ""] and tab.is_disabled("Start over")
+  expect corner_crosses(tab) == ["", "", "", ""] and tab.is_disabled("Start over")
   tab.click("Undo")
-  expect corner(tab) == ["B", "B", "B", "B"]
+  expect corner_crosses(tab) == ["B", "B", "B", "B"]
 }
 
 test "a stroke passes over paint to the first blank cell, and a held key counts once" {
@@ -112,44 +108,13 @@ test "paint hides crosses, and the pencil decides which of the two is erased" {
   expect crosses(tab, "forecaster", 1, 1) == ""
 }
 
-test "a held key switches the pencil once" {
-  key = each("p", "enter", "space")
-  tab = open_game()
-  tab.focus("Pencil")
-  tab.key_down(key)
-  tab.key_repeat(key)
-  tab.key_up(key)
-  expect is_pencil_on(tab)
-}
-
-test "switching the pencil ends a stroke" {
-  tab = open_game()
-  move_to(tab, "forecaster", 1, 1)
-  tab.pointer_down()
-  tab.press("p")
-  move_to(tab, "forecaster", 1, 3)
-  tab.pointer_up()
-  expect cells(tab, "forecaster") == "G.. ... ..." and corner(tab) == ["", "", "", ""]
-}
-
 test "a finger crosses out, and its stroke keeps to its decision after leaving the layer" {
   tab = open_touch_screen(390, 844)
   tab.tap("Pencil")
   (left, top) = middle(tab, "forecaster", 1, 1)
   (right, _) = middle(tab, "forecaster", 1, 3)
   drag(tab, "forecaster", [(left, top), (right, top), (right, -20.0), (right, top)], is_touch: true)
-  expect corner(tab) == ["G", "G", "G", ""] and cells(tab, "forecaster") == "... ... ..."
-}
-
-// The desk's three crosses are wrong, and so are the map's four.
-fn open_crossed() -> BrowserTab {
-  tab = open_game()
-  tab.press("p")
-  cross_out(tab, "forecaster", 1, 1, "BRY")
-  cross_out(tab, "forecaster", 1, 3, "BR")
-  cross_out(tab, "desk", 3, 1, "GBY")
-  cross_out(tab, "map", 1, 1, "GBRY")
-  tab
+  expect corner_crosses(tab) == ["G", "G", "G", ""] and cells(tab, "forecaster") == "... ... ..."
 }
 
 test "Fill in goes by the crosses alone, with the pencil on or off, as one step" {
@@ -160,7 +125,7 @@ test "Fill in goes by the crosses alone, with the pencil on or off, as one step"
   expect all_cells(tab) == "G.. ... ...  G.G ... R..  .B. BBB BBB" and tab.is_disabled("Fill in")
   for key in ["f", "z"] { tab.press(key) }
   expect all_cells(tab) == "... ... ...  G.G ... ...  .B. BBB BBB" and tab.is_enabled("Fill in")
-  expect corner(tab) == ["BRY", "", "BR", ""] and crosses(tab, "desk", 3, 1) == "GBY"
+  expect corner_crosses(tab) == ["BRY", "", "BR", ""] and crosses(tab, "desk", 3, 1) == "GBY"
 }
 
 test "crosses don't solve a show, but filling in its last cell does" {
@@ -178,25 +143,4 @@ test "crosses don't solve a show, but filling in its last cell does" {
   expect cells(tab, "map") == "BBY BBB BBB" and tab.is_visible("Monday, solved")
   wait(1s)
   expect_picture_in_view(tab, width, height)
-}
-
-test "hints mend the paint, then the crosses, and then go on, with the pencil on or off" {
-  set_time_limit(120s)
-  tab = open_crossed()
-  for key in ["f", "z", "y"] { tab.press(key) }
-  if each(true, false) { tab.press("p") }
-  for (words, button) in [
-    ("Desk, row 3, column 1 is the wrong color.", "Wipe it"),
-    ("Desk, row 3, column 1 has its own color crossed out.", "Clear it"),
-    ("Map, row 1, column 1 has its own color crossed out.", "Clear it"),
-    ("Forecaster, row 1, column 2 has to be yellow.", "Paint it"),
-  ] {
-    tab.click("Hint")
-    expect tab.texts(css(".advice")) == [words]
-    tab.click(button)
-  }
-
-  expect all_cells(tab) == "GY. ... ...  G.G ... ...  .B. BBB BBB"
-    and corner(tab) == ["", "", "BR", ""]
-  expect crosses(tab, "desk", 3, 1) == "" and crosses(tab, "map", 1, 1) == ""
 }

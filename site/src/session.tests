@@ -1,19 +1,7 @@
 import test_tabs { css }
-import ./test_helpers/player { cells, dab, enter_number, move_to, open_game, sheet }
+import ./test_helpers/player { cells, dab, enter_number, open_game, sheet }
 
 with test_tabs
-
-test "undoing in the middle of a stroke ends it" {
-  tab = open_game()
-  move_to(tab, "forecaster", 1, 1)
-  tab.pointer_down()
-  tab.press("ctrl+z")
-  move_to(tab, "forecaster", 1, 3)
-  tab.pointer_up()
-  expect cells(tab, "forecaster") == "... ... ..."
-  tab.press("y")
-  expect cells(tab, "forecaster") == "G.. ... ..."
-}
 
 test "the keyboard alone can paint any layer" {
   tab = open_game()
@@ -55,13 +43,6 @@ test "the caption counts the lines that show too much of a color" {
   // Row 1 now has one yellow too many without blue and without red, and so has column 1.
   dab(tab, "forecaster", 1, 1)
   expect tab.texts(css(".alarm")) == ["4 counts are overrun."]
-}
-
-test "the keys paint the layer that a hint points to" {
-  tab = open_game()
-  tab.focus(sheet("map"))
-  for key in ["h", "1", "space"] { tab.press(key) }
-  expect cells(tab, "forecaster") == "G.. ... ..." and cells(tab, "map") == ".B. BBB BBB"
 }
 
 test "a hint and a cursor on a large show don't outlast a move to a small one" {

@@ -172,6 +172,11 @@ pub fn crosses(tab: BrowserTab, layer: Str, row: Int, column: Int) -> Text {
   letters
 }
 
+// The crosses on the forecaster's first row, and then on the first cell of its second.
+pub fn corner_crosses(tab: BrowserTab) -> List<Text> {
+  [(1, 1), (1, 2), (1, 3), (2, 1)].map(((row, column)) => crosses(tab, "forecaster", row, column))
+}
+
 // Paints the cells of a layer that have letters in the drawing, which is written as `cells` gives
 // it.
 pub fn paint(tab: BrowserTab, layer: Str, drawing: Str) {
@@ -190,6 +195,17 @@ pub fn cross_out(tab: BrowserTab, layer: Str, row: Int, column: Int, letters: St
     tab.press("{("GBRY".bytes.find(letter) else panic("it isn't a color")) + 1}")
     dab(tab, layer, row, column)
   }
+}
+
+// The desk's three crosses are wrong, and so are the map's four.
+pub fn open_crossed() -> BrowserTab {
+  tab = open_game()
+  tab.press("p")
+  cross_out(tab, "forecaster", 1, 1, "BRY")
+  cross_out(tab, "forecaster", 1, 3, "BR")
+  cross_out(tab, "desk", 3, 1, "GBY")
+  cross_out(tab, "map", 1, 1, "GBRY")
+  tab
 }
 
 // Gives the open show something for Undo, Redo, Start over and Fill in to do.

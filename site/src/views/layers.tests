@@ -1,8 +1,7 @@
 import test_tabs { css }
 import ../pictures/ink
 import ../test_helpers/player {
-  cells, color_in, crosses, dab, drag_through, middle, move_to, open_game, open_saved,
-  open_touch_screen, sheet,
+  cells, color_in, crosses, dab, move_to, open_game, open_saved, sheet,
 }
 
 with test_tabs
@@ -36,25 +35,6 @@ test "a painted cell shows on its layer, and in every shot that keeps its color"
   expect color_in(tab, ".monitor.green", 3.5, 32.0) == red
 }
 
-test "a drag paints every cell that it crosses, until the button is let go" {
-  tab = open_game()
-  drag_through(tab, "forecaster", [(1, 1), (1, 3)])
-  move_to(tab, "forecaster", 3, 3)
-  expect cells(tab, "forecaster") == "GGG ... ..."
-}
-
-test "a drag that strays onto another layer paints nothing there, or on its way back" {
-  tab = open_game()
-  move_to(tab, "forecaster", 1, 3)
-  tab.pointer_down()
-  move_to(tab, "desk", 1, 2)
-  move_to(tab, "desk", 3, 2)
-  move_to(tab, "forecaster", 3, 3)
-  tab.pointer_up()
-  expect cells(tab, "forecaster") == "..G ... ..G"
-  expect cells(tab, "desk") == "G.G ... ..."
-}
-
 test "the eraser and the right button wipe a cell, unless it's given" {
   tab = open_game()
   dab(tab, "desk", 2, 1)
@@ -65,20 +45,6 @@ test "the eraser and the right button wipe a cell, unless it's given" {
   dab(tab, "desk", 2, 1)
   dab(tab, "desk", 1, 1)
   expect cells(tab, "desk") == "G.G ... ..."
-}
-
-test "a second finger takes over the stroke, and draws no line from the first" {
-  tab = open_touch_screen(1280, 800)
-  (left, top) = middle(tab, "forecaster", 1, 1)
-  (right, bottom) = middle(tab, "forecaster", 3, 3)
-  tab.finger_down(sheet("forecaster"), left, top)
-  tab.finger_down(sheet("forecaster"), right, bottom, finger: 2)
-  tab.finger_move(sheet("forecaster"), right, top)
-  tab.finger_up()
-  tab.finger_move(sheet("forecaster"), left, bottom, finger: 2)
-  tab.cancel_touch()
-  move_to(tab, "forecaster", 2, 2)
-  expect cells(tab, "forecaster") == "G.. ... GGG"
 }
 
 test "a shot's description says how much of each count is showing" {

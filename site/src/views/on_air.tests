@@ -1,5 +1,5 @@
 import random
-import test_tabs { BrowserTab, becomes_true, css, role, wait }
+import test_tabs { css, role, wait }
 import ../pictures/ink
 import ../rules/game { Game }
 import ../rules/hint
@@ -8,7 +8,7 @@ import ../shows/show { Show }
 import ../shows/week { Day }
 import ../test_helpers/player {
   cells, color_in, expect_picture_in_view, move_to, nearly_solve_monday, open_game, open_saved,
-  paint, sheet, warns,
+  paint, warns,
 }
 
 with test_tabs
@@ -71,70 +71,6 @@ test "nothing goes on air if the player undoes or leaves during the pause" {
   tab.click("Friday")
   wait(1s)
   expect tab.count(role(:dialog)) == 0
-}
-
-// The brush is yellow, and the cursor is on the one cell that's left.
-fn open_at_last_cell() -> BrowserTab {
-  tab = open_saved("monday", "GYG RRR GRG  GGG GGG YYY  BB. BBB BBB")
-  tab.focus(sheet("map"))
-  for key in ["4", "right", "right", "right"] { tab.press(key) }
-  tab
-}
-
-fn repeat_for_two_seconds(tab: BrowserTab, key: Str) {
-  for _ in 0..8 {
-    wait(250ms)
-    tab.key_repeat(key)
-  }
-}
-
-test "the key that paints the last cell can be held, and a fresh press opens the next show" {
-  set_time_limit(120s)
-  key = each("space", "enter")
-  tab = open_at_last_cell()
-  tab.key_down(key)
-  repeat_for_two_seconds(tab, key)
-  tab.key_up(key)
-  expect tab.is_visible(role(:dialog, "On air")) and tab.is_visible("Monday: Sound check")
-  tab.press(key)
-  expect tab.count(role(:dialog)) == 0 and tab.texts(css("[aria-current=true]")) == ["Tue"]
-}
-
-test "no key that's down as On air opens does anything there, until it's pressed afresh" {
-  set_time_limit(120s)
-  key = each("space", "enter", "escape", "tab", "up")
-  tab = open_at_last_cell()
-  tab.set_reduced_motion(true)
-
-  // The dialog scrolls in a window this short.
-  tab.resize(1280, 200)
-  tab.press("space")
-  tab.key_down(key)
-  wait(1s)
-  picture = tab.bounding_box(css(".television"))
-  if each(true, false) { repeat_for_two_seconds(tab, key) }
-  tab.key_up(key)
-  wait(500ms)
-  expect tab.is_visible("Monday: Sound check") and tab.is_focused("Next show")
-  expect tab.bounding_box(css(".television")) == picture
-
-  tab.press(key)
-  match key {
-    "space" | "enter" => expect tab.texts(css("[aria-current=true]")) == ["Tue"]
-    "escape" => expect tab.count(role(:dialog)) == 0
-    "tab" => expect not tab.is_focused("Next show")
-    else => expect becomes_true(2s, () => tab.bounding_box(css(".television")) != picture)
-  }
-}
-
-test "a key that's pressed in On air repeats as usual" {
-  tab = open_at_last_cell()
-  tab.press("space")
-  wait(1s)
-  tab.focus(css(".on-air .removals .green"))
-  tab.key_down("tab")
-  tab.key_repeat("tab")
-  expect tab.is_focused(css(".on-air .removals .red"))
 }
 
 fn solution(day: Day) -> Text {

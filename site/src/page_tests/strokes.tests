@@ -1,15 +1,51 @@
-// Which cells a drag takes.
+// Which cells a drag takes, what ends it, and that the page stays still under it.
 import random { Rng }
 import test_tabs { BrowserTab, css }
-import ./progress { Progress }
-import ./rules/helpers { cell }
-import ./rules/stack { Color }
-import ./rules/tool
-import ./test_helpers/plain
-import ./test_helpers/player { drag, front, move_to, open_saved, open_touch_screen, paint, sheet }
-import ./test_helpers/saves { stored_games }
+import ../progress { Progress }
+import ../rules/helpers { cell }
+import ../rules/stack { Color }
+import ../rules/tool
+import ../test_helpers/plain
+import ../test_helpers/player {
+  cells, corner_crosses, drag, drag_through, front, middle, move_to, open_game, open_saved,
+  open_touch_screen, paint, sheet, warns,
+}
+import ../test_helpers/saves { stored_games }
 
 with test_tabs
+
+test "a drag paints every cell that it crosses, until the button is let go" {
+  tab = open_game()
+  drag_through(tab, "forecaster", [(1, 1), (1, 3)])
+  move_to(tab, "forecaster", 3, 3)
+  expect cells(tab, "forecaster") == "GGG ... ..."
+}
+
+test "a drag that strays onto another layer paints nothing there, or on its way back" {
+  tab = open_game()
+  move_to(tab, "forecaster", 1, 3)
+  tab.pointer_down()
+  move_to(tab, "desk", 1, 2)
+  move_to(tab, "desk", 3, 2)
+  move_to(tab, "forecaster", 3, 3)
+  tab.pointer_up()
+  expect cells(tab, "forecaster") == "..G ... ..G"
+  expect cells(tab, "desk") == "G.G ... ..."
+}
+
+test "a second finger takes over the stroke, and draws no line from the first" {
+  tab = open_touch_screen(1280, 800)
+  (left, top) = middle(tab, "forecaster", 1, 1)
+  (right, bottom) = middle(tab, "forecaster", 3, 3)
+  tab.finger_down(sheet("forecaster"), left, top)
+  tab.finger_down(sheet("forecaster"), right, bottom, finger: 2)
+  tab.finger_move(sheet("forecaster"), right, top)
+  tab.finger_up()
+  tab.finger_move(sheet("forecaster"), left, bottom, finger: 2)
+  tab.cancel_touch()
+  move_to(tab, "forecaster", 2, 2)
+  expect cells(tab, "forecaster") == "G.. ... GGG"
+}
 
 // A cell is 30 pixels wide here.
 fn open_sunday() -> BrowserTab {
@@ -104,4 +140,51 @@ test "a stroke ends at the cell that solves the show, however fast it is" {
   // This goes from the middle of row 3 to row 1, whose middle has to stay yellow.
   drag(tab, "forecaster", [(105.0, 175.0), (105.0, 35.0)], is_touch: each(false, true))
   expect front(tab) == "GYG RRR GRG"
+}
+
+test "undoing in the middle of a stroke ends it" {
+  tab = open_game()
+  move_to(tab, "forecaster", 1, 1)
+  tab.pointer_down()
+  tab.press("ctrl+z")
+  move_to(tab, "forecaster", 1, 3)
+  tab.pointer_up()
+  expect cells(tab, "forecaster") == "... ... ..."
+  tab.press("y")
+  expect cells(tab, "forecaster") == "G.. ... ..."
+}
+
+test "switching the pencil ends a stroke" {
+  tab = open_game()
+  move_to(tab, "forecaster", 1, 1)
+  tab.pointer_down()
+  tab.press("p")
+  move_to(tab, "forecaster", 1, 3)
+  tab.pointer_up()
+  expect cells(tab, "forecaster") == "G.. ... ..." and corner_crosses(tab) == ["", "", "", ""]
+}
+
+// The page is scrolled to its end, and is shorter without the hint.
+test "a stroke stays under the pointer when it makes the hint go" {
+  tab = open_game()
+  tab.resize(960, 500)
+  tab.click("Sunday")
+  tab.press("h")
+  before = tab.bounding_box(sheet("forecaster"))
+  move_to(tab, "forecaster", 4, 1)
+  tab.pointer_down()
+  expect tab.count(css(".advice")) == 0 and tab.bounding_box(sheet("forecaster")) == before
+}
+
+test "a stroke stays under the pointer as the warning comes and goes" {
+  tab = open_touch_screen(1366, 650)
+  for column, is_full in [true, false] {
+    tab.set_storage_full(is_full)
+    tab.scroll_by(css("main"), 0.0, 5000.0)
+    move_to(tab, "forecaster", 1, column + 1)
+    before = tab.bounding_box(sheet("forecaster"))
+    tab.pointer_down()
+    expect warns(tab) == is_full and tab.bounding_box(sheet("forecaster")) == before
+    tab.pointer_up()
+  }
 }

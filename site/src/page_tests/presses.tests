@@ -1,8 +1,8 @@
-// Presses that mustn't make a move, since the player couldn't see what they would change.
-import test_tabs { BrowserTab, css, role, wait }
+// Held keys, held buttons and double clicks, which mustn't do what the player didn't mean.
+import test_tabs { BrowserTab, becomes_true, css, role, wait }
 import ../test_helpers/player {
-  all_cells, cells, dab, enable_every_move, enter_number, move_to, open_game, open_saved,
-  open_touch_screen, paint, press_at, press_middle, sheet, visit_on_touch_screen,
+  all_cells, cells, dab, enable_every_move, enter_number, is_pencil_on, move_to, open_game,
+  open_saved, open_touch_screen, paint, press_at, press_middle, sheet, visit_on_touch_screen,
 }
 import ../test_helpers/saves { stored_games, stored_text }
 
@@ -48,6 +48,97 @@ test "a held key makes moves only in the show that it went down on" {
   expect stored_games(tab, [:day(:tuesday)]) != before
 }
 
+test "a held key switches the pencil once" {
+  key = each("p", "enter", "space")
+  tab = open_game()
+  tab.focus("Pencil")
+  tab.key_down(key)
+  tab.key_repeat(key)
+  tab.key_up(key)
+  expect is_pencil_on(tab)
+}
+
+// The brush is yellow, and the cursor is on the one cell that's left.
+fn open_at_last_cell() -> BrowserTab {
+  tab = open_saved("monday", "GYG RRR GRG  GGG GGG YYY  BB. BBB BBB")
+  tab.focus(sheet("map"))
+  for key in ["4", "right", "right", "right"] { tab.press(key) }
+  tab
+}
+
+fn repeat_for_two_seconds(tab: BrowserTab, key: Str) {
+  for _ in 0..8 {
+    wait(250ms)
+    tab.key_repeat(key)
+  }
+}
+
+test "the key that paints the last cell can be held, and a fresh press opens the next show" {
+  set_time_limit(120s)
+  key = each("space", "enter")
+  tab = open_at_last_cell()
+  tab.key_down(key)
+  repeat_for_two_seconds(tab, key)
+  tab.key_up(key)
+  expect tab.is_visible(role(:dialog, "On air")) and tab.is_visible("Monday: Sound check")
+  tab.press(key)
+  expect tab.count(role(:dialog)) == 0 and tab.texts(css("[aria-current=true]")) == ["Tue"]
+}
+
+test "no key that's down as On air opens does anything there, until it's pressed afresh" {
+  set_time_limit(120s)
+  key = each("space", "enter", "escape", "tab", "up")
+  tab = open_at_last_cell()
+  tab.set_reduced_motion(true)
+
+  // The dialog scrolls in a window this short.
+  tab.resize(1280, 200)
+  tab.press("space")
+  tab.key_down(key)
+  wait(1s)
+  picture = tab.bounding_box(css(".television"))
+  if each(true, false) { repeat_for_two_seconds(tab, key) }
+  tab.key_up(key)
+  wait(500ms)
+  expect tab.is_visible("Monday: Sound check") and tab.is_focused("Next show")
+  expect tab.bounding_box(css(".television")) == picture
+
+  tab.press(key)
+  match key {
+    "space" | "enter" => expect tab.texts(css("[aria-current=true]")) == ["Tue"]
+    "escape" => expect tab.count(role(:dialog)) == 0
+    "tab" => expect not tab.is_focused("Next show")
+    else => expect becomes_true(2s, () => tab.bounding_box(css(".television")) != picture)
+  }
+}
+
+test "a key that's pressed in On air repeats as usual" {
+  tab = open_at_last_cell()
+  tab.press("space")
+  wait(1s)
+  tab.focus(css(".on-air .removals .green"))
+  tab.key_down("tab")
+  tab.key_repeat("tab")
+  expect tab.is_focused(css(".on-air .removals .red"))
+}
+
+test "a double click on Hint doesn't paint the cell that scrolls under it, but a later click does" {
+  tab = open_game()
+  tab.resize(640, 360)
+  tab.press("h")
+  tab.click("Paint it")
+  tab.scroll_by(sheet("forecaster"), 0.0, 400.0)
+  tab.point_at("Hint", 10.0, 10.0)
+  for pause in [100ms, 1s, 0s] {
+    expect tab.texts(css(".forecaster .blanks")) == ["8 to paint"]
+    tab.pointer_down()
+    tab.pointer_up()
+    wait(pause)
+  }
+
+  expect tab.texts(css(".forecaster .blanks")) == ["7 to paint"]
+}
+
 fn press_twice(tab: BrowserTab, button: Str, is_touch: Bool) {
   box = tab.bounding_box(button)
   for _ in 0..2 {
@@ -55,8 +146,6 @@ fn press_twice(tab: BrowserTab, button: Str, is_touch: Bool) {
     wait(100ms)
   }
 }
-
-fn scroll_to_top(tab: BrowserTab) { tab.scroll_by(css(".caption"), 0.0, -3000.0) }
 
 test "a double click on Next show paints nothing, and a click a second later does" {
   set_time_limit(120s)
@@ -78,6 +167,8 @@ test "a double click on Next show paints nothing, and a click a second later doe
   dab(tab, "map", 4, 1)
   expect cells(tab, "map").words().list()[3].starts_with("G")
 }
+
+fn scroll_to_top(tab: BrowserTab) { tab.scroll_by(css(".caption"), 0.0, -3000.0) }
 
 test "a double click on an Undo that jumps away paints nothing, and keeps the step to redo" {
   tab = open_game()
