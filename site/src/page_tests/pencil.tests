@@ -1,6 +1,6 @@
 // Crossing colors out, as a player does it.
 import test_tabs { BrowserTab, css, role, wait }
-import ./test_helpers/player {
+import ../test_helpers/player {
   all_cells, cells, corner_crosses, cross_out, crosses, dab, drag, drag_through,
   expect_picture_in_view, is_pencil_on, middle, move_to, open_crossed, open_game, open_saved,
   open_touch_screen, paint, sheet,
@@ -143,4 +143,18 @@ test "crosses don't solve a show, but filling in its last cell does" {
   expect cells(tab, "map") == "BBY BBB BBB" and tab.is_visible("Monday, solved")
   wait(1s)
   expect_picture_in_view(tab, width, height)
+}
+
+test "crosses show on their own layer, and a screen reader is told the cursor's" {
+  tab = open_saved(
+    "monday",
+    "..B ... ...  ... ... ...  ... ... ...",
+    crosses: "6f6" + "0".repeat(24),
+  )
+  move_to(tab, "forecaster", 1, 1)
+  expect tab.texts(css(".cursor")) == ["Forecaster, row 1, column 1: blank, not blue, not red"]
+  expect [1, 2, 3].map(column => crosses(tab, "forecaster", 1, column)) == ["BR", "GBRY", ""]
+  expect crosses(tab, "desk", 1, 2) == "" and crosses(tab, "map", 1, 1) == ""
+  move_to(tab, "forecaster", 1, 3)
+  expect tab.texts(css(".cursor")) == ["Forecaster, row 1, column 3: blue"]
 }
