@@ -1,3 +1,4 @@
+// How to play.
 import test_tabs { css, open_blank_tab, open_tab, role }
 import ../pictures/ink
 import ../test_helpers/player { color_in, open_saved }

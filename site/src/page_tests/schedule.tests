@@ -1,5 +1,6 @@
+// Going from one show to another.
 import test_tabs { css }
-import ./test_helpers/player { dab, open_game }
+import ../test_helpers/player { dab, open_game }
 
 with test_tabs
 

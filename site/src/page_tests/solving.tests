@@ -1,3 +1,4 @@
+// A solved show, and On air.
 import random
 import test_tabs { css, role, wait }
 import ../pictures/ink
@@ -12,6 +13,13 @@ import ../test_helpers/player {
 }
 
 with test_tabs
+
+test "the forecast isn't told until the show is solved" {
+  tab = open_saved("monday", "GYG RRR GRG  GGG GGG YYY  BB. BBB BBB")
+  expect not tab.has_text(css("main"), "Sunshine, showers")
+  paint(tab, "map", "..Y")
+  expect tab.has_text(css("main"), "Sunshine, showers")
+}
 
 test "the last right cell puts the show on air, and leads to the next" {
   set_time_limit(120s)
