@@ -11,6 +11,25 @@ import tempfile
 import threading
 import time
 
+# Stet brings the save back from IndexedDB. This keeps every database shut until `release()`.
+hold_databases = """{
+  const open = IDBFactory.prototype.open;
+  let held = [];
+  window.release = () => {
+    const requests = held;
+    held = null;
+    for (const request of requests) request.dispatchEvent(new Event("success"));
+  };
+  window.isHolding = () => held.length > 0;
+  IDBFactory.prototype.open = function (...names) {
+    const request = open.apply(this, names);
+    request.addEventListener("success", event => {
+      if (held) { event.stopImmediatePropagation(); held.push(request); }
+    });
+    return request;
+  };
+}"""
+
 
 class QuietHandler(http.server.SimpleHTTPRequestHandler):
     def log_message(self, *_):
@@ -96,6 +115,12 @@ class Tab:
             time.sleep(0.005)
         raise SystemExit(complaint or f"This never came true: {condition}")
 
+    def visit_with_databases_held(self, address):
+        self.call("Page.enable")
+        self.call("Page.addScriptToEvaluateOnNewDocument", source=hold_databases)
+        self.call("Page.navigate", url=address)
+        self.wait_for("window.isHolding?.()")
+
     def click(self, selector):
         find = f"document.querySelector({json.dumps(selector)})"
         self.wait_for(find)
@@ -107,9 +132,9 @@ class Tab:
         self.wait_for(find)
         return self.ask(f"{find}.getBoundingClientRect().toJSON()")
 
-    def click_at(self, x, y):
+    def click_at(self, x, y, button="left"):
         for event in ["mousePressed", "mouseReleased"]:
-            self.call("Input.dispatchMouseEvent", type=event, x=x, y=y, button="left", clickCount=1)
+            self.call("Input.dispatchMouseEvent", type=event, x=x, y=y, button=button, clickCount=1)
 
     def tap_at(self, x, y):
         self.call("Input.dispatchTouchEvent", type="touchStart", touchPoints=[{"x": x, "y": y}])

@@ -6,25 +6,6 @@ import time
 
 import chromium
 
-# Stet brings the save back from IndexedDB. This keeps every database shut until `release()`.
-hold_databases = """{
-  const open = IDBFactory.prototype.open;
-  let held = [];
-  window.release = () => {
-    const requests = held;
-    held = null;
-    for (const request of requests) request.dispatchEvent(new Event("success"));
-  };
-  window.isHolding = () => held.length > 0;
-  IDBFactory.prototype.open = function (...names) {
-    const request = open.apply(this, names);
-    request.addEventListener("success", event => {
-      if (held) { event.stopImmediatePropagation(); held.push(request); }
-    });
-    return request;
-  };
-}"""
-
 address = chromium.serve_site()
 
 
@@ -85,10 +66,7 @@ with chromium.new_profile() as killed, chromium.new_profile() as earlier:
                 shutil.copytree(texts_of(earlier), texts_of(profile))
 
             with chromium.open_blank_tab(profile) as tab:
-                tab.call("Page.enable")
-                tab.call("Page.addScriptToEvaluateOnNewDocument", source=hold_databases)
-                tab.call("Page.navigate", url=address)
-                tab.wait_for("window.isHolding?.()")
+                tab.visit_with_databases_held(address)
                 stale = read_save(tab)
                 assert stale != latest and (stale is not None) == keeps_first_visit, stale
 

@@ -57,6 +57,18 @@ test "a hint points out a mistake, and goes when the painting or the show change
   expect tab.count(css(".advice")) == 0
 }
 
+test "a hint takes the place of the overrun counts, and the opening advice then comes back" {
+  tab = open_game()
+  opening = tab.texts(css(".message p"))
+  expect opening[0].starts_with("Start with the forecaster.")
+  dab(tab, "forecaster", 1, 2)
+  expect tab.texts(css(".alarm")) == ["1 count is overrun."]
+  tab.click("Hint")
+  expect tab.texts(css(".message p")) == ["Forecaster, row 1, column 2 is the wrong color."]
+  tab.click("Wipe it")
+  expect tab.texts(css(".message p")) == opening
+}
+
 test "hints alone solve a show" {
   set_time_limit(120s)
   tab = open_game()

@@ -297,3 +297,13 @@ test "while a number waits, a press anywhere below the shots enters it and chang
     expect stored_games(tab, [:late(1), :late(12)]) == before
   }
 }
+
+test "a click on Hint enters a number that waits, and hints at that show" {
+  tab = open_game()
+  tab.click("Late show")
+  tab.type("Late show number", "12")
+  tab.click("Hint")
+  expect tab.texts(css(".caption h2")) == ["Late show Number 12"]
+  expect tab.texts(css(".advice")) == ["Forecaster, row 1, column 6 has to be blue."]
+  expect tab.is_disabled("Undo") and tab.is_disabled("Start over")
+}

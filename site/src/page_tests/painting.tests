@@ -2,7 +2,7 @@
 import test_tabs { css }
 import ../pictures/ink
 import ../rules/stack { Color }
-import ../test_helpers/player { cells, dab, open_game, sheet }
+import ../test_helpers/player { cells, dab, front, move_to, open_game, sheet }
 
 with test_tabs
 
@@ -43,4 +43,15 @@ test "the keyboard alone can paint any layer" {
   for key in ["delete", "tab", "down", "down", "right", "right", "delete"] { tab.press(key) }
   expect cells(tab, "desk") == "G.G ... ..."
   expect tab.texts(css(".cursor")) == ["Map, row 3, column 3: blue, given"]
+}
+
+// test/middle_button.py has the middle button, which a page test can't press.
+test "Space paints nothing with Alt, Ctrl or Meta" {
+  tab = open_game()
+  move_to(tab, "forecaster", 1, 1)
+  tab.focus(sheet("forecaster"))
+  for key in ["alt+space", "ctrl+space", "meta+space"] { tab.press(key) }
+  expect front(tab) == "... ... ..."
+  tab.press("space")
+  expect front(tab) == "G.. ... ..."
 }

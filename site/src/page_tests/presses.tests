@@ -2,7 +2,8 @@
 import test_tabs { BrowserTab, becomes_true, css, role, wait }
 import ../test_helpers/player {
   all_cells, cells, dab, enable_every_move, enter_number, is_pencil_on, move_to, open_game,
-  open_saved, open_touch_screen, paint, press_at, press_middle, sheet, visit_on_touch_screen,
+  open_saved, open_touch_screen, paint, press_at, press_middle, sheet, solve_by_hints,
+  visit_on_touch_screen,
 }
 import ../test_helpers/saves { stored_games, stored_text }
 
@@ -155,11 +156,7 @@ test "a double click on Next show paints nothing, and a click a second later doe
   paint(tab, "map", ". . . B")
   tab.click("Paint green")
   tab.click("Tuesday")
-  while tab.is_enabled("Hint") {
-    tab.click("Hint")
-    tab.click("Paint it")
-  }
-
+  solve_by_hints(tab)
   wait(1s)
   press_twice(tab, "Next show", false)
   expect cells(tab, "map").words().list()[3].starts_with("B") and tab.is_enabled("Undo")

@@ -1,7 +1,7 @@
 // What comes back from the browser's storage, and what the page says when saving goes wrong.
 import test_tabs { BrowserTab, TabStorageArea, css, open_blank_tab, open_tab, role, wait }
 import ../test_helpers/player {
-  cells, dab, is_in_window, open_game, open_saved, open_touch_screen, paint, warns,
+  cells, dab, front, is_in_window, open_game, open_saved, open_touch_screen, paint, warns,
 }
 import ../test_helpers/saves { attempt, day, late, save_of, saved_key }
 
@@ -80,6 +80,23 @@ test "a warning stays for as long as a move isn't saved" {
   expect not warns(tab)
   tab.reload()
   expect cells(tab, "forecaster") == "G.. ... G.."
+}
+
+test "choosing a show is a save, which can start the warning or end it" {
+  tab = open_game()
+  tab.set_storage_full(true)
+  expect not warns(tab)
+  tab.click("Tuesday")
+  expect warns(tab)
+  dab(tab, "forecaster", 1, 1)
+  tab.set_storage_full(false)
+  tab.click("Monday")
+  expect not warns(tab)
+
+  tab.reload()
+  expect tab.texts(css("[aria-current=true]")) == ["Mon"]
+  tab.click("Tuesday")
+  expect front(tab) == "G... .... .... ...."
 }
 
 const warning = ".not-saved"

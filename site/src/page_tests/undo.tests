@@ -1,4 +1,5 @@
 // Undo, Redo and Start over, within a show and from one show to another.
+// test/thousand_steps.py has the limit on steps, which would take minutes here.
 import random
 import test_tabs { BrowserTab, css, role, wait }
 import ../test_helpers/player {

@@ -126,13 +126,13 @@ pub fn drag_through(tab: BrowserTab, layer: Str, stops: [(Int, Int)]) {
 
 // Clicks or taps a point of the window, whatever is there, even a disabled button.
 pub fn press_at(tab: BrowserTab, x: F64, y: F64, is_touch: Bool) {
-  front = css(if tab.count(role(:dialog)) > 0 { "dialog" } else { "html" })
-  origin = tab.bounding_box(front)
+  topmost = css(if tab.count(role(:dialog)) > 0 { "dialog" } else { "html" })
+  origin = tab.bounding_box(topmost)
   if is_touch {
-    tab.finger_down(front, x - origin.x, y - origin.y)
+    tab.finger_down(topmost, x - origin.x, y - origin.y)
     tab.finger_up()
   } else {
-    tab.point_at(front, x - origin.x, y - origin.y)
+    tab.point_at(topmost, x - origin.x, y - origin.y)
     tab.pointer_down()
     tab.pointer_up()
   }
@@ -222,6 +222,13 @@ pub fn nearly_solve_monday(tab: BrowserTab) {
   paint(tab, "forecaster", "GYG RRR GRG")
   paint(tab, "desk", ".G. GGG YYY")
   paint(tab, "map", "B.. ... ...")
+}
+
+pub fn solve_by_hints(tab: BrowserTab) {
+  while tab.is_enabled("Hint") {
+    tab.click("Hint")
+    tab.click("Paint it")
+  }
 }
 
 pub fn has_no_steps(tab: BrowserTab) -> Bool { tab.is_disabled("Undo") and tab.is_disabled("Redo") }
