@@ -132,6 +132,14 @@ test "a hint to clear rings its cell, and goes when a cross changes" {
   expect tab.count(css(".advice")) == 0
 }
 
+test "H moves the focus to the hint's layer, and the button keeps it" {
+  tab = open_game()
+  tab.press_in("Hint", "enter")
+  expect tab.is_visible("Paint it") and tab.is_focused("Hint")
+  tab.press("h")
+  expect tab.is_focused(sheet("forecaster"))
+}
+
 test "the keys paint the layer that a hint points to" {
   tab = open_game()
   tab.focus(sheet("map"))

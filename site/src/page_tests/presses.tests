@@ -1,8 +1,8 @@
 // Held keys, held buttons and double clicks, which mustn't do what the player didn't mean.
 import test_tabs { BrowserTab, becomes_true, css, role, wait }
 import ../test_helpers/player {
-  all_cells, cells, dab, enable_every_move, enter_number, is_pencil_on, move_to, open_game,
-  open_saved, open_touch_screen, paint, press_at, press_middle, sheet, solve_by_hints,
+  all_cells, cells, cross_out, dab, enable_every_move, enter_number, front, is_pencil_on, move_to,
+  open_game, open_saved, open_touch_screen, paint, press_at, press_middle, sheet, solve_by_hints,
   visit_on_touch_screen,
 }
 import ../test_helpers/saves { stored_games, stored_text }
@@ -47,6 +47,40 @@ test "a held key makes moves only in the show that it went down on" {
 
   tab.press(key)
   expect stored_games(tab, [:day(:tuesday)]) != before
+}
+
+test "a held key goes on painting, undoing and redoing, but fills in only once" {
+  tab = open_game()
+  tab.focus(sheet("forecaster"))
+  tab.key_down("space")
+  for column in 1..=3 {
+    move_to(tab, "forecaster", 1, column)
+    tab.key_repeat("space")
+  }
+
+  tab.key_up("space")
+  expect front(tab) == "GGG ... ..."
+  for (key, shown) in [("z", "G.. ... ..."), ("y", "GGG ... ...")] {
+    tab.key_down(key)
+    tab.key_repeat(key)
+    tab.key_up(key)
+    expect front(tab) == shown
+  }
+
+  tab.key_down("f")
+  tab.press("p")
+  cross_out(tab, "forecaster", 2, 1, "GBY")
+  tab.key_repeat("f")
+  expect tab.is_enabled("Fill in")
+}
+
+test "a held Enter presses a button once" {
+  tab = open_game()
+  paint(tab, "forecaster", "GYG")
+  tab.focus("Undo")
+  tab.key_down("enter")
+  tab.key_repeat("enter")
+  expect front(tab) == "GY. ... ..."
 }
 
 test "a held key switches the pencil once" {
@@ -111,6 +145,16 @@ test "no key that's down as On air opens does anything there, until it's pressed
     "tab" => expect not tab.is_focused("Next show")
     else => expect becomes_true(2s, () => tab.bounding_box(css(".television")) != picture)
   }
+}
+
+test "a key that's held from one On air into the next does nothing in the second" {
+  tab = open_saved("monday", "GYG RRR GRG  GGG GGG YYY  BBY BBB BBB")
+  tab.click("Watch")
+  tab.key_down("escape")
+  expect tab.count(role(:dialog)) == 0
+  tab.click("Watch")
+  tab.key_repeat("escape")
+  expect tab.is_visible("Monday: Sound check")
 }
 
 test "a key that's pressed in On air repeats as usual" {

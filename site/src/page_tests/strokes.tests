@@ -154,6 +154,16 @@ test "undoing in the middle of a stroke ends it" {
   expect cells(tab, "forecaster") == "G.. ... ..."
 }
 
+test "Space or Redo ends a stroke, even if it changes nothing" {
+  tab = open_game()
+  move_to(tab, "forecaster", 1, 1)
+  tab.pointer_down()
+  tab.press(each("space", "y"))
+  move_to(tab, "forecaster", 1, 3)
+  tab.pointer_up()
+  expect front(tab) == "G.. ... ..."
+}
+
 test "switching the pencil ends a stroke" {
   tab = open_game()
   move_to(tab, "forecaster", 1, 1)
