@@ -4,8 +4,8 @@ import ./easel
 import ./rules/stack { Color }
 import ./session
 import ./views/layers
+import ./views/number_field
 import ./views/presses
-import ./views/schedule
 import ./views/scrolling
 
 pub type Action = brush(Color?) | pencil | fill_in | undo | redo | hint
@@ -35,7 +35,7 @@ var listener = shortcuts.Listener()
 // A late show's number keeps the focus once it's entered. Undo and Redo have to work there, and the
 // browser's own undo would bring back another show's number.
 fn action_of(event: KeyEvent) -> Action? {
-  if not event.in_text_field or schedule.is_typing_number() {
+  if not event.in_text_field or number_field.is_waiting() {
     return @listener.press(event, commands + habits)
   }
 

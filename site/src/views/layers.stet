@@ -49,9 +49,7 @@ fn points_passed(event: PointerEvent) -> List<Point> {
   moves.map(it => point_of(it.client_x - left, it.client_y - top, event.width)) + [latest]
 }
 
-fn press(layer: Layer, event: PointerEvent) {
-  if not presses.admit_pointer() or presses.repeats_button_press(event) { return }
-
+fn begin_stroke(layer: Layer, event: PointerEvent) {
   point = point_of(event.x, event.y, event.width)
   scrolling.hold_page_height()
   if event.button == main_button { session.begin_stroke(event.id, layer, point, easel.brush) }
@@ -102,7 +100,7 @@ view Sheet(layer: Layer) {
       aria-label="{words.title(layer)} layer"
       on.focus={easel.choose_layer(layer)}
       on.keydown={press_key(event)}
-      on.pointerdown={press(layer, event)}
+      on.pointerdown={presses.press_layer(event, () => begin_stroke(layer, event))}
       on.pointermove={session.move_pointer(event.id, layer, points_passed(event))}
       on.pointerup={session.end_stroke(event.id)}
       on.pointercancel={session.end_stroke(event.id)}

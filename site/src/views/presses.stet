@@ -2,7 +2,7 @@
 import browser
 import ../session
 import ../shows/show { Show }
-import ./schedule
+import ./number_field
 
 const double_press_ms = 500.0
 const double_press_pixels = 30.0
@@ -24,7 +24,7 @@ task watch_presses {
 
 // A button that's disabled, or goes as a number is entered, gets this and no click.
 fn note_pointer_down(press: MouseEvent) {
-  @pointer_show = if schedule.is_typing_number() { none } else { session.show }
+  @pointer_show = if number_field.is_waiting() { none } else { session.show }
   note_if_on_button(press)
 }
 
@@ -39,17 +39,22 @@ fn note_if_on_button(press: MouseEvent) {
 }
 
 // The first half of a double click can bring a layer under the second.
-pub fn repeats_button_press(press: PointerEvent) -> Bool {
+fn repeats_button_press(press: PointerEvent) -> Bool {
   first = @button_press else return false
   press.time_stamp - first.time < double_press_ms
     and (press.client_x - first.x).abs() < double_press_pixels
     and (press.client_y - first.y).abs() < double_press_pixels
 }
 
-// A finger may not have left the number's field by itself, so this enters the number.
-pub fn admit_pointer() -> Bool {
-  schedule.enter_typed_number()
-  @pointer_show == session.show
+// A press that enters a number makes no move, since it may open a show that the player hasn't seen.
+// A finger may not have left the number's field by itself.
+fn enter_number_or(make_move: fn()) {
+  number_field.enter_if_waiting()
+  if @pointer_show == session.show { make_move() }
+}
+
+pub fn press_layer(press: PointerEvent, make_move: fn()) {
+  enter_number_or(() => if not repeats_button_press(press) { make_move() })
 }
 
 pub fn admit_key(event: KeyEvent) -> Bool { @key_shows.get(event.code) == session.show }
@@ -57,7 +62,7 @@ pub fn admit_key(event: KeyEvent) -> Bool { @key_shows.get(event.code) == sessio
 // A button that changes the painting or its crosses. A key's click has no pointer, and a count
 // of 0.
 pub view MoveButton(on.move, children: view(), ...button) {
-  <button ... on.click={if event.click_count == 0 or admit_pointer() { on.move() }}>
+  <button ... on.click={if event.click_count == 0 { on.move() } else { enter_number_or(() => on.move()) }}>
     children()
   </button>
 }
