@@ -4,8 +4,7 @@ import ./easel
 import ./rules/stack { Color }
 import ./session
 import ./views/layers
-import ./views/number_field
-import ./views/presses
+import ./views/presses { KeyUse }
 import ./views/scrolling
 
 pub type Action = brush(Color?) | pencil | fill_in | undo | redo | hint
@@ -32,25 +31,26 @@ const habits: List<Command<Action>> = [
 
 var listener = shortcuts.Listener()
 
-// A late show's number keeps the focus once it's entered. Undo and Redo have to work there, and the
-// browser's own undo would bring back another show's number.
-fn action_of(event: KeyEvent) -> Action? {
-  if not event.in_text_field or number_field.is_waiting() {
-    return @listener.press(event, commands + habits)
-  }
-
-  steps = (commands + habits).filter(command => command.id is :undo | :redo)
-  @listener.press(KeyEvent { ..event, in_text_field: false }, steps)
+table use_of(action: Action) -> KeyUse {
+  :brush(_)      => :choose_brush
+  :pencil        => :switch_pencil
+  :fill_in       => :fill_in
+  :undo or :redo => :undo_or_redo
+  :hint          => :hint
 }
 
 pub fn press(event: KeyEvent) {
-  chosen = action_of(event) else return
+  heard = (commands + habits).filter(command => presses.is_key_heard(event, use_of(command.id)))
+
+  // The listener would otherwise leave even those to a text field.
+  chosen = @listener.press(KeyEvent { ..event, in_text_field: false }, heard) else return
+  if not presses.key_counts(event, use_of(chosen)) { return }
   match chosen {
     :brush(color) => easel.choose_brush(color)
-    :pencil => if not event.repeat { session.switch_pencil() }
-    :fill_in => if not event.repeat { session.fill_in() }
-    :undo => if presses.admit_key(event) { session.undo() }
-    :redo => if presses.admit_key(event) { session.redo() }
+    :pencil => session.switch_pencil()
+    :fill_in => session.fill_in()
+    :undo => session.undo()
+    :redo => session.redo()
     :hint => {
       session.ask_for_hint()
       layers.focus_sheet(easel.layer)

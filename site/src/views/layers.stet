@@ -8,7 +8,7 @@ import ../rules/stack { Color, Layer }
 import ../session
 import ../words
 import ./canvas { Canvas, point_of }
-import ./presses
+import ./presses { KeyUse }
 import ./scrolling
 
 const main_button = 0
@@ -72,9 +72,8 @@ fn press_key(event: KeyEvent) {
 }
 
 fn use_brush(event: KeyEvent, brush: Color?) {
-  // A held key would otherwise make a cross come and go.
-  if event.repeat and easel.is_pencil_on { return }
-  if presses.admit_key(event) { session.brush_at_cursor(brush) }
+  use: KeyUse = if easel.is_pencil_on { :cross_out } else { :paint }
+  if presses.key_counts(event, use) { session.brush_at_cursor(brush) }
 }
 
 view Sheet(layer: Layer) {

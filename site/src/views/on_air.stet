@@ -1,9 +1,9 @@
 // The reward for solving a show: its layers close up into the picture that viewers see.
-import widgets/dialog
 import ../pictures/studio
 import ../session
 import ./canvas { Canvas }
 import ./layers
+import ./presses { SuddenDialog }
 import ./side_view { RemovalPicker }
 
 const pause_ms = 900.0
@@ -18,18 +18,6 @@ pub view OnAir() {
   var removed = session.broadcast.backdrop
   var spread = 1.0
 
-  // Any other key has been down since before this opened, as the one that won the game may be.
-  var keys_pressed_here = Set<Text>()
-
-  fn ignore_if_held_over(event: KeyEvent) {
-    if not @keys_pressed_here.has(event.code) { event.prevent_default() }
-  }
-
-  fn press_key(event: KeyEvent) {
-    if not event.repeat { @keys_pressed_here.add(event.code) }
-    ignore_if_held_over(event)
-  }
-
   task close_up {
     if Window.matches_media("(prefers-reduced-motion: reduce)") { @spread = 0.0 }
     start = await Window.next_frame()
@@ -40,13 +28,7 @@ pub view OnAir() {
     }
   }
 
-  <dialog.Dialog
-    class="on-air"
-    aria-label="On air"
-    on.close={session.go_off_air()}
-    on.keydown={press_key(event)}
-    on.keyup={ignore_if_held_over(event)}
-  >
+  <SuddenDialog class="on-air" aria-label="On air" on.close={session.go_off_air()}>
     <p class="lamp">"On air"</p>
     <div class="television">
       <Canvas
@@ -65,5 +47,5 @@ pub view OnAir() {
       <button on.click={session.go_off_air()}>"Close"</button>
       <button class="primary" autofocus on.click={open_next_show()}>"Next show"</button>
     </footer>
-  </dialog.Dialog>
+  </SuddenDialog>
 }

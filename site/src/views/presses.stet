@@ -1,15 +1,39 @@
-// Lets a press make a move only on what the player could see as it went down.
+// Decides whether a press of a key, a mouse or a finger counts. A press may act only on what the
+// player could see as it went down.
 import browser
+import widgets/dialog
 import ../session
 import ../shows/show { Show }
 import ./number_field
+
+// How long a held key goes on counting. `in_its_show` is until another show opens.
+type Hold = once | in_its_show | always
+
+// What a key can be pressed for. The arrows make no move and aren't asked about, and Stet itself
+// has a held Enter or Space press a button once.
+pub table KeyUse | hold: Hold   | works_in_number_field: Bool {
+  // These make no move.
+  choose_brush   | :always      | false
+  hint           | :always      | false
+  // This goes on painting as the cursor moves.
+  paint          | :in_its_show | false
+  // This goes on along the steps. The number's field keeps the focus once it's entered, and its own
+  // undo would bring back another show's number.
+  undo_or_redo   | :in_its_show | true
+  // Each repeat of these two would take back the last.
+  cross_out      | :once        | false
+  switch_pencil  | :once        | false
+  // One press fills in all that there is.
+  fill_in        | :once        | false
+}
 
 const double_press_ms = 500.0
 const double_press_pixels = 30.0
 
 data ButtonPress { time: F64, x: F64, y: F64 }
 
-// This is none if the press went down while a number was waiting to be entered.
+// The shows that the pointer and each key went down on. The pointer has none if a number was
+// waiting to be entered.
 var pointer_show: Show? = none
 var key_shows = Map<Text, Show>()
 var button_press: ButtonPress? = none
@@ -20,6 +44,19 @@ task watch_presses {
   window.on_pointerdown(press => note_pointer_down(press), capture: true)
   window.on_click(click => if click.detail > 0 { note_if_on_button(click) }, capture: true)
   window.on_keydown(key => if not key.repeat { @key_shows[key.code] = session.show }, capture: true)
+}
+
+// A key that isn't heard is left to the browser, as all are while a number waits to be entered.
+pub fn is_key_heard(key: KeyEvent, use: KeyUse) -> Bool {
+  not key.in_text_field or (use.works_in_number_field and not number_field.is_waiting())
+}
+
+pub fn key_counts(key: KeyEvent, use: KeyUse) -> Bool {
+  match use.hold {
+    :once => not key.repeat
+    :in_its_show => @key_shows.get(key.code) == session.show
+    :always => true
+  }
 }
 
 // A button that's disabled, or goes as a number is entered, gets this and no click.
@@ -57,12 +94,37 @@ pub fn press_layer(press: PointerEvent, make_move: fn()) {
   enter_number_or(() => if not repeats_button_press(press) { make_move() })
 }
 
-pub fn admit_key(event: KeyEvent) -> Bool { @key_shows.get(event.code) == session.show }
-
 // A button that changes the painting or its crosses. A key's click has no pointer, and a count
 // of 0.
 pub view MoveButton(on.move, children: view(), ...button) {
-  <button ... on.click={if event.click_count == 0 { on.move() } else { enter_number_or(() => on.move()) }}>
+  <button
+    ...
+    on.click={if event.click_count == 0 { on.move() } else { enter_number_or(() => on.move()) }}
+  >
     children()
   </button>
+}
+
+// A dialog that can open while a key is down, as the one that won the game may be. That key does
+// nothing here, whether it repeats or is let go.
+pub view SuddenDialog(on.close, children: view(), ...dialog) {
+  var keys_pressed_here = Set<Text>()
+
+  fn ignore_if_held_over(key: KeyEvent) {
+    if not @keys_pressed_here.has(key.code) { key.prevent_default() }
+  }
+
+  fn press_key(key: KeyEvent) {
+    if not key.repeat { @keys_pressed_here.add(key.code) }
+    ignore_if_held_over(key)
+  }
+
+  <dialog.Dialog
+    ...
+    on.close={on.close()}
+    on.keydown={press_key(event)}
+    on.keyup={ignore_if_held_over(event)}
+  >
+    children()
+  </dialog.Dialog>
 }

@@ -29,14 +29,12 @@ pub view Palette() {
       <Icon name={icons.eraser}/>
       <small aria-hidden="true">"5"</small>
     </button>
-    // A held Enter would press it again and again.
     <button
       class="plain brush pencil"
       aria-label="Pencil"
       aria-pressed={easel.is_pencil_on}
       data-tip="Pencil"
       data-tip-keys="P"
-      on.keydown.enter={if event.repeat { event.prevent_default() }}
       on.click={session.switch_pencil()}
     >
       <Icon name={icons.pencil}/>
