@@ -1,6 +1,8 @@
 import widgets/tooltips
+import ./dialogs
 import ./keys
 import ./progress { Progress }
+import ./saving
 import ./session
 import ./views/caption { Caption }
 import ./views/help { Help }
@@ -14,8 +16,8 @@ import ./views/tools { Palette, Tools }
 import ./views/warnings { NotSaved, UnreadSave }
 
 // Undo and Redo, like any other move, are recorded only for the show that's open.
-claim before session.save_move(changed, _, _) { changed == session.show }
-claim never uses Progress.keep except [session.save_move]
+claim before saving.save_move(changed, _, _) { changed == session.show }
+claim never uses Progress.keep except [saving.save_move]
 
 // There's nothing to press until the save is known to be the latest.
 view Page() {
@@ -29,15 +31,15 @@ view Page() {
 view Studio() {
   <main
     class="dark"
-    class.has-warning={session.is_unsaved}
+    class.has-warning={saving.is_unsaved}
     style.min-height="{scrolling.least_page_height}px"
     on.keydown={keys.press(event)}
   >
-    if session.has_unread_save and not session.is_help_open { <UnreadSave/> }
+    if saving.has_unread_save and not dialogs.is_help_open { <UnreadSave/> }
     <header class="masthead">
       <h1>"The " <span>"Vanishing"</span> " Forecaster"</h1>
       <Schedule/>
-      <button class="ghost how" on.click={session.open_help()}>"How to play"</button>
+      <button class="ghost how" on.click={dialogs.open_help()}>"How to play"</button>
     </header>
     <Monitors/>
     <Layers/>
@@ -47,9 +49,9 @@ view Studio() {
       <Caption/>
     </footer>
     <div id="console-end"></div>
-    if session.is_on_air { <OnAir/> }
-    if session.is_help_open { <Help on.close={session.close_help()}/> }
-    if session.is_unsaved { <NotSaved/> }
+    if dialogs.is_on_air { <OnAir/> }
+    if dialogs.is_help_open { <Help on.close={dialogs.close_help()}/> }
+    if saving.is_unsaved { <NotSaved/> }
     <tooltips.Tooltips/>
   </main>
 }

@@ -1,6 +1,6 @@
 // The game that's being played, and all that can be done to it.
-import storage
 import extra/undo { History }
+import ./dialogs
 import ./easel
 import ./pictures/shape { Point }
 import ./pictures/sheet
@@ -10,47 +10,24 @@ import ./rules/hint { Hint }
 import ./rules/scene { Cell, Spot }
 import ./rules/stack { Color, Layer }
 import ./rules/tool { Tool }
+import ./saving
 import ./shelf { Shelf }
 import ./shows/show { Show }
 
 // A drag of the brush. `last` is the pointer's latest place, which may be outside the layer.
 data Stroke { pointer: Int, layer: Layer, tool: Tool, last: Point, has_changed: Bool = false }
 
-const saved_key = "vanishing-forecaster"
-
-// Earlier versions saved here. It stands in until this version has saved something.
-live saved_earlier = storage.slot(saved_key, Progress())
-
-// Only this area outlasts a browser that's killed.
-live saved = storage.slot(
-  saved_key,
-  @saved_earlier.value,
-  area: :unsent,
-  shows_notice: false,
-  on.outside_change: follow_other_tab(),
-)
-
-pub live progress = @saved.value
-
-// A save that works includes every change that failed before it.
-pub live is_unsaved = @saved.has_failed
-
 // Until this is true the save may be stale, and saving it would lose the newer one for good.
 pub var is_ready = false
 
-// This lasts until it's dismissed, though the next save makes the slot readable again.
-pub var has_unread_save = false
-
 pub var show = Show.day(:monday)
-pub live late_number = if @show is :late(number) { number } else { @progress.late_number }
+pub live late_number = if @show is :late(number) { number } else { saving.progress.late_number }
 pub live broadcast = @show.broadcast()
 pub var game = Game(@show.puzzle())
 pub live is_solved = @game.is_solved()
 pub live size = @game.puzzle.size()
 
 pub var advice: Hint? = none
-pub var is_on_air = false
-pub var is_help_open = false
 
 var stroke: Stroke? = none
 var history = History<Game>.new()
@@ -61,14 +38,11 @@ pub live can_fill_in = @game.can_fill_in()
 pub live can_undo = @history.can_undo()
 pub live can_redo = @history.can_redo()
 
-// What a crash took is put back a moment after the page opens. Nothing says when that's over, but a
-// call for a file waits its turn behind it, as test/early_input.py checks.
 task resume {
-  _ = await Storage.get_file(saved_key)
-  @has_unread_save = @saved.is_unreadable or (@saved.found is none and @saved_earlier.is_unreadable)
-  @is_help_open = not @progress.has_read_help
-  @show = @progress.show
-  load(@progress.game(@show))
+  await saving.recover()
+  if not saving.progress.has_read_help { dialogs.open_help() }
+  @show = saving.progress.show
+  load(saving.progress.game(@show))
   @is_ready = true
 }
 
@@ -77,17 +51,17 @@ pub fn open(chosen: Show) {
   claim never uses Progress.keep
 
   if chosen == @show { return }
-  @saved.change(progress => progress.visit(chosen))
+  saving.save_choice(chosen)
   @shelf.put_away(@show, @game, @history)
   @show = chosen
   easel.clear()
-  load(@progress.game(chosen))
+  load(saving.progress.game(chosen))
   @history = @shelf.take_out(chosen, @game)
 }
 
 // If another tab has painted this show, Undo here would wipe out its work.
-fn follow_other_tab() {
-  theirs = @progress.game(@show)
+pub fn follow_other_tab() {
+  theirs = saving.progress.game(@show)
   if theirs != @game { load(theirs) }
 }
 
@@ -96,16 +70,7 @@ fn load(loaded: Game) {
   @stroke = none
   @advice = none
   @history.clear()
-  go_off_air()
-}
-
-pub fn dismiss_unread_save() { @has_unread_save = false }
-
-pub fn open_help() { @is_help_open = true }
-
-pub fn close_help() {
-  @is_help_open = false
-  @saved.change(progress => progress.has_read_help = true)
+  dialogs.go_off_air()
 }
 
 // A stroke that went on would paint with the pencil on, or cross out with it off.
@@ -210,7 +175,7 @@ fn take_step(next: Game) {
 
 // Every change that the player makes to the painting or its crosses ends here.
 fn set_game(next: Game) {
-  if not save_move(@show, @game, next) {
+  if not saving.save_move(@show, @game, next) {
     follow_other_tab()
     return
   }
@@ -219,27 +184,8 @@ fn set_game(next: Game) {
   @advice = none
   if @is_solved {
     @stroke = none
-    go_on_air_soon()
+    dialogs.go_on_air_soon()
   } else {
-    go_off_air()
+    dialogs.go_off_air()
   }
-}
-
-fn save_move(changed: Show, seen: Game, next: Game) -> Bool {
-  @saved.change(progress => progress.keep(changed, seen, next))
-}
-
-// The pause lets the player see the last counts go out, and lift their finger.
-action go_on_air_soon() {
-  restart if running
-
-  await sleep(700ms)
-  go_on_air()
-}
-
-pub fn go_on_air() { @is_on_air = true }
-
-pub fn go_off_air() {
-  go_on_air_soon.stop()
-  @is_on_air = false
 }

@@ -1,4 +1,5 @@
 // The strip of text along the bottom, like a newscast's lower third.
+import ../dialogs
 import ../rules/hint { Hint }
 import ../session
 import ../words
@@ -11,7 +12,7 @@ pub view Caption() {
     <div class="message" role="status">
       if session.is_solved {
         <p><strong class="solved">"Every count is met."</strong> " {session.broadcast.forecast}"</p>
-        <button on.click={session.go_on_air()}>"Watch"</button>
+        <button on.click={dialogs.go_on_air()}>"Watch"</button>
         <button class="primary" on.click={open_next_show()}>"Next"</button>
       } else if session.advice is some(hint) {
         <Advice hint={hint}/>

@@ -6,7 +6,7 @@ import ../pictures/shape { Shape }
 import ../pictures/studio
 import ../rules/scene { Spot }
 import ../rules/stack { Color }
-import ../session
+import ../saving
 import ../shows/week { side_by_side }
 import ./canvas { Canvas }
 import ./side_view { RemovalPicker }
@@ -28,7 +28,7 @@ fn sample_picture(removed: Color, spread: F64) -> List<Shape> {
 pub view Help(on.close) {
   <dialog.Dialog class="help" aria-label="How to play" on.close={on.close()}>
     // The help opens by itself if no save can be read, and would cover the page's own message.
-    if session.has_unread_save { <UnreadSave/> }
+    if saving.has_unread_save { <UnreadSave/> }
     <Demonstration/>
     <div class="lesson">
       <h2>"How to play"</h2>

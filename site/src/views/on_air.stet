@@ -1,4 +1,5 @@
 // The reward for solving a show: its layers close up into the picture that viewers see.
+import ../dialogs
 import ../pictures/studio
 import ../session
 import ./canvas { Canvas }
@@ -28,7 +29,7 @@ pub view OnAir() {
     }
   }
 
-  <SuddenDialog class="on-air" aria-label="On air" on.close={session.go_off_air()}>
+  <SuddenDialog class="on-air" aria-label="On air" on.close={dialogs.go_off_air()}>
     <p class="lamp">"On air"</p>
     <div class="television">
       <Canvas
@@ -44,7 +45,7 @@ pub view OnAir() {
     <h2>"{session.show.label()}: {session.broadcast.title}"</h2>
     <p class="forecast">{session.broadcast.forecast}</p>
     <footer>
-      <button on.click={session.go_off_air()}>"Close"</button>
+      <button on.click={dialogs.go_off_air()}>"Close"</button>
       <button class="primary" autofocus on.click={open_next_show()}>"Next show"</button>
     </footer>
   </SuddenDialog>

@@ -1,5 +1,6 @@
 // The row of shows to choose from.
 import icons { Icon }
+import ../saving
 import ../session
 import ../shows/show { Show }
 import ../shows/week { Day }
@@ -16,7 +17,7 @@ pub view Schedule() {
 }
 
 view Choice(show: Show, name: Str) {
-  live has_aired = session.progress.has_aired(show)
+  live has_aired = saving.progress.has_aired(show)
 
   <button
     class="plain"

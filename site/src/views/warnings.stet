@@ -1,5 +1,5 @@
 // What the page says when saving has gone wrong.
-import ../session
+import ../saving
 
 // This stays above any dialog, where a screen reader can still hear it.
 pub view NotSaved() {
@@ -16,6 +16,6 @@ pub view NotSaved() {
 pub view UnreadSave() {
   <div id="unread-save" on.mount={Window.scroll_into_view("unread-save")}>
     <p role="alert">"Your earlier paintings couldn't be read."</p>
-    <button on.click={session.dismiss_unread_save()}>"Dismiss"</button>
+    <button on.click={saving.dismiss_unread_save()}>"Dismiss"</button>
   </div>
 }
