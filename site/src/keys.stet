@@ -49,8 +49,8 @@ pub fn press(event: KeyEvent) {
     :brush(color) => easel.choose_brush(color)
     :pencil => session.switch_pencil()
     :fill_in => session.fill_in()
-    :undo => session.undo()
-    :redo => session.redo()
+    :undo => session.retrace(:undo)
+    :redo => session.retrace(:redo)
     :hint => {
       session.ask_for_hint()
       layers.focus_sheet(easel.layer)

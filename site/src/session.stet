@@ -1,7 +1,7 @@
 // The game that's being played, and all that can be done to it.
-import extra/undo { History }
 import ./dialogs
 import ./easel
+import ./history { Direction }
 import ./pictures/shape { Point }
 import ./pictures/sheet
 import ./progress { Progress }
@@ -11,7 +11,6 @@ import ./rules/scene { Cell, Spot }
 import ./rules/stack { Color, Layer }
 import ./rules/tool { Tool }
 import ./saving
-import ./shelf { Shelf }
 import ./shows/show { Show }
 
 // A drag of the brush. `last` is the pointer's latest place, which may be outside the layer.
@@ -30,13 +29,9 @@ pub live size = @game.puzzle.size()
 pub var advice: Hint? = none
 
 var stroke: Stroke? = none
-var history = History<Game>.new()
-var shelf = Shelf()
 
 pub live is_in_stroke = @stroke is not none
 pub live can_fill_in = @game.can_fill_in()
-pub live can_undo = @history.can_undo()
-pub live can_redo = @history.can_redo()
 
 task resume {
   await saving.recover()
@@ -52,11 +47,11 @@ pub fn open(chosen: Show) {
 
   if chosen == @show { return }
   saving.save_choice(chosen)
-  @shelf.put_away(@show, @game, @history)
+  history.put_away(@show, @game)
   @show = chosen
   easel.clear()
   load(saving.progress.game(chosen))
-  @history = @shelf.take_out(chosen, @game)
+  history.take_out(chosen, @game)
 }
 
 // If another tab has painted this show, Undo here would wipe out its work.
@@ -69,7 +64,7 @@ fn load(loaded: Game) {
   @game = loaded
   @stroke = none
   @advice = none
-  @history.clear()
+  history.forget_open_show()
   dialogs.go_off_air()
 }
 
@@ -113,7 +108,7 @@ fn continue_stroke(drag: Stroke, spots: [Spot]) {
 
   // A whole stroke is one step to undo.
   is_changed = next != @game
-  if is_changed and not drag.has_changed { @history.record(@game) }
+  if is_changed and not drag.has_changed { history.record(@game) }
   @stroke = Stroke { ..drag, tool: held, has_changed: drag.has_changed or is_changed }
   if is_changed { set_game(next) }
 }
@@ -150,26 +145,17 @@ pub fn fill_in() {
 
 pub fn start_over() { take_step(Game(@game.puzzle)) }
 
-pub fn undo() {
+pub fn retrace(direction: Direction) {
   claim never uses open
 
   @stroke = none
-  var earlier = copy @game
-  if @history.undo(edit earlier) { set_game(earlier) }
-}
-
-pub fn redo() {
-  claim never uses open
-
-  @stroke = none
-  var later = copy @game
-  if @history.redo(edit later) { set_game(later) }
+  if history.retrace(direction, @game) is some(reached) { set_game(reached) }
 }
 
 fn take_step(next: Game) {
   @stroke = none
   if next == @game { return }
-  @history.record(@game)
+  history.record(@game)
   set_game(next)
 }
 

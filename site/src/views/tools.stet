@@ -1,6 +1,7 @@
 // The brushes and the pencil, and the buttons that change the painting as a whole.
 import icons { Icon }
 import ../easel
+import ../history
 import ../pictures/ink
 import ../rules/stack { Color }
 import ../session
@@ -55,8 +56,8 @@ pub view Tools() {
       aria-label="Undo"
       data-tip="Undo"
       data-tip-keys="Z"
-      disabled={not session.can_undo}
-      on.move={session.undo()}
+      disabled={not history.can_undo}
+      on.move={session.retrace(:undo)}
     >
       <Icon name={icons.undo_2}/>
     </MoveButton>
@@ -65,8 +66,8 @@ pub view Tools() {
       aria-label="Redo"
       data-tip="Redo"
       data-tip-keys="Y"
-      disabled={not session.can_redo}
-      on.move={session.redo()}
+      disabled={not history.can_redo}
+      on.move={session.retrace(:redo)}
     >
       <Icon name={icons.redo_2}/>
     </MoveButton>
