@@ -3,6 +3,7 @@ import widgets/shortcuts { Command }
 import ./easel
 import ./rules/stack { Color }
 import ./session
+import ./stroke
 import ./views/layers
 import ./views/presses { KeyUse }
 import ./views/scrolling
@@ -47,7 +48,7 @@ pub fn press(event: KeyEvent) {
   if not presses.key_counts(event, use_of(chosen)) { return }
   match chosen {
     :brush(color) => easel.choose_brush(color)
-    :pencil => session.switch_pencil()
+    :pencil => stroke.switch_pencil()
     :fill_in => session.fill_in()
     :undo => session.retrace(:undo)
     :redo => session.retrace(:redo)

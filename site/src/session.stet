@@ -1,20 +1,13 @@
-// The game that's being played, and all that can be done to it.
+// The show that's open, and the moves that change its game.
 import ./dialogs
 import ./easel
 import ./history { Direction }
-import ./pictures/shape { Point }
-import ./pictures/sheet
 import ./progress { Progress }
 import ./rules/game { Game }
 import ./rules/hint { Hint }
-import ./rules/scene { Cell, Spot }
-import ./rules/stack { Color, Layer }
-import ./rules/tool { Tool }
 import ./saving
 import ./shows/show { Show }
-
-// A drag of the brush. `last` is the pointer's latest place, which may be outside the layer.
-data Stroke { pointer: Int, layer: Layer, tool: Tool, last: Point, has_changed: Bool = false }
+import ./stroke
 
 // Until this is true the save may be stale, and saving it would lose the newer one for good.
 pub var is_ready = false
@@ -25,13 +18,9 @@ pub live broadcast = @show.broadcast()
 pub var game = Game(@show.puzzle())
 pub live is_solved = @game.is_solved()
 pub live size = @game.puzzle.size()
+pub live can_fill_in = @game.can_fill_in()
 
 pub var advice: Hint? = none
-
-var stroke: Stroke? = none
-
-pub live is_in_stroke = @stroke is not none
-pub live can_fill_in = @game.can_fill_in()
 
 task resume {
   await saving.recover()
@@ -62,67 +51,10 @@ pub fn follow_other_tab() {
 
 fn load(loaded: Game) {
   @game = loaded
-  @stroke = none
+  stroke.end()
   @advice = none
   history.forget_open_show()
   dialogs.go_off_air()
-}
-
-// A stroke that went on would paint with the pencil on, or cross out with it off.
-pub fn switch_pencil() {
-  @stroke = none
-  easel.switch_pencil()
-}
-
-pub fn begin_stroke(pointer: Int, layer: Layer, point: Point, brush: Color?) {
-  spot = sheet.grid(@size).spot_at(point) else return
-  easel.go_to(Cell { layer, spot })
-  if @is_solved { return }
-  held = tool.of(brush, easel.is_pencil_on)
-  continue_stroke(Stroke { pointer, layer, tool: held, last: point }, [spot])
-}
-
-// `points` are the places that the pointer has been since it was last heard from.
-pub fn move_pointer(pointer: Int, over: Layer, points: [Point]) {
-  grid = sheet.grid(@size)
-  easel.point_at(grid.spot_at(points.last() else return))
-  var drag = copy @stroke else return
-  if drag.pointer != pointer or drag.layer != over { return }
-
-  var spots = List<Spot>()
-  for point in points {
-    spots += grid.spots_along(drag.last, point)
-    drag.last = point
-  }
-
-  continue_stroke(drag, spots)
-}
-
-fn continue_stroke(drag: Stroke, spots: [Spot]) {
-  var next = copy @game, held = drag.tool
-  for spot in spots {
-    // A solved show is locked, even against the rest of one move.
-    if next.is_solved() { break }
-    held.apply(edit next, [Cell { layer: drag.layer, spot }])
-  }
-
-  // A whole stroke is one step to undo.
-  is_changed = next != @game
-  if is_changed and not drag.has_changed { history.record(@game) }
-  @stroke = Stroke { ..drag, tool: held, has_changed: drag.has_changed or is_changed }
-  if is_changed { set_game(next) }
-}
-
-pub fn end_stroke(pointer: Int) {
-  if @stroke?.pointer == pointer { @stroke = none }
-}
-
-pub fn brush_at_cursor(brush: Color?) {
-  cell = Cell { layer: easel.layer, spot: easel.cursor else return }
-  if @is_solved { return }
-  var next = copy @game, held = tool.of(brush, easel.is_pencil_on)
-  held.apply(edit next, [cell])
-  take_step(next)
 }
 
 pub fn ask_for_hint() {
@@ -148,14 +80,18 @@ pub fn start_over() { take_step(Game(@game.puzzle)) }
 pub fn retrace(direction: Direction) {
   claim never uses open
 
-  @stroke = none
+  stroke.end()
   if history.retrace(direction, @game) is some(reached) { set_game(reached) }
 }
 
 fn take_step(next: Game) {
-  @stroke = none
-  if next == @game { return }
-  history.record(@game)
+  stroke.end()
+  if next != @game { make_move(next) }
+}
+
+// A move is one step to undo, unless it carries on the stroke that made the last.
+pub fn make_move(next: Game, joins_last_step: Bool = false) {
+  if not joins_last_step { history.record(@game) }
   set_game(next)
 }
 
@@ -168,10 +104,5 @@ fn set_game(next: Game) {
 
   @game = next
   @advice = none
-  if @is_solved {
-    @stroke = none
-    dialogs.go_on_air_soon()
-  } else {
-    dialogs.go_off_air()
-  }
+  if @is_solved { dialogs.go_on_air_soon() } else { dialogs.go_off_air() }
 }

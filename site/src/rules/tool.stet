@@ -15,10 +15,13 @@ pub table of(brush: Color?, is_pencil_on: Bool) -> Tool {
 
 claim every brush: Color? { of(brush, true) is not :paint(_) }
 
-// Carries a stroke on over these cells.
+// Carries a stroke on over these cells, as far as the one that solves the show.
 pub fn Tool.apply(edit self, edit game: Game, cells: [Cell]) {
   require every cell in cells { game.painting.has(cell.spot) }
   claim identical(game.puzzle, old game.puzzle)
+
+  // A solved show is locked.
+  claim if (old game).is_solved() { identical(game.painting, old game.painting) }
 
   // The pencil never paints, and paint never changes a cross.
   claim if old self is :paint(_) {
@@ -67,7 +70,7 @@ pub fn Tool.apply(edit self, edit game: Game, cells: [Cell]) {
 
   for cell in cells {
     match self {
-      :paint(color) => game.paint(cell, color)
+      :paint(color) => if not game.is_solved() { game.paint(cell, color) }
       :cross(color) => game.set_cross(Cross { cell, color }, true)
       :uncross(color) => game.set_cross(Cross { cell, color }, false)
       :clear => game.clear_crosses(cell)

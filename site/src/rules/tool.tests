@@ -1,4 +1,4 @@
-import ./helpers { cell, example_game }
+import ./helpers { cell, drawn, example_game, example_scene }
 
 // The first of these is given, and the other three are blank.
 const desk = [cell(:desk, 0, 0), cell(:desk, 0, 1), cell(:desk, 1, 0), cell(:desk, 1, 1)]
@@ -39,6 +39,12 @@ test "paint hides a cell's crosses, and keeps the pencil and its eraser from the
   expect game.painting.at(desk[1]) == Color.red
   stroke(edit game, none, false, desk)
   expect showing(game) == [[], [:red], [], [:blue, :red]]
+}
+
+test "a stroke paints nothing after the cell that solves the show" {
+  var game = Game.resume(example_game().puzzle, drawn(2, "GR GG  GB GY  BY .R"))
+  stroke(edit game, :green, false, [cell(:map, 1, 0), cell(:map, 0, 0)])
+  expect game.painting == example_scene()
 }
 
 test "the order in which crosses were made doesn't tell two games apart" {

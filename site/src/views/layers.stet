@@ -6,6 +6,7 @@ import ../pictures/sheet
 import ../rules/scene { Cell }
 import ../rules/stack { Color, Layer }
 import ../session
+import ../stroke
 import ../words
 import ./canvas { Canvas, point_of }
 import ./presses { KeyUse }
@@ -52,8 +53,8 @@ fn points_passed(event: PointerEvent) -> List<Point> {
 fn begin_stroke(layer: Layer, event: PointerEvent) {
   point = point_of(event.x, event.y, event.width)
   scrolling.hold_page_height()
-  if event.button == main_button { session.begin_stroke(event.id, layer, point, easel.brush) }
-  if event.button == right_button { session.begin_stroke(event.id, layer, point, none) }
+  if event.button == main_button { stroke.press(event.id, layer, point, easel.brush) }
+  if event.button == right_button { stroke.press(event.id, layer, point, none) }
 }
 
 fn press_key(event: KeyEvent) {
@@ -73,7 +74,7 @@ fn press_key(event: KeyEvent) {
 
 fn use_brush(event: KeyEvent, brush: Color?) {
   use: KeyUse = if easel.is_pencil_on { :cross_out } else { :paint }
-  if presses.key_counts(event, use) { session.brush_at_cursor(brush) }
+  if presses.key_counts(event, use) { stroke.dab_at_cursor(brush) }
 }
 
 view Sheet(layer: Layer) {
@@ -100,10 +101,10 @@ view Sheet(layer: Layer) {
       on.focus={easel.choose_layer(layer)}
       on.keydown={press_key(event)}
       on.pointerdown={presses.press_layer(event, () => begin_stroke(layer, event))}
-      on.pointermove={session.move_pointer(event.id, layer, points_passed(event))}
-      on.pointerup={session.end_stroke(event.id)}
-      on.pointercancel={session.end_stroke(event.id)}
-      on.lostpointercapture={session.end_stroke(event.id)}
+      on.pointermove={stroke.move_pointer(event.id, layer, points_passed(event))}
+      on.pointerup={stroke.lift(event.id)}
+      on.pointercancel={stroke.lift(event.id)}
+      on.lostpointercapture={stroke.lift(event.id)}
       on.contextmenu={event.prevent_default()}
     >
       <Canvas

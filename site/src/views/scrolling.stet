@@ -1,11 +1,12 @@
 // Scrolls a hint into view, and keeps a page that moves from misplacing the brush.
 import browser
 import ../session
+import ../stroke
 
 var height_at_press = 0.0
 
 // A stroke can make a message go. If the page shrank then, the layer could slide under the brush.
-pub live least_page_height = if session.is_in_stroke { @height_at_press } else { 0.0 }
+pub live least_page_height = if stroke.is_under_way { @height_at_press } else { 0.0 }
 
 pub fn hold_page_height() {
   @height_at_press = document.body.get_bounding_client_rect().height

@@ -5,6 +5,7 @@ import ../history
 import ../pictures/ink
 import ../rules/stack { Color }
 import ../session
+import ../stroke
 import ./presses { MoveButton }
 import ./scrolling
 
@@ -36,7 +37,7 @@ pub view Palette() {
       aria-pressed={easel.is_pencil_on}
       data-tip="Pencil"
       data-tip-keys="P"
-      on.click={session.switch_pencil()}
+      on.click={stroke.switch_pencil()}
     >
       <Icon name={icons.pencil}/>
       <small aria-hidden="true">"P"</small>
