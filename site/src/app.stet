@@ -10,7 +10,6 @@ import ./views/layers { Layers }
 import ./views/monitors { Monitors }
 import ./views/on_air { OnAir }
 import ./views/schedule { Schedule }
-import ./views/scrolling
 import ./views/side_view { SideView }
 import ./views/tools { Palette, Tools }
 import ./views/warnings { NotSaved, UnreadSave }
@@ -32,7 +31,7 @@ view Studio() {
   <main
     class="dark"
     class.has-warning={saving.is_unsaved}
-    style.min-height="{scrolling.least_page_height}px"
+    style.min-height="{layers.least_page_height}px"
     on.keydown={keys.press(event)}
   >
     if saving.has_unread_save and not dialogs.is_help_open { <UnreadSave/> }
@@ -48,6 +47,8 @@ view Studio() {
       <div class="controls"><Palette/><Tools/></div>
       <Caption/>
     </footer>
+    // A hint scrolls to this empty element, which marks where the console ends. The console itself
+    // won't do, since it sticks to the window's foot while it has a hint.
     <div id="console-end"></div>
     if dialogs.is_on_air { <OnAir/> }
     if dialogs.is_help_open { <Help on.close={dialogs.close_help()}/> }

@@ -4,9 +4,8 @@ import ./easel
 import ./rules/stack { Color }
 import ./session
 import ./stroke
-import ./views/layers
+import ./views/hints
 import ./views/presses { KeyUse }
-import ./views/scrolling
 
 pub type Action = brush(Color?) | pencil | fill_in | undo | redo | hint
 
@@ -52,10 +51,6 @@ pub fn press(event: KeyEvent) {
     :fill_in => session.fill_in()
     :undo => session.retrace(:undo)
     :redo => session.retrace(:redo)
-    :hint => {
-      session.ask_for_hint()
-      layers.focus_sheet(easel.layer)
-      scrolling.reveal_hint()
-    }
+    :hint => hints.ask(moves_focus: true)
   }
 }

@@ -1,10 +1,8 @@
 // The strip of text along the bottom, like a newscast's lower third.
 import ../dialogs
-import ../rules/hint { Hint }
 import ../session
-import ../words
+import ./hints { HintMessage }
 import ./on_air { open_next_show }
-import ./presses { MoveButton }
 
 pub view Caption() {
   <div class="caption">
@@ -15,7 +13,7 @@ pub view Caption() {
         <button on.click={dialogs.go_on_air()}>"Watch"</button>
         <button class="primary" on.click={open_next_show()}>"Next"</button>
       } else if session.advice is some(hint) {
-        <Advice hint={hint}/>
+        <HintMessage hint={hint}/>
       } else if session.game.overrun() > 0 {
         <p>
           <strong class="alarm">
@@ -28,28 +26,4 @@ pub view Caption() {
       }
     </div>
   </div>
-}
-
-view Advice(hint: Hint) {
-  match hint.remedy {
-    :paint(color) => {
-      <p class="advice">
-        "{words.of_cell(hint.cell)} has to be " <b class="{color.name}">{color.name}</b> "."
-      </p>
-      <ul>
-        for reason in hint.reasons key reason.color {
-          <li>{words.of_reason(session.game, reason)}</li>
-        }
-      </ul>
-      <MoveButton on.move={session.take_hint()}>"Paint it"</MoveButton>
-    }
-    :wipe => {
-      <p class="advice">"{words.of_cell(hint.cell)} is the wrong color."</p>
-      <MoveButton on.move={session.take_hint()}>"Wipe it"</MoveButton>
-    }
-    :clear => {
-      <p class="advice">"{words.of_cell(hint.cell)} has its own color crossed out."</p>
-      <MoveButton on.move={session.take_hint()}>"Clear it"</MoveButton>
-    }
-  }
 }

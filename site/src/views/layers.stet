@@ -10,10 +10,14 @@ import ../stroke
 import ../words
 import ./canvas { Canvas, point_of }
 import ./presses { KeyUse }
-import ./scrolling
 
 const main_button = 0
 const right_button = 2
+
+var page_height_at_press = 0.0
+
+// A stroke can make a message go. If the page shrank then, the layer could slide under the brush.
+pub live least_page_height = if stroke.is_under_way { @page_height_at_press } else { 0.0 }
 
 table depth(layer: Layer) -> Str {
   :forecaster => "front"
@@ -52,7 +56,7 @@ fn points_passed(event: PointerEvent) -> List<Point> {
 
 fn begin_stroke(layer: Layer, event: PointerEvent) {
   point = point_of(event.x, event.y, event.width)
-  scrolling.hold_page_height()
+  @page_height_at_press = document.body.get_bounding_client_rect().height
   if event.button == main_button { stroke.press(event.id, layer, point, easel.brush) }
   if event.button == right_button { stroke.press(event.id, layer, point, none) }
 }
@@ -112,6 +116,7 @@ view Sheet(layer: Layer) {
         role="img"
         aria-label={words.of_layer(session.game, layer)}
       />
+      // The page can scroll only to an element, so this empty one lies over the hint's cell.
       if session.advice is some(hint) and hint.cell.layer == layer {
         area = sheet.grid(session.size).area(hint.cell.spot)
         <div

@@ -6,8 +6,8 @@ import ../pictures/ink
 import ../rules/stack { Color }
 import ../session
 import ../stroke
+import ./hints
 import ./presses { MoveButton }
-import ./scrolling
 
 pub view Palette() {
   <div class="brushes" role="group" aria-label="Brush">
@@ -45,11 +45,6 @@ pub view Palette() {
   </div>
 }
 
-fn ask_for_hint() {
-  session.ask_for_hint()
-  scrolling.reveal_hint()
-}
-
 pub view Tools() {
   <div class="tools">
     <MoveButton
@@ -81,7 +76,7 @@ pub view Tools() {
     >
       <Icon name={icons.trash_2}/>
     </MoveButton>
-    <button class="ask" disabled={session.is_solved} on.click={ask_for_hint()}>
+    <button class="ask" disabled={session.is_solved} on.click={hints.ask()}>
       <Icon name={icons.lightbulb}/>"Hint"
     </button>
     <MoveButton
