@@ -142,8 +142,8 @@ canvas { display: block; width: 100%; height: auto; aspect-ratio: 1 }
 .console { display: grid; grid-template-columns: repeat(4, minmax(0, 1fr)); gap: var(--gap); align-items: start; width: 100% }
 
 /* A hint stays at the foot of the window for as long as its own place is further down. */
-:is(.console, .caption):has(.advice) { position: sticky; bottom: var(--warning-height); box-shadow: 0 0 0 4px var(--night) }
-.console:has(.advice) { background: var(--night) }
+:is(.console, .caption):has(.hint) { position: sticky; bottom: var(--warning-height); box-shadow: 0 0 0 4px var(--night) }
+.console:has(.hint) { background: var(--night) }
 
 /* This marks the foot of that place, and takes no room. */
 #console-end { align-self: end; margin-left: calc(-1 * var(--gap)); scroll-margin-block: var(--gap) }
@@ -209,8 +209,8 @@ canvas { display: block; width: 100%; height: auto; aspect-ratio: 1 }
 .message p { flex: 1; margin: 0; font-size: 1rem }
 .message ul { flex: 2.8; margin: 0; padding: 0; font-size: 0.85rem; line-height: 1.35; list-style: none }
 .message li { margin: 0 }
-.advice { color: #7df3ff; font-weight: 600 }
-.advice b { color: var(--ink) }
+.hint { color: #7df3ff; font-weight: 600 }
+.hint b { color: var(--ink) }
 .alarm { color: #ff7ac2 }
 .solved { color: #5fe39a }
 
@@ -353,9 +353,9 @@ dialog .removals { gap: 8px; font-size: inherit }
 /* A phone on its side has just room for one of Monday's cells above the longest hint. */
 
 @media (width < 960px) and (height < 480px) {
-  .caption:has(.advice) h2 { display: none }
-  .message:has(.advice) { display: grid; grid-template-columns: 1fr auto; gap: 2px 12px; padding-block: 6px }
-  .advice ~ ul { grid-area: 2 / 1 / 3 / 3 }
+  .caption:has(.hint) h2 { display: none }
+  .message:has(.hint) { display: grid; grid-template-columns: 1fr auto; gap: 2px 12px; padding-block: 6px }
+  .hint ~ ul { grid-area: 2 / 1 / 3 / 3 }
 }
 
 /* On air would open scrolled to its buttons if it didn't fit, so a short window has them beside the picture. */

@@ -43,7 +43,7 @@ def play(tab):
     check(tab, "#notices button")
     tab.ask("CanvasRenderingContext2D.prototype.clearRect = () => {}")
     tab.click(".ask")
-    check(tab, ".advice")
+    check(tab, ".hint")
     for _ in range(18):
         tab.take_hint()
     check(tab, ".on-air")

@@ -164,5 +164,5 @@ class Tab:
 
     def take_hint(self):
         self.click(".ask")
-        self.click(".advice ~ button")
-        self.wait_for("!document.querySelector('.advice')")
+        self.click(".hint ~ button")
+        self.wait_for("!document.querySelector('.hint')")

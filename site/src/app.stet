@@ -21,13 +21,13 @@ claim never uses Progress.keep except [saving.save_move]
 // There's nothing to press until the save is known to be the latest.
 view Page() {
   if session.is_ready {
-    <Studio/>
+    <GameScreen/>
   } else {
     <p class="waiting" role="status">"Looking for your paintings…"</p>
   }
 }
 
-view Studio() {
+view GameScreen() {
   <main
     class="dark"
     class.has-warning={saving.is_unsaved}

@@ -1,10 +1,10 @@
 // What the browser remembers between visits.
 import json { Json }
+import ./rules/cross_text
 import ./rules/game { Cross, Game }
-import ./rules/notes
 import ./rules/puzzle { Puzzle }
 import ./rules/scene { Scene, is_same }
-import ./rules/sketch
+import ./rules/scene_text
 import ./shows/late { LateNumber }
 import ./shows/show { Show }
 
@@ -52,7 +52,7 @@ pub fn Progress.keep(edit self, show: Show, seen: Game, game: Game) -> Bool {
   // This show's painting is replaced, and every other show's is left as it was.
   claim if result {
     @attempts.filter(attempt => attempt.show == show).map(attempt => attempt.painting)
-      == [sketch.write(game.painting)]
+      == [scene_text.write(game.painting)]
   }
 
   claim @attempts.filter(attempt => attempt.show != show)
@@ -73,11 +73,11 @@ pub fn Progress.keep(edit self, show: Show, seen: Game, game: Game) -> Bool {
   if @resume(show, seen.puzzle) != seen { return false }
   has_aired = @has_aired(show) or game.is_solved()
   @attempts.retain(attempt => attempt.show != show)
-  (painting, crosses) = (sketch.write(game.painting), notes.write(game))
+  (painting, crosses) = (scene_text.write(game.painting), cross_text.write(game))
   @attempts.push(Attempt { show, painting, has_aired, crosses })
   prove @attempts.first_where(attempt => attempt.show == show)?.painting
-    == sketch.write(game.painting)
-  prove @attempts.first_where(attempt => attempt.show == show)?.crosses == notes.write(game)
+    == scene_text.write(game.painting)
+  prove @attempts.first_where(attempt => attempt.show == show)?.crosses == cross_text.write(game)
   true
 }
 
@@ -88,7 +88,8 @@ fn Progress.resume(self, show: Show, puzzle: Puzzle) -> Game {
   claim result.puzzle == puzzle
   claim every left: Scene {
     if left.extends(puzzle.givens)
-        and @attempts.first_where(attempt => attempt.show == show)?.painting == sketch.write(left) {
+        and @attempts.first_where(attempt => attempt.show == show)?.painting
+          == scene_text.write(left) {
       is_same(result.painting, left)
     }
   }
@@ -96,31 +97,31 @@ fn Progress.resume(self, show: Show, puzzle: Puzzle) -> Game {
   claim every left: Game {
     if left.puzzle == puzzle
         and @attempts.first_where(attempt => attempt.show == show) is some(attempt)
-        and attempt.painting == sketch.write(left.painting)
-        and attempt.crosses == notes.write(left) {
+        and attempt.painting == scene_text.write(left.painting)
+        and attempt.crosses == cross_text.write(left) {
       every cross: Cross { result.crosses.has(cross) == left.crosses.has(cross) }
     }
   }
 
   prove every left: Scene {
     if left.size() == puzzle.size() {
-      sketch.read(puzzle.size(), sketch.write(left)) is some(found) and is_same(found, left)
+      scene_text.read(puzzle.size(), scene_text.write(left)) is some(found) and is_same(found, left)
     }
   } by {
-    sketch.reads_back(left)
+    scene_text.reads_back(left)
   }
 
   attempt = @attempts.first_where(attempt => attempt.show == show) else return Game(puzzle)
-  painting = sketch.read(puzzle.size(), attempt.painting) else return Game(puzzle)
+  painting = scene_text.read(puzzle.size(), attempt.painting) else return Game(puzzle)
   prove every left: Game {
     if left.puzzle == puzzle {
       every cross: Cross {
-        notes.read(painting, notes.write(left)).has(cross) == left.crosses.has(cross)
+        cross_text.read(painting, cross_text.write(left)).has(cross) == left.crosses.has(cross)
       }
     }
   } by {
-    if left.puzzle == puzzle { notes.reads_back(left, painting) }
+    if left.puzzle == puzzle { cross_text.reads_back(left, painting) }
   }
 
-  Game.resume(puzzle, painting, crosses: notes.read(painting, attempt.crosses))
+  Game.resume(puzzle, painting, crosses: cross_text.read(painting, attempt.crosses))
 }

@@ -20,7 +20,8 @@ pub live is_solved = @game.is_solved()
 pub live size = @game.puzzle.size()
 pub live can_fill_in = @game.can_fill_in()
 
-pub var advice: Hint? = none
+// The hint that's on the screen.
+pub var hint: Hint? = none
 
 task resume {
   await saving.recover()
@@ -52,19 +53,19 @@ pub fn follow_other_tab() {
 fn load(loaded: Game) {
   @game = loaded
   stroke.end()
-  @advice = none
+  @hint = none
   history.forget_open_show()
   dialogs.go_off_air()
 }
 
 pub fn ask_for_hint() {
   found = hint.find(@game) else return
-  @advice = found
+  @hint = found
   easel.go_to(found.cell)
 }
 
 pub fn take_hint() {
-  taken = @advice else return
+  taken = @hint else return
   take_step(taken.applied_to(@game))
 }
 
@@ -103,6 +104,6 @@ fn set_game(next: Game) {
   }
 
   @game = next
-  @advice = none
+  @hint = none
   if @is_solved { dialogs.go_on_air_soon() } else { dialogs.go_off_air() }
 }

@@ -26,7 +26,7 @@ test "the help promises a cell with one color left only while there's no mistake
   // The map's yellow is in the wrong corner, so the counts leave no color for the last blank.
   tab = open_saved("monday", "GYG RRR GRG  GGG GGG YYY  YB. BBB BBB")
   tab.click("Hint")
-  expect tab.count(css(".advice")) == 1 and tab.count(css(".message li")) == 0
+  expect tab.count(css(".hint")) == 1 and tab.count(css(".message li")) == 0
   tab.click(role(:button, "How to play"))
   expect tab.has_text(css(".lesson"), "while your painting has no mistake, there's always a cell")
 }

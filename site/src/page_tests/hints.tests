@@ -13,7 +13,7 @@ with test_tabs
 test "a hint gives its reasons, rings them, and paints only when asked" {
   tab = open_game()
   tab.click("Hint")
-  expect tab.texts(css(".advice")) == ["Forecaster, row 1, column 1 has to be green."]
+  expect tab.texts(css(".hint")) == ["Forecaster, row 1, column 1 has to be green."]
   expect tab.texts(css(".message li")) == [
     "Not blue: in the shot without red, row 1 has no blue.",
     "Not red: in the shot without green, row 1 has no red.",
@@ -28,7 +28,7 @@ test "a hint gives its reasons, rings them, and paints only when asked" {
 
   expect cells(tab, "forecaster") == "... ... ..."
   tab.click("Paint it")
-  expect cells(tab, "forecaster") == "G.. ... ..." and tab.count(css(".advice")) == 0
+  expect cells(tab, "forecaster") == "G.. ... ..." and tab.count(css(".hint")) == 0
 }
 
 test "a hint explains a color that would let the map show through" {
@@ -46,15 +46,15 @@ test "a hint points out a mistake, and goes when the painting or the show change
   tab = open_game()
   paint(tab, "desk", "... ..R")
   tab.click("Hint")
-  expect tab.texts(css(".advice")) == ["Desk, row 2, column 3 is the wrong color."]
+  expect tab.texts(css(".hint")) == ["Desk, row 2, column 3 is the wrong color."]
   tab.click("Wipe it")
   expect cells(tab, "desk") == "G.G ... ..."
   tab.click("Hint")
   tab.click("Undo")
-  expect tab.count(css(".advice")) == 0
+  expect tab.count(css(".hint")) == 0
   tab.click("Hint")
   tab.click("Sunday")
-  expect tab.count(css(".advice")) == 0
+  expect tab.count(css(".hint")) == 0
 }
 
 test "a hint takes the place of the overrun counts, and the opening advice then comes back" {
@@ -93,7 +93,7 @@ test "a hint names a count that the player has filled" {
 test "a hint names and rings its own cell" {
   tab = open_saved("monday", "GYG RRR G..  G.G ... ...  .B. BBB BBB")
   tab.click("Hint")
-  expect tab.texts(css(".advice")) == ["Forecaster, row 3, column 2 has to be red."]
+  expect tab.texts(css(".hint")) == ["Forecaster, row 3, column 2 has to be red."]
   expect color_in(tab, ".forecaster", 60.0, 83.33) == ink.hint
   expect color_in(tab, ".forecaster", 93.33, 50.0) != ink.hint
 }
@@ -110,7 +110,7 @@ test "hints mend the paint, then the crosses, and then go on, with the pencil on
     ("Forecaster, row 1, column 2 has to be yellow.", "Paint it"),
   ] {
     tab.click("Hint")
-    expect tab.texts(css(".advice")) == [words]
+    expect tab.texts(css(".hint")) == [words]
     tab.click(button)
   }
 
@@ -129,7 +129,7 @@ test "a hint to clear rings its cell, and goes when a cross changes" {
   expect tab.is_visible("Clear it")
   tab.press("p")
   cross_out(tab, "forecaster", 1, 1, "R")
-  expect tab.count(css(".advice")) == 0
+  expect tab.count(css(".hint")) == 0
 }
 
 test "H moves the focus to the hint's layer, and the button keeps it" {
@@ -149,7 +149,7 @@ test "the keys paint the layer that a hint points to" {
 
 // The hint's words, its button and the cell that it names are all in the window, and uncovered.
 fn expect_hint_in_view(tab: BrowserTab, width: Int, height: Int) {
-  said = tab.texts(css(".advice"))[0].replace(",", "").lower_ascii()
+  said = tab.texts(css(".hint"))[0].replace(",", "").lower_ascii()
   [layer, "row", row, "column", column, ..] = said.words().list() else panic("it names a cell")
   cell =
     cell_box(tab, layer, row.to_int() else panic("a row"), column.to_int() else panic("a column"))
@@ -173,7 +173,7 @@ test "a tap on Hint brings its words, its button and its cell into view" {
   tab = open_touch_screen(width, height)
   tab.tap("Sunday")
   tab.tap("Hint")
-  expect tab.texts(css(".advice")) == ["Forecaster, row 1, column 1 has to be blue."]
+  expect tab.texts(css(".hint")) == ["Forecaster, row 1, column 1 has to be blue."]
   expect tab.is_visible("Paint it")
   expect_hint_in_view(tab, width, height)
 }
@@ -184,7 +184,7 @@ test "H brings the hint into view, and the keys then paint its cell" {
   tab.resize(width, height)
   tab.click("Sunday")
   tab.press("h")
-  expect tab.texts(css(".advice")) == ["Forecaster, row 1, column 1 has to be blue."]
+  expect tab.texts(css(".hint")) == ["Forecaster, row 1, column 1 has to be blue."]
   expect_hint_in_view(tab, width, height)
   tab.press("2")
   tab.press("space")
@@ -199,7 +199,7 @@ test "a hint to wipe the last row is in view on a phone that's on its side" {
   // Hint scrolls to just where that press was, and would count as its second half without a pause.
   wait(1s)
   tab.tap("Hint")
-  expect tab.texts(css(".advice")) == ["Forecaster, row 7, column 7 is the wrong color."]
+  expect tab.texts(css(".hint")) == ["Forecaster, row 7, column 7 is the wrong color."]
   expect tab.is_visible("Wipe it")
   expect_hint_in_view(tab, 844, 390)
 }
@@ -212,7 +212,7 @@ test "a hint to clear a cell is in view on a phone, either way up" {
   tab.finger_down(sheet("forecaster"), 15.0, 15.0)
   tab.finger_up()
   tab.tap("Hint")
-  expect tab.texts(css(".advice")) == ["Forecaster, row 1, column 1 has its own color crossed out."]
+  expect tab.texts(css(".hint")) == ["Forecaster, row 1, column 1 has its own color crossed out."]
   expect tab.is_visible("Clear it")
   expect_hint_in_view(tab, width, height)
 }
@@ -262,7 +262,7 @@ test "each kind of hint is in view on every show, in windows of any size" {
     expect_hint_in_view(tab, width, height)
 
     // The keys give the marked cell a wrong color, and its hint is asked for twice.
-    wrong = if tab.texts(css(".advice b")) == ["green"] { "2" } else { "1" }
+    wrong = if tab.texts(css(".hint b")) == ["green"] { "2" } else { "1" }
     for key in ["h", wrong, "space"] { tab.press(key) }
     for _ in 0..2 {
       ask_somehow(tab, edit rng)

@@ -105,7 +105,7 @@ test "the keys undo and redo as soon as a number is entered, and bring back no o
 test "a number's field keeps its other keys, and all of them until the number is entered" {
   tab = come_back_by_number()
   for key in ["h", "p", "end", "2", "z"] { tab.press(key) }
-  expect tab.value("Late show number") == "12" and tab.count(css(".advice")) == 0
+  expect tab.value("Late show number") == "12" and tab.count(css(".hint")) == 0
   expect not is_pencil_on(tab)
   tab.press("ctrl+z")
   expect tab.value("Late show number") != "12" and front(tab) == painted_late_1
@@ -304,6 +304,6 @@ test "a click on Hint enters a number that waits, and hints at that show" {
   tab.type("Late show number", "12")
   tab.click("Hint")
   expect tab.texts(css(".caption h2")) == ["Late show Number 12"]
-  expect tab.texts(css(".advice")) == ["Forecaster, row 1, column 6 has to be blue."]
+  expect tab.texts(css(".hint")) == ["Forecaster, row 1, column 6 has to be blue."]
   expect tab.is_disabled("Undo") and tab.is_disabled("Start over")
 }

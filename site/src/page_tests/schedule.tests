@@ -9,9 +9,9 @@ test "a hint and a cursor on a large show don't outlast a move to a small one" {
   tab.click("Sunday")
   dab(tab, "forecaster", 7, 7)
   tab.click("Hint")
-  expect tab.texts(css(".advice")) == ["Forecaster, row 7, column 7 is the wrong color."]
+  expect tab.texts(css(".hint")) == ["Forecaster, row 7, column 7 is the wrong color."]
   tab.click("Monday")
-  expect tab.texts(css(".cursor")) == [""] and tab.count(css(".advice")) == 0
+  expect tab.texts(css(".cursor")) == [""] and tab.count(css(".hint")) == 0
 }
 
 test "Sunday and the last late show lead to late show 1, and Late has its own number's tick" {

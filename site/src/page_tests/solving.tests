@@ -4,7 +4,7 @@ import test_tabs { css, role, wait }
 import ../pictures/ink
 import ../rules/game { Game }
 import ../rules/hint
-import ../rules/sketch
+import ../rules/scene_text
 import ../shows/show { Show }
 import ../shows/week { Day }
 import ../test_helpers/player {
@@ -84,7 +84,7 @@ test "nothing goes on air if the player undoes or leaves during the pause" {
 fn solution(day: Day) -> Text {
   var game = Game(Show.day(day).puzzle())
   while hint.find(game) is some(next) { game = next.applied_to(game) }
-  sketch.write(game.painting)
+  scene_text.write(game.painting)
 }
 
 // Saturday has the longest forecast, and Sunday the longest title.

@@ -183,7 +183,7 @@ test "a stroke stays under the pointer when it makes the hint go" {
   before = tab.bounding_box(sheet("forecaster"))
   move_to(tab, "forecaster", 4, 1)
   tab.pointer_down()
-  expect tab.count(css(".advice")) == 0 and tab.bounding_box(sheet("forecaster")) == before
+  expect tab.count(css(".hint")) == 0 and tab.bounding_box(sheet("forecaster")) == before
 }
 
 test "a stroke stays under the pointer as the warning comes and goes" {

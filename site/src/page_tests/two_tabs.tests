@@ -2,7 +2,7 @@
 import random { Rng }
 import test_tabs { BrowserTab, css, open_tab }
 import ../rules/helpers { cell }
-import ../rules/sketch
+import ../rules/scene_text
 import ../shows/show { Show }
 import ../test_helpers/player {
   all_cells, blank_tuesday, cells, cross_out, crosses, dab, drag_through, front, has_no_steps,
@@ -179,7 +179,7 @@ const penciler_acts: List<Act> = painter_acts + List.filled(7, Act.cross_out) + 
 // Each painting is followed by what's said of the one cell that's given crosses.
 fn stored_paintings(tab: BrowserTab) -> List<Text> {
   stored_games(tab, shows).map(game => {
-    sketch.write(game.painting) + words.of_contents(game, cell(:forecaster, 0, 0))
+    scene_text.write(game.painting) + words.of_contents(game, cell(:forecaster, 0, 0))
   })
 }
 

@@ -107,9 +107,9 @@ fn look_at_tuesday(tab: BrowserTab) {
 test "a hint's button is a step that's kept, but the hint and the cursor go" {
   tab = open_game()
   for button in ["Hint", "Paint it", "Hint"] { tab.click(button) }
-  expect tab.count(css(".advice")) == 1 and tab.texts(css(".cursor")) != [""]
+  expect tab.count(css(".hint")) == 1 and tab.texts(css(".cursor")) != [""]
   look_at_tuesday(tab)
-  expect tab.count(css(".advice")) == 0 and tab.texts(css(".cursor")) == [""]
+  expect tab.count(css(".hint")) == 0 and tab.texts(css(".cursor")) == [""]
   expect front(tab) == "G.. ... ..."
   tab.click("Undo")
   expect front(tab) == "... ... ..." and tab.is_disabled("Undo")

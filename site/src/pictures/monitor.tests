@@ -1,6 +1,6 @@
 import ../rules/helpers { cell, crossed_at_random, drawn, example_game, scrambled, under_way }
 import ../rules/puzzle { Puzzle }
-import ../rules/sketch
+import ../rules/scene_text
 import ../test_helpers/plain
 
 // The numbers whose middles pass the test, in reading order.
@@ -62,7 +62,7 @@ test "every number that's drawn matches a plain count of the hidden layers" (
 ) {
   hidden = scrambled(5, seed)
   letter = "GBRY"[Int(removed)]
-  shot = plain.shot(sketch.write(hidden), letter)
+  shot = plain.shot(scene_text.write(hidden), letter)
   kinds = plain.kinds(letter)
   shapes = draw(Game(Puzzle(hidden)), removed)
   for line in 0..5 {
@@ -129,8 +129,8 @@ test "every count has the symbol and color of what it counts, and shows whether 
       expect tints_at(shapes, gap) == [ink.legible(pixel)]
     }
 
-    targets = plain.counts(plain.shot(sketch.write(hidden), letter), size, kind)
-    showing = plain.counts(plain.shot(sketch.write(game.painting), letter), size, kind)
+    targets = plain.counts(plain.shot(scene_text.write(hidden), letter), size, kind)
+    showing = plain.counts(plain.shot(scene_text.write(game.painting), letter), size, kind)
     for line, target in targets {
       along = (F64(line % size) + 0.5) * 64.0 / F64(size)
       at = if line < size { Point { x: across, y: along } } else { Point { x: along, y: across } }
@@ -154,7 +154,7 @@ test "every pixel of a preview has the color and symbol that the painting gives 
   game = under_way(scrambled(size, seed), seed)
   shapes = draw(game, removed)
   pitch = 64.0 / F64(size)
-  for i, letter in plain.shot(sketch.write(game.painting), "GBRY"[Int(removed)]) {
+  for i, letter in plain.shot(scene_text.write(game.painting), "GBRY"[Int(removed)]) {
     at = Point { x: (F64(i % size) + 0.5) * pitch, y: (F64(i / size) + 0.5) * pitch }
     (symbols, tile) = (symbols_at(shapes, at), tile_at(shapes, at.x, at.y))
     if letter == '.' {

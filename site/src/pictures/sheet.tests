@@ -1,7 +1,7 @@
 import ../rules/game { Cross }
 import ../rules/helpers { crossed_at_random, example_scene, scrambled, under_way }
 import ../rules/puzzle { Puzzle }
-import ../rules/sketch
+import ../rules/scene_text
 import ../test_helpers/plain
 
 test "a padlock marks each given cell, and no other" {
@@ -36,7 +36,7 @@ test "each cell has the color and symbol that it's painted, and a blank has neit
     looks[4 * spot.row + spot.column].push(look)
   }
 
-  letters = sketch.write(game.painting)
+  letters = scene_text.write(game.painting)
   for i, found in looks {
     letter = letters[16 * Int(layer) + i]
     pixel = plain.pixel_named(letter)

@@ -1,5 +1,5 @@
 import ../rules/helpers { example_scene, scrambled }
-import ../rules/sketch
+import ../rules/scene_text
 import ../test_helpers/plain
 
 // How many stretches the line of sight has, and where it stops.
@@ -47,7 +47,7 @@ test "once the layers close, each pixel is the frontmost color that's left" (
     }
   }
 
-  shot = plain.shot(sketch.write(scene), "GBRY"[Int(removed)])
+  shot = plain.shot(scene_text.write(scene), "GBRY"[Int(removed)])
   for i, letter in shot { expect seen[i] == ink.of(plain.pixel_named(letter)) }
 }
 

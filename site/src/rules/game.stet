@@ -6,7 +6,7 @@ import ./stack { Color, Layer }
 // How the pixels in a preview compare with one of its counts.
 pub type Standing = short | met | over
 
-// The player's note that a cell isn't this color, which may be wrong.
+// The player's mark that a cell isn't this color, which may be wrong.
 pub data Cross { cell: Cell, color: Color }
 
 // `crosses` includes those that paint is hiding.

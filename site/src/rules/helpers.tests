@@ -2,7 +2,7 @@ import random
 import ./game { Cross, Game }
 import ./puzzle { Puzzle }
 import ./scene { Cell, Scene, Spot }
-import ./sketch
+import ./scene_text
 import ./stack { Color, Layer }
 
 pub fn cell(layer: Layer, row: Int, column: Int) -> Cell {
@@ -10,7 +10,7 @@ pub fn cell(layer: Layer, row: Int, column: Int) -> Cell {
 }
 
 pub fn drawn(size: Size, text: Str) -> Scene {
-  sketch.read(size, text) else panic("the test's scene is misdrawn")
+  scene_text.read(size, text) else panic("the test's scene is misdrawn")
 }
 
 // Without green, this shows blue and red over black and yellow. Without red, it shows green and

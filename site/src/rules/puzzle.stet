@@ -1,6 +1,6 @@
 // A hidden scene, and the cells of it that the player is given.
 import ./deduction { is_answer, is_stuck, next_step, stays_forced, tallies_raised }
-import ./scene { Cell, Scene, Spot, full_sketch_is_whole }
+import ./scene { Cell, Scene, Spot, no_blanks_is_whole }
 
 // Only the rules can read `hidden`, so no picture or sentence can give it away by mistake.
 pub type Puzzle { internal readonly hidden: Scene, pub readonly givens: Scene }
@@ -101,7 +101,7 @@ pub fn Puzzle.new(hidden: Scene) -> Puzzle {
   }
 
   prove every cell: Cell { not known.has(cell.spot) or known.at(cell) is not none }
-  proof full_sketch_is_whole(known, hidden)
+  proof no_blanks_is_whole(known, hidden)
   Puzzle { hidden, givens }
 }
 
@@ -144,15 +144,15 @@ pub fn Puzzle.is_given(self, cell: Cell) -> Bool {
   @givens.at(cell) is not none
 }
 
-proof fn blanks_shrink(fuller: Scene, sketch: Scene, cells: [Cell], filled: Cell) {
-  require fuller.extends(sketch) and is_blank(sketch, filled) and not is_blank(fuller, filled)
+proof fn blanks_shrink(fuller: Scene, partial: Scene, cells: [Cell], filled: Cell) {
+  require fuller.extends(partial) and is_blank(partial, filled) and not is_blank(fuller, filled)
 
-  spec before = cells.count(cell => is_blank(sketch, cell))
+  spec before = cells.count(cell => is_blank(partial, cell))
   spec after = cells.count(cell => is_blank(fuller, cell))
   claim after <= before
   claim if cells.has(filled) { after < before }
 
   if cells.size > 0 {
-    blanks_shrink(fuller, sketch, cells[..cells.size - 1], filled)
+    blanks_shrink(fuller, partial, cells[..cells.size - 1], filled)
   }
 }

@@ -1,5 +1,5 @@
 import ./helpers { drawn, example_scene, scrambled }
-import ./sketch
+import ./scene_text
 
 test "only the cells that no shot reveals are given, if the rest can be worked out" {
   puzzle = Puzzle(example_scene())
@@ -15,5 +15,5 @@ test "any puzzle can be finished a step at a time, with no guess" (seed: Int) {
   puzzle = Puzzle(scrambled(4, seed))
   var known = copy puzzle.givens
   while next_step(known, puzzle.hidden) is some(step) { known.paint(step.cell, step.color) }
-  expect sketch.write(known) == sketch.write(puzzle.hidden)
+  expect scene_text.write(known) == scene_text.write(puzzle.hidden)
 }

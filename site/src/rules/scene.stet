@@ -70,10 +70,10 @@ pub fn Scene.is_complete(self) -> Bool {
   @spots().all(spot => @stack(spot).is_complete())
 }
 
-// Whether every cell that's painted in `sketch` has the same color here.
-pub spec fn Scene.extends(self, sketch: Scene) -> Bool {
-  @size() == sketch.size()
-    and every spot: Spot { not @has(spot) or @stack(spot).extends(sketch.stack(spot)) }
+// Whether every cell that's painted in `partial` has the same color here.
+pub spec fn Scene.extends(self, partial: Scene) -> Bool {
+  @size() == partial.size()
+    and every spot: Spot { not @has(spot) or @stack(spot).extends(partial.stack(spot)) }
 }
 
 // Whether two scenes have the same colors and the same blanks.
@@ -81,18 +81,18 @@ pub spec fn is_same(a: Scene, b: Scene) -> Bool {
   a.size() == b.size() and every cell: Cell { not a.has(cell.spot) or a.at(cell) == b.at(cell) }
 }
 
-// A sketch with no blanks is the scene that extends it.
-pub proof fn full_sketch_is_whole(sketch: Scene, whole: Scene) {
-  require whole.extends(sketch)
-  require every cell: Cell { not sketch.has(cell.spot) or sketch.at(cell) is not none }
-  claim sketch.extends(whole)
+// A scene with no blanks is the same as any that extends it.
+pub proof fn no_blanks_is_whole(partial: Scene, whole: Scene) {
+  require whole.extends(partial)
+  require every cell: Cell { not partial.has(cell.spot) or partial.at(cell) is not none }
+  claim partial.extends(whole)
 
   prove every spot: Spot {
-    if sketch.has(spot) { sketch.stack(spot) == whole.stack(spot) }
+    if partial.has(spot) { partial.stack(spot) == whole.stack(spot) }
   } by {
-    prove sketch.at(Cell { layer: :forecaster, spot }) is not none
-    prove sketch.at(Cell { layer: :desk, spot }) is not none
-    prove sketch.at(Cell { layer: :map, spot }) is not none
+    prove partial.at(Cell { layer: :forecaster, spot }) is not none
+    prove partial.at(Cell { layer: :desk, spot }) is not none
+    prove partial.at(Cell { layer: :map, spot }) is not none
   }
 }
 
@@ -194,18 +194,18 @@ fn tallies_along(line: Line) -> List<Tally> {
 
 // Painting more cells never lowers a count, and a pixel that newly shows raises it. This is proved
 // by induction on the length of the line.
-pub proof fn counts_grow(fuller: Scene, sketch: Scene, tally: Tally, length: Size) {
-  require fuller.extends(sketch)
+pub proof fn counts_grow(fuller: Scene, partial: Scene, tally: Tally, length: Size) {
+  require fuller.extends(partial)
 
-  spec before = range_list(0, length).count(along => sketch.shows(tally, along))
+  spec before = range_list(0, length).count(along => partial.shows(tally, along))
   spec after = range_list(0, length).count(along => fuller.shows(tally, along))
   claim after >= before
   claim every along in 0..length {
-    if fuller.shows(tally, along) and not sketch.shows(tally, along) { after > before }
+    if fuller.shows(tally, along) and not partial.shows(tally, along) { after > before }
   }
 
   if length > 0 {
-    counts_grow(fuller, sketch, tally, length - 1)
-    prove not sketch.shows(tally, length - 1) or fuller.shows(tally, length - 1)
+    counts_grow(fuller, partial, tally, length - 1)
+    prove not partial.shows(tally, length - 1) or fuller.shows(tally, length - 1)
   }
 }

@@ -33,9 +33,9 @@ pub fn Stack.is_complete(self) -> Bool {
   @forecaster is not none and @desk is not none and @map is not none
 }
 
-// Whether every cell that's painted in `sketch` has the same color here.
-pub spec fn Stack.extends(self, sketch: Stack) -> Bool {
-  every layer: Layer { sketch.at(layer) is none or @at(layer) == sketch.at(layer) }
+// Whether every cell that's painted in `partial` has the same color here.
+pub spec fn Stack.extends(self, partial: Stack) -> Bool {
+  every layer: Layer { partial.at(layer) is none or @at(layer) == partial.at(layer) }
 }
 
 // The layer that stops the camera's view in the shot without `removed`, or none if it sees through
@@ -81,9 +81,9 @@ fn Stack.looks_like(self, other: Stack) -> Bool {
 }
 
 // A preview never shows a pixel that painting the blank cells could change.
-pub proof fn previews_are_final(sketch: Stack, finished: Stack, removed: Color) {
-  require finished.extends(sketch)
-  claim sketch.pixel(removed) is none or finished.pixel(removed) == sketch.pixel(removed)
+pub proof fn previews_are_final(partial: Stack, finished: Stack, removed: Color) {
+  require finished.extends(partial)
+  claim partial.pixel(removed) is none or finished.pixel(removed) == partial.pixel(removed)
 }
 
 // A cell that's covered in all four shots never counts as revealed.

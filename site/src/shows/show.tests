@@ -4,7 +4,7 @@ import ../rules/deduction { next_step }
 import ../rules/game { Game }
 import ../rules/helpers { cell }
 import ../rules/scene { Scene }
-import ../rules/sketch
+import ../rules/scene_text
 import ../rules/stack { Color }
 
 fn solved_by_steps(givens: Scene, hidden: Scene) -> Scene {
@@ -70,7 +70,8 @@ test "of the week's shows, only Friday and Sunday give extra cells" {
 // every version. If a fingerprint changes, so has a puzzle that players may have half painted. Put
 // the puzzle back, and don't record the new fingerprint.
 fn fingerprint(puzzles: [Dealt]) -> Text {
-  lines = puzzles.map(puzzle => "{sketch.write(puzzle.hidden)} {sketch.write(puzzle.givens)}")
+  lines =
+    puzzles.map(puzzle => "{scene_text.write(puzzle.hidden)} {scene_text.write(puzzle.givens)}")
   codec.hex(sha256.sha256(lines.join("\n"))[..8])
 }
 

@@ -1,7 +1,7 @@
 // The seven shows that are drawn by hand. Each drawing has the forecaster, the desk and the map
 // side by side.
 import ../rules/scene { Scene, Spot }
-import ../rules/sketch
+import ../rules/scene_text
 import ./broadcast { Broadcast }
 
 pub table Day | label: Str {
@@ -129,5 +129,5 @@ pub fn side_by_side(drawing: Str) -> Scene {
     for row in rows { letters.add(row.words().list()[layer]) }
   }
 
-  sketch.read(rows.size, letters) else panic("a show is misdrawn")
+  scene_text.read(rows.size, letters) else panic("a show is misdrawn")
 }

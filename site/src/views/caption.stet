@@ -12,7 +12,7 @@ pub view Caption() {
         <p><strong class="solved">"Every count is met."</strong> " {session.broadcast.forecast}"</p>
         <button on.click={dialogs.go_on_air()}>"Watch"</button>
         <button class="primary" on.click={open_next_show()}>"Next"</button>
-      } else if session.advice is some(hint) {
+      } else if session.hint is some(hint) {
         <HintMessage hint={hint}/>
       } else if session.game.overrun() > 0 {
         <p>

@@ -19,7 +19,7 @@ pub fn ask(moves_focus: Bool = false) {
 action scroll_to_hint() {
   restart if running
 
-  if session.advice is none { return }
+  if session.hint is none { return }
   await next_draw()
   Window.scroll_into_view("console-end")
   Window.scroll_into_view("marked-cell")
@@ -32,7 +32,7 @@ table button_label(remedy: Remedy) -> Str {
 }
 
 pub view HintMessage(hint: Hint) {
-  <p class="advice">
+  <p class="hint">
     "{words.of_cell(hint.cell)} "
     match hint.remedy {
       :paint(color) => {

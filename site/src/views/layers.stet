@@ -84,7 +84,7 @@ fn use_brush(event: KeyEvent, brush: Color?) {
 view Sheet(layer: Layer) {
   live is_active = easel.layer == layer
   live picture =
-    sheet.draw(session.game, layer) + sheet.draw_hint(session.size, layer, session.advice)
+    sheet.draw(session.game, layer) + sheet.draw_hint(session.size, layer, session.hint)
   live crosses = sheet.draw_crosses(session.game, layer)
   live blanks = session.game.blanks(layer)
 
@@ -117,7 +117,7 @@ view Sheet(layer: Layer) {
         aria-label={words.of_layer(session.game, layer)}
       />
       // The page can scroll only to an element, so this empty one lies over the hint's cell.
-      if session.advice is some(hint) and hint.cell.layer == layer {
+      if session.hint is some(hint) and hint.cell.layer == layer {
         area = sheet.grid(session.size).area(hint.cell.spot)
         <div
           id="marked-cell"

@@ -14,7 +14,7 @@ pub view Monitors() {
 
 view Monitor(removed: Color) {
   live picture = monitor.draw(session.game, removed)
-    + monitor.draw_reasons(session.size, removed, session.advice?.reasons else [])
+    + monitor.draw_reasons(session.size, removed, session.hint?.reasons else [])
 
   fn follow(event: PointerEvent) {
     easel.look_without(removed)

@@ -1,6 +1,6 @@
 // Crosses as text, which is how they're saved. Each cell is a hexadecimal digit, with a bit for
-// each color, and the cells are in the same order as a sketch's. With no crosses, the text is
-// empty.
+// each color, and the cells are in the same order as in scene_text.stet. With no crosses, the text
+// is empty.
 import ./game { Cross, Game }
 import ./scene { Cell, Scene }
 import ./stack { Color }
