@@ -155,6 +155,8 @@ test "steps that are kept don't undo another tab's painting, whenever it went un
   expect front(tab) == "GYG RRR GRG"
 }
 
+// The rest of this file compares what two tabs show with what the browser has stored, as its
+// storage fills and empties.
 const shows = [Show.day(:monday), Show.day(:tuesday)]
 
 // `seen` has every painting that the tab has shown, and `unsaved` those that only it has.
@@ -170,7 +172,7 @@ type Act =
   | cross_out
   | fill_in
 
-// An act is as likely as it's common in its list.
+// An act that's listed more often is drawn more often.
 const painter_acts: List<Act> = List.filled(4, Act.paint)
   + [:undo_or_redo, :start_over, :choose_show, :choose_show, :read_help, :reload]
 
